@@ -1,8 +1,5 @@
-// Writes the coefficients of a window's bands with the most important bits first, so that any
-// prefix reads as a rough version of them, and the whole reads exactly.
-//
-// First comes the bit width of each band's largest coefficient. Then come the passes, each of which
-// covers one bit plane of one band:
+// Writes and reads a band's coefficients in passes, one for each bit plane from the highest down.
+// Each pass halves the band's errors, and the last makes it exact. A pass has:
 //
 //   the answers that lead the search to the coefficients whose highest bit is in this plane
 //   a sign for each of those, which is 1 if it's negative
@@ -10,24 +7,17 @@
 import cursor/low_bits { Writer }
 import ./search { Found, Search }
 
-const width_bits = 6
+// The bit width of a band's largest coefficient, which is also how many passes the band has.
+pub type Width = Int where 0 <= it < 64
 
-// A band's weight says how much more an error in it harms the trace than the same error in a
-// sample would. This much weight doubles the harm, and so is worth one plane.
-const weight_per_plane = 6
+pub type Plane = Int where 0 <= it < 63
 
-// A run of a window's coefficients.
-pub data Band { start: Size, size: Size, weight: Int }
-
-type Width = Int where 0 <= it < 1 << width_bits
-
-data Pass { band: Size, plane: Int where 0 <= it < 63 }
-
-// Returns exactly how many bits `write` spends on a band. It works in `scratch`.
-pub fn cost(band: [Int], edit scratch: [u8]) -> Int {
+// Returns a band's width, and exactly how many bits its passes take. It works in `scratch`.
+pub fn measure(band: [Int], edit scratch: [u8]) -> (Width, Int) {
   require band.size >= 1, scratch.size >= scratch_size(band.size)
 
-  width_bits + fill_widths(band, edit scratch)
+  bits = fill_widths(band, edit scratch)
+  (Width(scratch[1]), bits)
 }
 
 pub fn scratch_size(band_size: Size) -> Size { 2 << (max(band_size, 1) - 1).bit_width() }
@@ -58,51 +48,28 @@ simd fn fill_widths(band: [Int], edit widths: [u8]) -> Int {
   bits
 }
 
-// Orders the passes by how much they mend the trace. Ties go to the earlier band.
-fn schedule(bands: [Band], widths: [Width]) -> List<Pass> {
-  var passes = List<Pass>()
-  for band, width in widths {
-    for plane in 0..width { passes.push(Pass { band, plane }) }
-  }
-
-  passes.sort_by_int(pass => -(pass.plane * weight_per_plane + bands[pass.band].weight))
-  passes
-}
-
-type BandWriter {
+pub type BandWriter {
   search: Search,
   widths: List<u8>,
   magnitudes: List<Int>,  // These are in the order that they were found.
 }
 
-pub fn write(coefficients: [Int], bands: [Band], edit out: Writer) {
-  var writers = bands.map(band => BandWriter.new(coefficients[band.start..band.start + band.size]))
-  widths = writers.map(writer => Width(writer.widths[1]))
-  for width in widths { out.put(width, width_bits) }
-
-  var found = Found.new(coefficients.size)
-  for pass in schedule(bands, widths) {
-    start = bands[pass.band].start
-    writers[pass.band].write_pass(coefficients[start..], pass.plane, edit found, edit out)
-  }
-}
-
-fn BandWriter.new(band: [Int]) -> BandWriter {
+pub fn BandWriter.new(band: [Int]) -> BandWriter {
   var widths = List.filled(scratch_size(band.size), u8(0)), magnitudes = List<Int>()
   _ = fill_widths(band, edit widths)
   magnitudes.reserve(band.size)
   BandWriter { search: Search.new(band.size), widths, magnitudes }
 }
 
-simd fn BandWriter.write_pass(
+pub fn BandWriter.width(self) -> Width { Width(@widths[1]) }
+
+pub simd fn BandWriter.pass(
   edit self,
   band: [Int],
-  plane: Int,
+  plane: Plane,
   edit found: Found,
   edit out: Writer,
 ) {
-  require 0 <= plane < 63
-
   @search.pass(edit found, (node, size) => {
     answer = Int(@widths[node] > plane)
     out.put(answer, size)
@@ -124,7 +91,7 @@ simd fn BandWriter.write_pass(
   }
 }
 
-type BandReader {
+pub type BandReader {
   search: Search,
 
   // These have an item for each coefficient that was found, in that order. A magnitude has its
@@ -135,40 +102,28 @@ type BandReader {
 
 data Place { leaf: u32, is_negative: Bool }
 
-// Reads as much as `bytes` has, from the bit at `position`, into coefficients that start as zeros.
-// Returns the position that it reached, which is past the end if the bytes ran out.
-pub fn read(bytes: [u8], position: Size, bands: [Band], edit coefficients: [Int]) -> Size {
-  widths = List.filled_by(bands.size, i => {
-    Width(Int(low_bits.peek_at(bytes, position + i * width_bits) % (1 << width_bits)))
-  })
-
-  var readers = bands.map(band => BandReader { search: Search.new(band.size) })
-  var found = Found.new(coefficients.size), next = position + bands.size * width_bits
-  for pass in schedule(bands, widths) {
-    if next > bytes.size * 8 { break }
-    next = readers[pass.band].read_pass(bytes, next, pass.plane, edit found)
-  }
-
-  for b, reader in readers {
-    offset = bands[b].start - reader.search.first_leaf()
-    for i, place in reader.places {
-      sign = 1 - 2 * Int(place.is_negative)
-      coefficients[offset + place.leaf] = sign * reader.magnitudes[i]
-    }
-  }
-
-  next
+pub fn BandReader.new(band_size: Size) -> BandReader {
+  BandReader { search: Search.new(band_size) }
 }
 
-simd fn BandReader.read_pass(
+// Writes what's known of the coefficients into a band of zeros.
+pub fn BandReader.fill(self, edit band: [Int]) {
+  first_leaf = @search.first_leaf()
+  for i, place in @places {
+    sign = 1 - 2 * Int(place.is_negative)
+    band[place.leaf - first_leaf] = sign * @magnitudes[i]
+  }
+}
+
+// Reads as much of a pass as `bytes` has, from the bit at `position`. Returns the position after
+// it, which is past the end if the bytes ran out.
+pub simd fn BandReader.pass(
   edit self,
   bytes: [u8],
   position: Size,
-  plane: Int,
+  plane: Plane,
   edit found: Found,
 ) -> Size {
-  require 0 <= plane < 63
-
   // Answers from past the end are made up, but do no harm, as a coefficient counts only once its
   // sign has been read.
   var next: Int = position
