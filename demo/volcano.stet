@@ -47,3 +47,17 @@ fn recorded(seed: Int, motion: fn(F64) -> F64) -> List<i32> {
     i32(counts.round().to_int() else panic("made-up motion is finite"))
   })
 }
+
+// How far a trace's motion stands above its errors, in decibels. It's infinite for an exact one.
+pub fn fidelity(original: [i32], trace: [i32]) -> F64 {
+  require original.size == trace.size
+
+  mean = original.sum(sample => F64(sample)) / F64(original.size)
+  var motion = 0.0, errors = 0.0
+  for i, sample in original {
+    motion += (F64(sample) - mean).powi(2)
+    errors += (F64(sample) - F64(trace[i])).powi(2)
+  }
+
+  10.0 * (motion / errors).log10()
+}
