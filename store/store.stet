@@ -1,0 +1,165 @@
+// Holds windows' streams in a fixed amount of memory, and chooses which to evict when it's full.
+import sorted { SortedSet }
+import ../window_id { WindowId }
+import ./pages { Capacity, Pages, Run }
+
+pub type Marking = event | unmarked
+
+pub data Admission { is_held: Bool, evicted: List<WindowId> }
+
+pub type Store { pages: Pages, unmarked: Tier, events: Tier }
+  claim every pub method { @size() == (old self).size() }
+  claim every pub method except [release] { spares_events(old self, self) }
+
+// No event was lost while an unmarked window remains.
+pub spec fn spares_events(before: Store, after: Store) -> Bool {
+  every id: WindowId {
+    if before.marking(id) == :event and after.marking(id) is none {
+      every other: WindowId { after.marking(other) != :unmarked }
+    }
+  }
+}
+
+pub fn Store.new(capacity: Capacity) -> Store {
+  claim result.size() <= capacity
+
+  Store { pages: Pages.new(capacity), unmarked: Tier {}, events: Tier {} }
+}
+
+// How many bytes there are, in use or not.
+pub fn Store.size(self) -> Size { @pages.size() }
+
+pub fn Store.free_bytes(self) -> Size { @pages.free * pages.page_size }
+
+// Returns none if the window isn't held.
+pub fn Store.marking(self, id: WindowId) -> Marking? {
+  if @events.windows.has(id) { return :event }
+  if @unmarked.windows.has(id) { :unmarked } else { none }
+}
+
+// Evicts windows until a new one fits. If it never would, it evicts none.
+pub fn Store.hold(
+  edit self,
+  id: WindowId,
+  stream: [u8],
+  peak: Size,
+  marking: Marking,
+) -> Admission {
+  require @marking(id) is none
+  claim @marking(id) == if result.is_held { some(marking) } else { none }
+  claim if not result.is_held { result.evicted.is_empty() and identical(self, old self) }
+
+  // An event is only turned away if it's larger than the whole store.
+  claim if marking == :event { result.is_held == (stream.size.round_up(64) <= @size()) }
+
+  // A window that isn't an event never costs one its place.
+  claim if marking == :unmarked { identical(@events, old @events) }
+
+  // No window goes without being reported.
+  claim every other: WindowId {
+    other == id or result.evicted.has(other) or @marking(other) == (old self).marking(other)
+  }
+
+  needed = pages.pages_for(stream.size)
+  protected = if marking == :event { 0 } else { @events.page_count }
+  if needed > @size() / pages.page_size - protected {
+    return Admission { is_held: false, evicted: [] }
+  }
+
+  var evicted = List<WindowId>()
+  @unmarked.make_room(needed, edit @pages, edit evicted)
+  if marking == :event { @events.make_room(needed, edit @pages, edit evicted) }
+
+  edit tier = if marking == :event { @events } else { @unmarked }
+  tier.add(id, Held { run: @pages.put(stream), loudness: peak.bit_width() })
+  Admission { is_held: true, evicted }
+}
+
+// Returns false if the window isn't held.
+pub fn Store.mark(edit self, id: WindowId, marking: Marking) -> Bool {
+  claim result == ((old self).marking(id) is not none)
+  claim @marking(id) == if result { some(marking) } else { none }
+  claim every other: WindowId { other == id or @marking(other) == (old self).marking(other) }
+
+  held = @events.remove(id) else @unmarked.remove(id) else return false
+  edit tier = if marking == :event { @events } else { @unmarked }
+  tier.add(id, held)
+  true
+}
+
+// Frees a window's room, even if it's an event. Returns false if it isn't held.
+pub fn Store.release(edit self, id: WindowId) -> Bool {
+  claim every other: WindowId { other == id or @marking(other) == (old self).marking(other) }
+
+  held = @events.remove(id) else @unmarked.remove(id) else return false
+  @pages.release(held.run)
+  true
+}
+
+pub fn Store.stream_size(self, id: WindowId) -> Size? { @find(id)?.size }
+
+// Returns part of the stream of a window that's held.
+pub fn Store.read(self, id: WindowId, from: Size, to: Size) -> List<u8> {
+  claim result.size == to - from
+
+  @pages.read(@find(id) else panic("only a window that's held is read"), from, to)
+}
+
+fn Store.find(self, id: WindowId) -> Run? {
+  @events.windows.get(id)?.run else @unmarked.windows.get(id)?.run
+}
+
+// Loudness is the bit width of the peak. It's that coarse so that minutes of the same background
+// noise tie, and go by age, which leaves observers the recent ones.
+data Held { run: Run, loudness: Int }
+
+// The windows that have one marking.
+type Tier {
+  windows: Map<WindowId, Held> = Map(),
+  eviction_order: SortedSet<Rank> = SortedSet.new(),
+  page_count: Size = 0,
+}
+
+data Rank { loudness: Int, minute: u32, sensor: u32 }
+
+Rank is Ordered
+
+fn rank(id: WindowId, held: Held) -> Rank {
+  Rank { loudness: held.loudness, minute: id.minute, sensor: id.sensor }
+}
+
+fn Tier.add(edit self, id: WindowId, held: Held) {
+  @windows[id] = held
+  _ = @eviction_order.add(rank(id, held))
+  @page_count += pages.pages_for(held.run.size)
+}
+
+fn Tier.remove(edit self, id: WindowId) -> Held? {
+  held = try @windows.swap_remove(id)
+  _ = @eviction_order.remove(rank(id, held))
+  @page_count -= pages.pages_for(held.run.size)
+  held
+}
+
+// Evicts the quietest windows until enough pages are free, or none is left.
+fn Tier.make_room(edit self, needed: Size, edit memory: Pages, edit evicted: List<WindowId>) {
+  claim memory.free >= needed or @windows.is_empty()
+  claim if old memory.free >= needed { identical(self, old self) }
+  claim every id: WindowId {
+    if (old evicted).has(id) { evicted.has(id) }
+  }
+
+  claim every id: WindowId {
+    evicted.has(id) or @windows.has(id) == (old @windows).has(id)
+  }
+
+  while memory.free < needed and not @windows.is_empty() {
+    decreases @windows.size
+
+    first = @eviction_order.first() else panic("every window has a rank")
+    id = WindowId { sensor: first.sensor, minute: first.minute }
+    held = @remove(id) else panic("every rank has a window")
+    memory.release(held.run)
+    evicted.push(id)
+  }
+}
