@@ -1,0 +1,156 @@
+// The packets that cross the radio link. Each stands alone, so any may be lost, repeated or late.
+//
+//   1 byte    its kind
+//   varint    the sensor
+//   varint    the minute
+//   …         for a piece, a varint offset into the window's stream, and the bytes from there on
+//             for a request, a pair of varints for each span: the bytes skipped, and those wanted
+//   4 bytes   the CRC-32C of all that, in little-endian order
+import crc
+import cursor
+import leb128
+import ../codec/stream
+import ../store/store { Marking }
+import ../window_id { WindowId }
+
+// This much room is enough for any order, a request for one span, or a piece with a byte in it.
+pub const min_room = 23
+
+const checksum_size = 4
+
+pub type Offset = Int where 0 <= it <= stream.max_size
+
+// The bytes of a stream from one offset up to another.
+pub data Span { from: Offset, to: Offset } where from < to
+
+pub data Message { id: WindowId, body: Body }
+
+// The station sends the first two, and the post sends the rest. A request's spans are in order.
+pub type Body = piece(Offset, List<u8>) | not_held | request(List<Span>) | mark(Marking) | release
+
+// Why one end of the link ignored a packet. A conflict is a piece that contradicts an earlier one.
+pub type Rejected = damaged | wrong_direction | conflict(WindowId)
+
+pub Rejected is Shown {
+  fn text(self) -> Text {
+    match self {
+      :damaged => "the packet is damaged"
+      :wrong_direction => "the packet is meant for the other end of the link"
+      :conflict(id) => "the packet contradicts what has already arrived for {id}"
+    }
+  }
+}
+
+// The size of a packet with nothing in its body.
+pub fn frame_size(id: WindowId) -> Size {
+  1 + varint_size(id.sensor) + varint_size(id.minute) + checksum_size
+}
+
+// The size of a piece's packet, apart from the stream's own bytes.
+pub fn piece_overhead(id: WindowId, offset: Offset) -> Size { frame_size(id) + varint_size(offset) }
+
+// How many of a request's spans fit in a packet of this size.
+pub fn spans_that_fit(id: WindowId, spans: [Span], room: Size) -> Size {
+  var size = frame_size(id), end = 0
+  for count, span in spans {
+    size += varint_size(span.from - end) + varint_size(span.to - span.from)
+    if size > room { return count }
+    end = span.to
+  }
+
+  spans.size
+}
+
+table varint_size(number: Size) -> Size {
+  0..=0x7f               => 1
+  0x80..=0x3fff          => 2
+  0x4000..=0x1f_ffff     => 3
+  0x20_0000..=0xfff_ffff => 4
+  else                   => 5
+}
+
+table kind_of(body: Body) -> u8 {
+  :piece(_, _)     => 1
+  :not_held        => 2
+  :request(_)      => 3
+  :mark(:event)    => 4
+  :mark(:unmarked) => 5
+  :release         => 6
+}
+
+pub fn encode(message: Message) -> List<u8> {
+  var packet: List<u8> = [kind_of(message.body)]
+  leb128.put(edit packet, message.id.sensor)
+  leb128.put(edit packet, message.id.minute)
+  match message.body {
+    :piece(offset, bytes) => {
+      leb128.put(edit packet, u64(offset))
+      packet.extend(bytes)
+    }
+    :request(spans) => {
+      var end = 0
+      for span in spans {
+        leb128.put(edit packet, u64(span.from - end))
+        leb128.put(edit packet, u64(span.to - span.from))
+        end = span.to
+      }
+    }
+    :not_held | :mark(_) | :release => {}
+  }
+
+  packet.put_le32(crc.crc32c(0, packet))
+  packet
+}
+
+pub fn decode(packet: [u8]) -> Message fails Rejected {
+  claim never panics
+
+  contents = packet.slice(0, packet.size - checksum_size) else fail :damaged
+  if packet.le32(contents.size) != crc.crc32c(0, contents) { fail :damaged }
+
+  var input = cursor.new(contents)
+  kind = input.u8() catch _ { fail :damaged }
+  sensor = u32(read_up_to(edit input, u32.max_value()))
+  minute = u32(read_up_to(edit input, u32.max_value()))
+  body: Body = match kind {
+    1 => read_piece(edit input)
+    2 => :not_held
+    3 => :request(read_spans(edit input))
+    4 => :mark(:event)
+    5 => :mark(:unmarked)
+    6 => :release
+    else => fail :damaged
+  }
+
+  if not input.is_at_end() { fail :damaged }
+  Message { id: WindowId { sensor, minute }, body }
+}
+
+fn read_up_to(edit input: cursor.Cursor, limit: Size) -> Size fails Rejected {
+  claim if succeeds {
+    result <= limit and input.remaining() < (old input).remaining()
+  }
+
+  number = input.varint_size() catch _ { fail :damaged }
+  if number > limit { fail :damaged }
+  number
+}
+
+fn read_piece(edit input: cursor.Cursor) -> Body fails Rejected {
+  offset = read_up_to(edit input, stream.max_size)
+  bytes = input.bytes(input.remaining()) catch _ { fail :damaged }
+  if bytes.is_empty() or bytes.size > stream.max_size - offset { fail :damaged }
+  :piece(offset, bytes.list())
+}
+
+fn read_spans(edit input: cursor.Cursor) -> List<Span> fails Rejected {
+  var spans = List<Span>(), end: Offset = 0
+  while not input.is_at_end() {
+    from = end + read_up_to(edit input, stream.max_size - end)
+    end = from + read_up_to(edit input, stream.max_size - from)
+    if end == from { fail :damaged }
+    spans.push(Span { from, to: end })
+  }
+
+  spans
+}

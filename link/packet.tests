@@ -1,0 +1,75 @@
+import crc
+import ../codec/stream
+import ../window_id { WindowId }
+
+const sample_id = WindowId { sensor: 3, minute: 300 }
+
+fn sealed(contents: [u8]) -> List<u8> {
+  contents.list() + crc.crc32c(0, contents).le_bytes().list()
+}
+
+test "the format, worked by hand" {
+  expect encode(Message { id: sample_id, body: :piece(200, [7, 8]) })
+    == sealed([1, 3, 0xac, 2, 0xc8, 1, 7, 8])
+  spans: List<Span> = [Span { from: 5, to: 9 }, Span { from: 20, to: 21 }]
+  expect encode(Message { id: sample_id, body: :request(spans) })
+    == sealed([3, 3, 0xac, 2, 5, 4, 11, 1])
+}
+
+test "a piece reads back, and has the predicted size" (id: WindowId, at: Offset, bytes: List<u8>) {
+  message = Message { id, body: :piece(at, bytes) }
+  expect encode(message).size == piece_overhead(id, at) + bytes.size
+  if bytes.is_empty() or at + bytes.size > stream.max_size {
+    expect decode(encode(message)) fails :damaged
+  } else {
+    expect decode(encode(message)) == message
+  }
+}
+
+test "an order or a notice reads back" (id: WindowId) {
+  for body in [Body.not_held, :mark(:event), :mark(:unmarked), :release] {
+    message = Message { id, body }
+    expect decode(encode(message)) == message and encode(message).size == frame_size(id)
+  }
+}
+
+test "a request takes as many spans as fit" (id: WindowId, edges: List<Offset>, spare: u8) {
+  var sorted = edges.sorted()
+  sorted.dedup()
+  spans = List.filled_by(sorted.size / 2, i => Span { from: sorted[2 * i], to: sorted[2 * i + 1] })
+  room = min_room + spare % 20
+  count = spans_that_fit(id, spans, room)
+  message = Message { id, body: :request(spans[..count].list()) }
+  expect encode(message).size <= room and decode(encode(message)) == message
+  if count < spans.size {
+    expect count >= 1
+    expect encode(Message { id, body: :request(spans[..count + 1].list()) }).size > room
+  }
+}
+
+test "the least room is enough for the largest numbers" {
+  id = WindowId { sensor: u32.max_value(), minute: u32.max_value() }
+  expect spans_that_fit(id, [Span { from: stream.max_size / 2, to: stream.max_size }], min_room)
+    == 1
+  expect piece_overhead(id, stream.max_size) < min_room
+}
+
+test "a packet that's cut short, or has a bit flipped, is rejected" {
+  packet = encode(Message { id: sample_id, body: :piece(200, [7, 8, 9]) })
+  for size in 0..packet.size { expect decode(packet[..size]) fails :damaged }
+  for bit in 0..packet.size * 8 {
+    var damaged = copy packet
+    damaged[bit / 8] ^= u8(1) << (bit % 8)
+    expect decode(damaged) fails :damaged
+  }
+}
+
+test "nonsense is rejected even if its checksum is right" {
+  expect decode(sealed([])) fails :damaged
+  expect decode(sealed([7, 1, 1])) fails :damaged
+  expect decode(sealed([6, 1, 1, 0])) fails :damaged
+  expect decode(sealed([6, 0x80, 0x80, 0x80, 0x80, 0x10, 1])) fails :damaged
+  expect decode(sealed([3, 1, 1, 5])) fails :damaged
+  expect decode(sealed([3, 1, 1, 5, 0])) fails :damaged
+  expect decode(sealed([3, 1, 1, 1, 0x80, 0x80, 0x80, 0x08])) fails :damaged
+}
