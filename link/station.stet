@@ -1,0 +1,111 @@
+// The hillside end of the link, which records windows and decides what the radio sends next.
+import ../codec/stream
+import ../store/pages { Capacity }
+import ../store/store { Marking, Store }
+import ../window_id { WindowId }
+import ./packet { Message, Offset }
+
+// A rough version has to have at least a stream's header, or the post could draw nothing.
+pub type RoughSize = Int where it >= stream.max_header_size
+
+pub type Station { rough_bytes: RoughSize, store: Store, live: Deque<Rough> = Deque() }
+  claim every pub method { @store.size() == (old @store).size() }
+  claim every pub method { store.spares_events(old @store, @store) }
+
+// A rough version that's waiting for the radio. It has its own copy of the stream's start, so that
+// it's sent even if the store evicts its window, or never held it.
+data Rough { id: WindowId, bytes: List<u8>, sent: Offset = 0 } where sent < bytes.size
+
+// What became of a window that was recorded.
+pub data Receipt {
+  exact_bytes: Size,  // This is the size of its rough version and all of its detail together.
+  band_count: Size,
+  is_held: Bool,  // If not, its rough version is all that the post can get.
+  evicted: List<WindowId>,
+}
+
+pub type Unrecorded = too_many_samples | already_held(WindowId)
+
+pub Unrecorded is Shown {
+  fn text(self) -> Text {
+    match self {
+      :too_many_samples => "a window can't have more than {stream.max_samples} samples"
+      :already_held(id) => "{id} has already been recorded"
+    }
+  }
+}
+
+// The store's memory is all allocated here. Each window's rough version has `rough_bytes`, or less
+// if that's enough to make it exact.
+pub fn Station.new(store_bytes: Capacity, rough_bytes: RoughSize) -> Station {
+  claim result.store.size() <= store_bytes
+
+  Station { rough_bytes, store: Store.new(store_bytes) }
+}
+
+// Queues a window's rough version, and holds its detail if the store can.
+pub fn Station.record(
+  edit self,
+  id: WindowId,
+  samples: [i32],
+  marking: Marking = :unmarked,
+) -> Receipt fails Unrecorded {
+  claim fails == (samples.size > stream.max_samples or (old self).marking(id) is not none)
+  claim if fails { identical(self, old self) }
+  claim if succeeds {
+    @live.size == old @live.size + 1 and @live[old @live.size].id == id
+  }
+
+  claim if succeeds {
+    @marking(id) == if result.is_held { some(marking) } else { none }
+  }
+
+  if samples.size > stream.max_samples { fail :too_many_samples }
+  if @marking(id) is not none { fail :already_held(id) }
+
+  encoded = stream.encode(samples)
+  @live.push_back(Rough { id, bytes: encoded.bytes.first_items(@rough_bytes).list() })
+
+  // The rough version is held too, since the detail would be useless if the link lost that.
+  admission = @store.hold(id, encoded.bytes, encoded.peak, marking)
+  Receipt {
+    exact_bytes: encoded.bytes.size,
+    band_count: encoded.band_count,
+    is_held: admission.is_held,
+    evicted: admission.evicted,
+  }
+}
+
+// Returns none if the window isn't held.
+pub fn Station.marking(self, id: WindowId) -> Marking? { @store.marking(id) }
+
+// Marks a window as an event, or takes the mark off. Returns false if it isn't held.
+pub fn Station.mark(edit self, id: WindowId, marking: Marking) -> Bool { @store.mark(id, marking) }
+
+pub fn Station.free_bytes(self) -> Size { @store.free_bytes() }
+
+// How many rough versions are waiting. If this keeps growing, they're too large for the link.
+pub fn Station.backlog(self) -> Size { @live.size }
+
+// Returns the next packet to send, of at most `room` bytes. Returns none if there's nothing to
+// send, or too little room for it.
+pub fn Station.next_packet(edit self, room: Size) -> List<u8>? {
+  tested claim if result is some(bytes) { bytes.size <= room }
+
+  packet.encode(try @next_live(room))
+}
+
+fn Station.next_live(edit self, room: Size) -> Message? {
+  edit rough = try @live.first()
+  (id, from) = (rough.id, rough.sent)
+  to = try piece_end(id, from, rough.bytes.size, room)
+  message = Message { id, body: :piece(from, rough.bytes[from..to].list()) }
+  if to < rough.bytes.size { rough.sent = to } else { @live.pop_front() }
+  message
+}
+
+// Where a piece has to end to fit in `room`, or none if not one byte would.
+fn piece_end(id: WindowId, from: Offset, to: Offset, room: Size) -> Offset? {
+  space = room - packet.piece_overhead(id, from)
+  if space > 0 { min(to, from + space) } else { none }
+}
