@@ -2,12 +2,15 @@
 import ../codec/stream { Corrupt, Trace }
 import ../window_id { WindowId }
 import ./assembly { Assembly }
-import ./packet { Rejected }
+import ./packet { Message, Rejected }
 
 pub type Post { windows: Map<WindowId, Assembly> }
 
 // What a packet told the post: a piece of a window has arrived, or the station doesn't have it.
 pub type News = piece(WindowId) | not_held(WindowId)
+
+// The most bytes that the radio can send in one packet.
+pub type Room = Int where packet.min_room <= it <= 1 << 56
 
 pub fn Post.new() -> Post { Post { windows: Map() } }
 
@@ -27,6 +30,35 @@ pub fn Post.receive(edit self, bytes: [u8]) -> News fails Rejected {
 // Decodes what has arrived of a window. Returns none if its start hasn't.
 pub fn Post.trace(self, id: WindowId) -> Trace? fails Corrupt {
   stream.decode((try @windows.get(id)).prefix())
+}
+
+// Returns a packet that asks for what's missing of a window, or none if nothing is. With `up_to`,
+// it only asks for that many bytes from the window's start, which is a better trace for less of the
+// link. If the gaps don't all fit in `room`, it asks for the earliest.
+//
+// Nothing is sent again unasked, so if a window is still rough when the link falls idle, ask again.
+pub fn Post.request(
+  self,
+  id: WindowId,
+  up_to: Size = stream.max_size,
+  room: Room = 255,
+) -> List<u8>? fails Corrupt {
+  end = min(up_to, @exact_bytes(id) else stream.max_size)
+  var gaps = if @windows.get(id) is some(window) {
+    window.gaps(end)
+  } else {
+    Assembly.new().gaps(end)
+  }
+
+  if gaps.is_empty() { return none }
+  gaps.truncate(packet.spans_that_fit(id, gaps, room))
+  packet.encode(Message { id, body: :request(gaps) })
+}
+
+// How many bytes make a window exact, with its rough version. Returns none if its start hasn't
+// come.
+pub fn Post.exact_bytes(self, id: WindowId) -> Size? fails Corrupt {
+  stream.full_size((try @windows.get(id)).prefix())
 }
 
 // Drops all that has arrived of a window. The post keeps every window until this is called.

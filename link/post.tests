@@ -39,3 +39,29 @@ test "a post ignores orders that are meant for a station" {
   expect post.receive(packet.encode(Message { id, body: :release })) fails :wrong_direction
   expect post.receive(packet.encode(Message { id, body: :not_held })) == :not_held(id)
 }
+
+fn asked(request: List<u8>?) -> List<(Int, Int)> {
+  :request(spans) = packet.decode(request else return []).body else panic("it's a request")
+  spans.map(span => (Int(span.from), Int(span.to)))
+}
+
+test "a request names only what's missing" {
+  var post = Post.new()
+  size = stream.encode(noise(1)).bytes.size
+  expect asked(post.request(id)) == [(0, stream.max_size)] and post.exact_bytes(id) is none
+
+  _ = post.receive(piece(noise(1), 0, 40))
+  _ = post.receive(piece(noise(1), 60, 70))
+  expect asked(post.request(id)) == [(40, 60), (70, size)] and post.exact_bytes(id) == size
+  expect asked(post.request(id, up_to: 80)) == [(40, 60), (70, 80)]
+  expect post.request(id, up_to: 40) is none
+
+  _ = post.receive(piece(noise(1), 40, size))
+  expect post.request(id) is none
+}
+
+test "a request for many gaps keeps to the radio's room" {
+  var post = Post.new()
+  for from in 0..100 by 2 { _ = post.receive(piece(noise(1), from, from + 1)) }
+  expect asked(post.request(id, room: 23)) == List.filled_by(8, i => (2 * i + 1, 2 * i + 2))
+}

@@ -3,12 +3,18 @@ import ../codec/stream
 import ../store/pages { Capacity }
 import ../store/store { Marking, Store }
 import ../window_id { WindowId }
-import ./packet { Message, Offset }
+import ./packet { Message, Offset, Rejected, Span }
+import ./requests { Requests }
 
 // A rough version has to have at least a stream's header, or the post could draw nothing.
 pub type RoughSize = Int where it >= stream.max_header_size
 
-pub type Station { rough_bytes: RoughSize, store: Store, live: Deque<Rough> = Deque() }
+pub type Station {
+  rough_bytes: RoughSize,
+  store: Store,
+  live: Deque<Rough> = Deque(),
+  requests: Requests = Requests.new(),
+}
   claim every pub method { @store.size() == (old @store).size() }
   claim every pub method { store.spares_events(old @store, @store) }
 
@@ -87,12 +93,39 @@ pub fn Station.free_bytes(self) -> Size { @store.free_bytes() }
 // How many rough versions are waiting. If this keeps growing, they're too large for the link.
 pub fn Station.backlog(self) -> Size { @live.size }
 
+// Takes a packet from the post.
+pub fn Station.receive(edit self, bytes: [u8]) fails Rejected {
+  claim if fails { identical(self, old self) }
+
+  message = packet.decode(bytes)
+  match message.body {
+    :request(spans) => @requests.put(message.id, spans)
+    else => fail :wrong_direction
+  }
+}
+
 // Returns the next packet to send, of at most `room` bytes. Returns none if there's nothing to
 // send, or too little room for it.
 pub fn Station.next_packet(edit self, room: Size) -> List<u8>? {
   tested claim if result is some(bytes) { bytes.size <= room }
 
-  packet.encode(try @next_live(room))
+  packet.encode(try @next_message(room))
+}
+
+fn Station.next_message(edit self, room: Size) -> Message? {
+  // While a rough version is waiting, nothing is sent but its next bytes.
+  claim if (old @live).first() is some(rough) and result is some(message) {
+    message.id == rough.id
+      and message.body is :piece(from, bytes)
+      and from == rough.sent
+      and 0 < bytes.size <= rough.bytes.size - from
+      and bytes == rough.bytes[from..from + bytes.size]
+  }
+
+  // Nor does it wait for anything but room.
+  claim if not (old @live).is_empty() and room >= packet.min_room { result is not none }
+
+  if @live.is_empty() { @next_refinement(room) } else { @next_live(room) }
 }
 
 fn Station.next_live(edit self, room: Size) -> Message? {
@@ -101,7 +134,31 @@ fn Station.next_live(edit self, room: Size) -> Message? {
   to = try piece_end(id, from, rough.bytes.size, room)
   message = Message { id, body: :piece(from, rough.bytes[from..to].list()) }
   if to < rough.bytes.size { rough.sent = to } else { @live.pop_front() }
+
+  // An observer may have asked for the window before all of its rough version had come.
+  @requests.cross_off(id, Span { from, to })
   message
+}
+
+fn Station.next_refinement(edit self, room: Size) -> Message? {
+  while @requests.first() is some((id, wanted)) {
+    size = @store.stream_size(id) else {
+      if room < packet.frame_size(id) { return none }
+      @requests.drop_first()
+      return Message { id, body: :not_held }
+    }
+
+    // A post that hasn't heard a stream's size asks for more than there is.
+    if wanted is some(span) and span.from < size {
+      to = try piece_end(id, span.from, min(span.to, size), room)
+      @requests.cross_off(id, Span { from: span.from, to })
+      return Message { id, body: :piece(span.from, @store.read(id, span.from, to)) }
+    }
+
+    @requests.drop_first()
+  }
+
+  none
 }
 
 // Where a piece has to end to fit in `room`, or none if not one byte would.

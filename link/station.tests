@@ -1,7 +1,7 @@
 import ../codec/stream
 import ../demo/volcano
 import ../window_id { WindowId }
-import ./packet { Message }
+import ./packet { Message, Span }
 
 fn at(minute: u32) -> WindowId { WindowId { sensor: 1, minute } }
 
@@ -56,4 +56,70 @@ test "a window that's too long, or already held, is refused" {
   expect station.record(at(1), [5]) fails :already_held(at(1))
   expect station.record(at(2), List.filled(stream.max_samples + 1, i32(0))) fails :too_many_samples
   expect station.backlog() == 1
+}
+
+fn Station.ask(edit self, minute: u32, spans: [(Int, Int)]) {
+  wanted = spans.map(((from, to)) => Span { from, to })
+  @receive(packet.encode(Message { id: at(minute), body: :request(wanted) }))
+}
+
+// A station that has sent the rough versions of its first minutes.
+fn station_with(minutes: u32, store_bytes: u16 = 10_000) -> Station {
+  var station = Station.new(store_bytes, 50)
+  for minute in 1..=minutes { _ = station.record(at(u32(minute)), shaking(minute)) }
+  _ = station.drain(255)
+  station
+}
+
+test "requests are answered in order, with just what they ask for" {
+  var station = station_with(2)
+  station.ask(2, [(50, 60), (70, 110)])
+  station.ask(1, [(50, 55), (9000, 9999)])
+  expect station.drain(38)
+    == [piece(2, 50, 60), piece(2, 70, 100), piece(2, 100, 110), piece(1, 50, 55)]
+}
+
+test "a new window cuts in ahead of detail that's under way" {
+  var station = station_with(1)
+  station.ask(1, [(50, 110)])
+  expect station.next_packet(38) == packet.encode(piece(1, 50, 80))
+  _ = station.record(at(2), shaking(2))
+  expect station.drain(38) == [piece(2, 0, 30), piece(2, 30, 50), piece(1, 80, 110)]
+}
+
+test "detail doesn't slip into room that's too small for a waiting rough version" {
+  var station = station_with(1)
+  station.ask(1, [(50, 110)])
+  _ = station.record(at(u32.max_value()), shaking(2))
+  expect station.next_packet(12) is none
+}
+
+test "a repeated request keeps its place, and is answered once" {
+  var station = station_with(2)
+  station.ask(1, [(50, 90)])
+  station.ask(2, [(50, 60)])
+  station.ask(1, [(60, 90)])
+  expect station.drain(255) == [piece(1, 60, 90), piece(2, 50, 60)]
+}
+
+test "a request that overtakes the rough version doesn't get that twice" {
+  var station = station_with(0)
+  _ = station.record(at(1), shaking(1))
+  station.ask(1, [(0, 80)])
+  expect station.drain(255) == [piece(1, 0, 50), piece(1, 50, 80)]
+}
+
+test "the post is told of a window that was evicted while it waited, or was never there" {
+  var station = station_with(1, 256)
+  station.ask(1, [(50, 110)])
+  station.ask(9, [(0, 110)])
+  _ = station.record(at(2), shaking(2))
+  expect station.drain(255) == [piece(2, 0, 50), not_held(1), not_held(9)]
+}
+
+fn not_held(minute: u32) -> Message { Message { id: at(minute), body: :not_held } }
+
+test "a station ignores its own packets" {
+  var station = station_with(1)
+  expect station.receive(packet.encode(each(piece(1, 0, 50), not_held(1)))) fails :wrong_direction
 }
