@@ -1,5 +1,6 @@
 // The observers' end of the link, which collects pieces and draws the best trace that they allow.
 import ../codec/stream { Corrupt, Trace }
+import ../store/store { Marking }
 import ../window_id { WindowId }
 import ./assembly { Assembly }
 import ./packet { Message, Rejected }
@@ -59,6 +60,18 @@ pub fn Post.request(
 // come.
 pub fn Post.exact_bytes(self, id: WindowId) -> Size? fails Corrupt {
   stream.full_size((try @windows.get(id)).prefix())
+}
+
+// Returns a packet that has the station mark a window as an event, or take the mark off.
+pub fn Post.mark(self, id: WindowId, marking: Marking) -> List<u8> {
+  packet.encode(Message { id, body: :mark(marking) })
+}
+
+// Returns a packet that lets the station drop a window, or none unless its trace here is exact.
+// Without this, old events would fill the store for good.
+pub fn Post.release(self, id: WindowId) -> List<u8>? fails Corrupt {
+  if @trace(id) is not some(:exact(_)) { return none }
+  packet.encode(Message { id, body: :release })
 }
 
 // Drops all that has arrived of a window. The post keeps every window until this is called.

@@ -65,3 +65,13 @@ test "a request for many gaps keeps to the radio's room" {
   for from in 0..100 by 2 { _ = post.receive(piece(noise(1), from, from + 1)) }
   expect asked(post.request(id, room: 23)) == List.filled_by(8, i => (2 * i + 1, 2 * i + 2))
 }
+
+test "a window can be marked at any time, but only released once it's exact" {
+  var post = Post.new()
+  expect packet.decode(post.mark(id, :event)) == Message { id, body: :mark(:event) }
+  expect post.release(id) is none
+  _ = post.receive(piece(noise(1), 0, 40))
+  expect post.release(id) is none
+  _ = post.receive(piece(noise(1), 40, 999))
+  expect post.release(id) == packet.encode(Message { id, body: :release })
+}

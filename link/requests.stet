@@ -22,6 +22,10 @@ pub fn Requests.drop_first(edit self) {
   if @line.pop_front() is some(id) { @wanted.swap_remove(id) }
 }
 
+pub fn Requests.cancel(edit self, id: WindowId) {
+  if @wanted.swap_remove(id) is not none { @line.retain(waiting => waiting != id) }
+}
+
 // Takes some bytes that have been sent out of what's wanted.
 pub fn Requests.cross_off(edit self, id: WindowId, sent: Span) {
   edit spans = @wanted.get(id) else return

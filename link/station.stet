@@ -16,7 +16,7 @@ pub type Station {
   requests: Requests = Requests.new(),
 }
   claim every pub method { @store.size() == (old @store).size() }
-  claim every pub method { store.spares_events(old @store, @store) }
+  claim every pub method except [receive] { store.spares_events(old @store, @store) }
 
 // A rough version that's waiting for the radio. It has its own copy of the stream's start, so that
 // it's sent even if the store evicts its window, or never held it.
@@ -96,11 +96,27 @@ pub fn Station.backlog(self) -> Size { @live.size }
 // Takes a packet from the post.
 pub fn Station.receive(edit self, bytes: [u8]) fails Rejected {
   claim if fails { identical(self, old self) }
+  claim identical(@live, old @live)
+
+  // No window leaves the store unless the post has said that it has all of it.
+  claim every id: WindowId {
+    if (old self).marking(id) is not none and @marking(id) is none {
+      packet.decode(bytes) == Message { id, body: :release }
+    }
+  }
 
   message = packet.decode(bytes)
+  id = message.id
   match message.body {
-    :request(spans) => @requests.put(message.id, spans)
-    else => fail :wrong_direction
+    :request(spans) => @requests.put(id, spans)
+
+    // An empty request is answered only if its window isn't held.
+    :mark(marking) => if not @store.mark(id, marking) { @requests.put(id, []) }
+    :release => {
+      _ = @store.release(id)
+      @requests.cancel(id)
+    }
+    :piece(_, _) | :not_held => fail :wrong_direction
   }
 }
 

@@ -1,5 +1,6 @@
 import ../codec/stream
 import ../demo/volcano
+import ../store/store { Marking }
 import ../window_id { WindowId }
 import ./packet { Message, Span }
 
@@ -122,4 +123,26 @@ fn not_held(minute: u32) -> Message { Message { id: at(minute), body: :not_held 
 test "a station ignores its own packets" {
   var station = station_with(1)
   expect station.receive(packet.encode(each(piece(1, 0, 50), not_held(1)))) fails :wrong_direction
+}
+
+test "the post can mark a window, and is told if it's too late" {
+  var station = station_with(1)
+  marking = each(Marking.all)
+  for minute in [u32(1), 9] {
+    station.receive(packet.encode(Message { id: at(minute), body: :mark(marking) }))
+  }
+
+  expect station.marking(at(1)) == marking
+  expect station.drain(255) == [not_held(9)]
+}
+
+test "a release frees an event's room, and ends its request" {
+  var station = station_with(2)
+  free_before = station.free_bytes()
+  _ = station.mark(at(1), :event)
+  station.ask(1, [(50, 110)])
+  station.ask(2, [(50, 60)])
+  station.receive(packet.encode(Message { id: at(1), body: :release }))
+  expect station.marking(at(1)) is none and station.free_bytes() > free_before
+  expect station.drain(255) == [piece(2, 50, 60)]
 }
