@@ -1,3 +1,41 @@
 // Sends rough seismic traces over a thin link at once, and their missing detail on request.
+//
+// A Station records windows on the hillside, and a Post draws them for the observers. Neither
+// touches a radio or a clock: the caller carries their packets, and says how much room the link
+// has. README.md has an example.
 
 pub module
+
+import ./codec/stream
+import ./link/packet
+import ./link/post
+import ./link/station
+import ./store/store
+import ./window_id
+import ./store/pages
+
+pub type WindowId = window_id.WindowId
+pub type Marking = store.Marking
+
+pub type Station = station.Station
+pub type Receipt = station.Receipt
+
+pub type Post = post.Post
+pub type News = post.News
+pub type Trace = stream.Trace
+
+// The ranges of a store's size, a rough version's size and a request's room, in bytes.
+pub type Capacity = pages.Capacity
+pub type RoughSize = station.RoughSize
+pub type Room = post.Room
+
+// The failures.
+pub type Unrecorded = station.Unrecorded
+pub type Rejected = packet.Rejected
+pub type Corrupt = stream.Corrupt
+
+// The most samples that a window can have.
+pub const max_samples = stream.max_samples
+
+// Given this much room, a station that has anything to send returns a packet.
+pub const min_room = packet.min_room

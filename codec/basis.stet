@@ -67,6 +67,8 @@ type Pruner { basis: Basis, widths: List<u8> }
 
 // Puts a node's values in their cheapest form, and returns how many bits that takes.
 fn Pruner.prune(edit self, node: Node, edit values: [Int], edit scratch: [Int]) -> Int {
+  decreases node.size
+
   (width, pass_bits) = planes.measure(values, edit @widths)
   @basis[node.number] = Choice { reach: width, is_split: false }
 

@@ -43,7 +43,7 @@ pub data Encoded {
 // The bytes aren't a stream that `encode` wrote, or are parts of two different ones.
 pub data Corrupt {}
 
-Corrupt is Shown {
+pub Corrupt is Shown {
   fn text(self) -> Text {
     "the window's bytes don't decode to the samples that were recorded"
   }

@@ -1,0 +1,153 @@
+// Runs both ends together, through the package's public names, over a link that misbehaves.
+import random
+import tremor { Marking, Post, Station, WindowId }
+
+const rough_bytes = 40
+
+// The link loses, damages, repeats and delays each packet with these odds, in both directions.
+type Link { rng: random.Rng, odds: F64, in_flight: List<List<u8>> = [] }
+
+fn Link.send(edit self, take packet: List<u8>) {
+  if @rng.chance(@odds) { return }
+  if @rng.chance(@odds) { packet[@rng.below(packet.size)] ^= u8(1) << @rng.below(8) }
+  if @rng.chance(@odds) { @in_flight.push(packet) }
+  @in_flight.push(packet)
+}
+
+fn Link.arrivals(edit self) -> List<List<u8>> {
+  var arrived = List<List<u8>>(), delayed = List<List<u8>>()
+  for packet in @in_flight.take() {
+    if @rng.chance(@odds) { delayed.push(packet) } else { arrived.push(packet) }
+  }
+
+  @in_flight = delayed
+  arrived
+}
+
+type World {
+  station: Station,
+  post: Post,
+  down: Link,
+  up: Link,
+  recorded: Map<WindowId, List<i32>> = Map(),
+}
+
+fn World.new(seed: Int, store_bytes: u16, odds: F64) -> World {
+  World {
+    station: Station.new(store_bytes, rough_bytes),
+    post: Post.new(),
+    down: Link { rng: random.stream(seed, 1), odds },
+    up: Link { rng: random.stream(seed, 2), odds },
+  }
+}
+
+// Records a window of noise, and checks the store's rule from outside.
+fn World.record(edit self, id: WindowId, marking: Marking, edit rng: random.Rng) {
+  loudness = 1 << rng.below(31)
+  samples = List.filled_by(rng.below(120), _ => i32(rng.between(-loudness, loudness)))
+  events = @recorded.keys().filter(each => @station.marking(each) == :event)
+  _ = @station.record(id, samples, marking)
+  @recorded[id] = samples
+  if events.any(each => @station.marking(each) is none) {
+    expect @recorded.all((each, _) => @station.marking(each) != :unmarked)
+  }
+}
+
+fn World.ask(edit self, id: WindowId, up_to: Size = 1 << 30) {
+  if @post.request(id, up_to, room: 30) is some(request) { @up.send(request) }
+}
+
+// Gives the station one turn on the link, and delivers what arrives at each end.
+fn World.turn(edit self, capacity: Size) {
+  for packet in @up.arrivals() {
+    @station.receive(packet) catch :damaged {}
+  }
+
+  var left = capacity
+  while @station.next_packet(min(left, 60)) is some(packet) {
+    expect packet.size <= min(left, 60)
+    left -= packet.size
+    @down.send(packet)
+  }
+
+  for packet in @down.arrivals() {
+    news = @post.receive(packet) catch :damaged { continue }
+    :piece(id) = news else continue
+    trace = @post.trace(id) else continue
+    expect trace.samples().size == @recorded[id].size
+    if trace is :exact(samples) { expect samples == @recorded[id] }
+  }
+}
+
+// Three sensors record for a while, as observers ask for, mark and release windows at random.
+fn World.run(edit self, seed: Int) {
+  var rng = random.new(seed)
+  for minute in 0..12 {
+    for sensor in 0..3 {
+      id = WindowId { sensor: u32(sensor), minute: u32(29_990_000 + minute) }
+      @record(id, if rng.chance(0.2) { :event } else { :unmarked }, edit rng)
+
+      picked = @recorded.key_at(rng.below(@recorded.size))
+      match rng.below(5) {
+        0 => @up.send(@post.mark(picked, if rng.chance(0.5) { :event } else { :unmarked }))
+        1 => if @post.release(picked) is some(release) { @up.send(release) }
+        2 => @ask(picked, rng.below(200))
+        else => @ask(picked)
+      }
+
+      @turn(rng.below(200))
+    }
+  }
+}
+
+test "whatever the link does, asking again makes every held window exact" (seed: u16) {
+  var world = World.new(seed, 3000, 0.15)
+  world.run(seed)
+  for _ in 0..40 {
+    for id in world.recorded.keys() {
+      if world.station.marking(id) is not none { world.ask(id) }
+    }
+
+    world.turn(10_000)
+  }
+
+  held = world.recorded.keys().filter(id => world.station.marking(id) is not none)
+  expect 3 <= held.size < world.recorded.size
+  for id in held { expect world.post.trace(id) == :exact(world.recorded[id]) }
+}
+
+test "over a sound link, every window is drawn, however small the store" (
+  seed: u16,
+  store_bytes: u8,
+) {
+  var world = World.new(seed, store_bytes, 0.0)
+  world.run(seed)
+  world.turn(10_000)
+  expect world.station.backlog() == 0
+  for id, _ in world.recorded { expect world.post.trace(id) is not none }
+}
+
+// Two stations record the same windows, and only one is asked for detail.
+test "requests never make a rough version later" (seed: u16) {
+  var rng = random.new(seed)
+  var asked = World.new(seed, 60_000, 0.0), left_alone = World.new(seed, 60_000, 0.0)
+  for minute in 0..40 {
+    id = WindowId { sensor: 1, minute: u32(minute) }
+    var twin_rng = copy rng
+    asked.record(id, :unmarked, edit rng)
+    left_alone.record(id, :unmarked, edit twin_rng)
+
+    asked.ask(WindowId { sensor: 1, minute: u32(rng.below(minute + 1)) })
+    capacity = rng.below(130)
+    asked.turn(capacity)
+    left_alone.turn(capacity)
+    expect asked.station.backlog() == left_alone.station.backlog()
+  }
+
+  // A station that isn't asked sends no detail.
+  left_alone.turn(10_000)
+  for id, _ in left_alone.recorded {
+    is_small = (left_alone.post.exact_bytes(id) else panic("it has arrived")) <= rough_bytes
+    expect (left_alone.post.trace(id) is some(:exact(_))) == is_small
+  }
+}
