@@ -10,9 +10,9 @@ import ./codec/stream
 import ./link/packet
 import ./link/post
 import ./link/station
+import ./store/pages
 import ./store/store
 import ./window_id
-import ./store/pages
 
 pub type WindowId = window_id.WindowId
 pub type Marking = store.Marking
