@@ -1,0 +1,51 @@
+// Sends the largest window, full of 32-bit noise, from end to end, and then churns a large store.
+import random
+import tremor { Post, Station, WindowId }
+
+data Failed { what: Text }
+
+fn send_largest_window() {
+  var rng = random.new(1), station = Station.new(5 << 20, 240), post = Post.new()
+  samples = List.filled_by(tremor.max_samples, _ => i32.wrap(rng.next()))
+  id = WindowId { sensor: u32.max_value(), minute: u32.max_value() }
+  receipt = station.record(id, samples, :event)
+  station.receive(post.request(id) else fail Failed { what: "nothing was requested" })
+
+  // Every other packet comes late, which leaves the post thousands of gaps.
+  var late = List<List<u8>>(), is_late = false
+  while station.next_packet(255) is some(packet) {
+    if is_late { late.push(packet) } else { _ = post.receive(packet) }
+    is_late = not is_late
+  }
+
+  if post.trace(id) is not some(:rough(_)) { fail Failed { what: "there's no rough trace" } }
+  for packet in late { _ = post.receive(packet) }
+  if post.trace(id) != :exact(samples) { fail Failed { what: "the trace isn't exact" } }
+  Console.print("{samples.size} samples took {receipt.exact_bytes} bytes")
+}
+
+// Each window takes one page, so the store has as many as it ever can.
+fn churn_store() {
+  held = 1 << 16
+  var station = Station.new(held * 64, 240), evicted = 0
+  first = WindowId { sensor: 1, minute: 0 }
+  _ = station.record(first, [0], :event)
+  for minute in 1..2 * held {
+    evicted += station.record(WindowId { sensor: 1, minute: u32(minute) }, [
+      0,
+      i32(minute),
+    ]).evicted.size
+    _ = station.next_packet(255)
+  }
+
+  if evicted != held or station.marking(first) != :event {
+    fail Failed { what: "eviction went wrong" }
+  }
+
+  Console.print("{evicted} windows were evicted")
+}
+
+fn main() {
+  send_largest_window()
+  churn_store()
+}
