@@ -78,20 +78,32 @@ table kind_of(body: Body) -> u8 {
   :release         => 6
 }
 
+fn put_varint(edit packet: List<u8>, number: u32) {
+  claim packet.size == old packet.size + varint_size(number)
+
+  leb128.put(edit packet, number)
+}
+
 pub fn encode(message: Message) -> List<u8> {
+  claim if message.body is :piece(offset, bytes) {
+    result.size == piece_overhead(message.id, offset) + bytes.size
+  }
+
+  claim if message.body is :not_held { result.size == frame_size(message.id) }
+
   var packet: List<u8> = [kind_of(message.body)]
-  leb128.put(edit packet, message.id.sensor)
-  leb128.put(edit packet, message.id.minute)
+  put_varint(edit packet, message.id.sensor)
+  put_varint(edit packet, message.id.minute)
   match message.body {
     :piece(offset, bytes) => {
-      leb128.put(edit packet, u64(offset))
+      put_varint(edit packet, u32(offset))
       packet.extend(bytes)
     }
     :request(spans) => {
       var end = 0
       for span in spans {
-        leb128.put(edit packet, u64(span.from - end))
-        leb128.put(edit packet, u64(span.to - span.from))
+        put_varint(edit packet, u32(span.from - end))
+        put_varint(edit packet, u32(span.to - span.from))
         end = span.to
       }
     }

@@ -17,6 +17,7 @@ pub type Station {
 }
   claim every pub method { @store.size() == (old @store).size() }
   claim every pub method except [receive] { store.spares_events(old @store, @store) }
+  claim every pub method except [record, next_packet] { identical(@live, old @live) }
 
 // A rough version that's waiting for the radio. It has its own copy of the stream's start, so that
 // it's sent even if the store evicts its window, or never held it.
@@ -96,7 +97,6 @@ pub fn Station.backlog(self) -> Size { @live.size }
 // Takes a packet from the post.
 pub fn Station.receive(edit self, bytes: [u8]) fails Rejected {
   claim if fails { identical(self, old self) }
-  claim identical(@live, old @live)
 
   // No window leaves the store unless the post has said that it has all of it.
   claim every id: WindowId {
@@ -123,7 +123,7 @@ pub fn Station.receive(edit self, bytes: [u8]) fails Rejected {
 // Returns the next packet to send, of at most `room` bytes. Returns none if there's nothing to
 // send, or too little room for it.
 pub fn Station.next_packet(edit self, room: Size) -> List<u8>? {
-  tested claim if result is some(bytes) { bytes.size <= room }
+  claim if result is some(bytes) { bytes.size <= room }
 
   packet.encode(try @next_message(room))
 }
@@ -138,7 +138,16 @@ fn Station.next_message(edit self, room: Size) -> Message? {
       and bytes == rough.bytes[from..from + bytes.size]
   }
 
-  // Nor does it wait for anything but room.
+  // It stays first in line until its last byte has gone, and those behind it are left alone.
+  claim if (old @live).first() is some(rough) {
+    sent = rough.sent + if result?.body is some(:piece(_, bytes)) { bytes.size } else { 0 }
+    finished = Int(sent == rough.bytes.size)
+    @live.size == old @live.size - finished
+      and (finished == 1 or @live[0] == Rough { ..rough, sent })
+      and every i in 1..old @live.size { @live[i - finished] == (old @live)[i] }
+  }
+
+  // It waits for nothing but room.
   claim if not (old @live).is_empty() and room >= packet.min_room { result is not none }
 
   if @live.is_empty() { @next_refinement(room) } else { @next_live(room) }
