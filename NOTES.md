@@ -13,3 +13,15 @@
 5. Each window is sent in the cheapest form that its tree of splits offers.
 6. The link only carries detail that was asked for, and that the post was missing.
 7. A lost, repeated, late or damaged packet never crashes either end, and never makes a wrong trace pass for an exact one.
+
+## Other rules
+- A window's loudness is its furthest sample from its mean, rounded to a power of two. Among those that tie, the earliest minute is evicted first. Events are evicted in the same order, and only for another event.
+- A new unmarked window is held even if it's quieter than those that it evicts. If only events' room would do, it isn't held, and evicts nothing.
+- A request doesn't protect its window from eviction. A mark does.
+- The store holds a window's rough bytes along with its remainder, so that a lost rough version can be sent again.
+- The store's size counts windows' bytes, in pages of 64. Its index is extra: 4 bytes a page, and an entry for each window.
+- Rough versions wait outside the store, in the order that they were recorded, and are never dropped. So that queue grows for as long as the link is slower than they are.
+- Requests are answered in the order that they came, one window at a time. A new request for a window replaces the old one, and keeps its place.
+- The station never resends unasked, and doesn't confirm a mark or a release. It answers a request or a mark with `:not_held` if the window was evicted, released, never held or not yet recorded.
+- Recording an id that's still held is refused. If an id is reused later, the post rejects pieces that contradict what it has, or reports the window as corrupt once it's complete, until it's told to forget the window. Before then, its rough trace may be a mix of the two.
+- A window may be empty, and windows needn't be the same length or come in order.
