@@ -17,6 +17,7 @@ pub type Station {
 }
   claim every pub method { @store.size() == (old @store).size() }
   claim every pub method except [receive] { store.spares_events(old @store, @store) }
+  claim every pub method except [record, mark, receive] { identical(@store, old @store) }
   claim every pub method except [record, next_packet] { identical(@live, old @live) }
 
 // A rough version that's waiting for the radio. It has its own copy of the stream's start, so that
@@ -67,6 +68,13 @@ pub fn Station.record(
     @marking(id) == if result.is_held { some(marking) } else { none }
   }
 
+  // Every other window keeps its mark, or is reported as evicted.
+  claim every other: WindowId {
+    if succeeds and other != id {
+      @marking(other) == if result.evicted.has(other) { none } else { (old self).marking(other) }
+    }
+  }
+
   if samples.size > stream.max_samples { fail :too_many_samples }
   if @marking(id) is not none { fail :already_held(id) }
 
@@ -87,7 +95,13 @@ pub fn Station.record(
 pub fn Station.marking(self, id: WindowId) -> Marking? { @store.marking(id) }
 
 // Marks a window as an event, or takes the mark off. Returns false if it isn't held.
-pub fn Station.mark(edit self, id: WindowId, marking: Marking) -> Bool { @store.mark(id, marking) }
+pub fn Station.mark(edit self, id: WindowId, marking: Marking) -> Bool {
+  claim result == ((old self).marking(id) is not none)
+  claim @marking(id) == if result { some(marking) } else { none }
+  claim every other: WindowId { other == id or @marking(other) == (old self).marking(other) }
+
+  @store.mark(id, marking)
+}
 
 pub fn Station.free_bytes(self) -> Size { @store.free_bytes() }
 
@@ -102,6 +116,29 @@ pub fn Station.receive(edit self, bytes: [u8]) fails Rejected {
   claim every id: WindowId {
     if (old self).marking(id) is not none and @marking(id) is none {
       packet.decode(bytes) == Message { id, body: :release }
+    }
+  }
+
+  // An event stays one, unless the packet unmarks or releases that very window.
+  claim every id: WindowId {
+    if (old self).marking(id) == :event and @marking(id) != :event {
+      packet.decode(bytes) returns message
+        and message.id == id
+        and message.body is :mark(:unmarked) | :release
+    }
+  }
+
+  // Every order is accepted, and changes the one window that it names.
+  claim succeeds
+    == (packet.decode(bytes) returns message and message.body is :request(_) | :mark(_) | :release)
+  claim if packet.decode(bytes) returns message {
+    every id: WindowId {
+      before = (old self).marking(id)
+      @marking(id) == match message.body {
+        :mark(marking) if id == message.id and before is not none => some(marking)
+        :release if id == message.id => none
+        else => before
+      }
     }
   }
 

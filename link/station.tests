@@ -146,3 +146,12 @@ test "a release frees an event's room, and ends its request" {
   expect station.marking(at(1)) is none and station.free_bytes() > free_before
   expect station.drain(255) == [piece(2, 50, 60)]
 }
+
+test "an event that's been requested, answered or not, still outlasts an unmarked window" {
+  var station = station_with(2, 512)
+  expect station.mark(at(1), :event)
+  station.ask(1, [(50, 110)])
+  if each(false, true) { expect station.drain(255) == [piece(1, 50, 110)] }
+  expect station.marking(at(1)) == :event
+  expect station.record(at(3), shaking(3), :event).evicted == [at(2)]
+}

@@ -8,6 +8,7 @@ pub type Marking = event | unmarked
 pub data Admission { is_held: Bool, evicted: List<WindowId> }
 
 pub type Store { pages: Pages, unmarked: Tier, events: Tier }
+  claim every id: WindowId { not (@events.windows.has(id) and @unmarked.windows.has(id)) }
   claim every pub method { @size() == (old self).size() }
   claim every pub method except [release] { spares_events(old self, self) }
 
@@ -55,9 +56,11 @@ pub fn Store.hold(
   // A window that isn't an event never costs one its place.
   claim if marking == :unmarked { identical(@events, old @events) }
 
-  // No window goes without being reported.
+  // The windows that go are just those that are reported, and the rest keep their marks.
+  claim every other in result.evicted { (old self).marking(other) is not none }
   claim every other: WindowId {
-    other == id or result.evicted.has(other) or @marking(other) == (old self).marking(other)
+    other == id
+      or @marking(other) == if result.evicted.has(other) { none } else { (old self).marking(other) }
   }
 
   needed = pages.pages_for(stream.size)
@@ -89,6 +92,7 @@ pub fn Store.mark(edit self, id: WindowId, marking: Marking) -> Bool {
 
 // Frees a window's room, even if it's an event. Returns false if it isn't held.
 pub fn Store.release(edit self, id: WindowId) -> Bool {
+  claim result == ((old self).marking(id) is not none) and @marking(id) is none
   claim every other: WindowId { other == id or @marking(other) == (old self).marking(other) }
 
   held = @events.remove(id) else @unmarked.remove(id) else return false
@@ -146,11 +150,11 @@ fn Tier.make_room(edit self, needed: Size, edit memory: Pages, edit evicted: Lis
   claim memory.free >= needed or @windows.is_empty()
   claim if old memory.free >= needed { identical(self, old self) }
   claim every id: WindowId {
-    if (old evicted).has(id) { evicted.has(id) }
+    if @windows.has(id) { (old @windows).has(id) }
   }
 
   claim every id: WindowId {
-    evicted.has(id) or @windows.has(id) == (old @windows).has(id)
+    evicted.has(id) == ((old evicted).has(id) or ((old @windows).has(id) and not @windows.has(id)))
   }
 
   while memory.free < needed and not @windows.is_empty() {
