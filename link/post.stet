@@ -70,6 +70,12 @@ pub fn Post.mark(self, id: WindowId, marking: Marking) -> List<u8> {
 // Returns a packet that lets the station drop a window, or none unless its trace here is exact.
 // Without this, old events would fill the store for good.
 pub fn Post.release(self, id: WindowId) -> List<u8>? fails Corrupt {
+  // The station's copy is only given up for a trace that has passed its checksum.
+  claim (succeeds and result is not none) == (@trace(id) returns some(:exact(_)))
+  claim if succeeds and result is some(bytes) {
+    bytes == packet.encode(Message { id, body: :release })
+  }
+
   if @trace(id) is not some(:exact(_)) { return none }
   packet.encode(Message { id, body: :release })
 }

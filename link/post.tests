@@ -75,3 +75,17 @@ test "a window can be marked at any time, but only released once it's exact" {
   _ = post.receive(piece(noise(1), 40, 999))
   expect post.release(id) == packet.encode(Message { id, body: :release })
 }
+
+test "a corrupt window isn't released, though no byte of it is missing" {
+  var post = Post.new(), bytes = stream.encode(noise(1)).bytes
+  bytes[each(49, bytes.size - 1)] ^= 1
+  _ = post.receive(packet.encode(Message { id, body: :piece(0, bytes) }))
+  expect post.request(id) is none
+  expect post.release(id) fails Corrupt {}
+
+  // Once it's forgotten, all of it can be fetched again.
+  post.forget(id)
+  expect asked(post.request(id)) == [(0, stream.max_size)]
+  _ = post.receive(piece(noise(1), 0, 999))
+  expect post.release(id) is not none
+}
