@@ -23,6 +23,14 @@ pub type Offset = Int where 0 <= it <= stream.max_size
 // The bytes of a stream from one offset up to another.
 pub data Span { from: Offset, to: Offset } where from < to
 
+pub spec fn are_in_order(spans: [Span]) -> Bool {
+  every i in 1..spans.size { spans[i - 1].to <= spans[i].from }
+}
+
+pub spec fn covers(spans: [Span], at: Int) -> Bool {
+  any span in spans { span.from <= at < span.to }
+}
+
 pub data Message { id: WindowId, body: Body }
 
 // The station sends the first two, and the post sends the rest. A request's spans are in order.
