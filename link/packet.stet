@@ -6,6 +6,8 @@
 //   …         for a piece, a varint offset into the window's stream, and the bytes from there on
 //             for a request, a pair of varints for each span: the bytes skipped, and those wanted
 //   4 bytes   the CRC-32C of all that, in little-endian order
+part proofs/packet
+
 import crc
 import cursor
 import leb128
@@ -35,6 +37,15 @@ pub data Message { id: WindowId, body: Body }
 
 // The station sends the first two, and the post sends the rest. A request's spans are in order.
 pub type Body = piece(Offset, List<u8>) | not_held | request(List<Span>) | mark(Marking) | release
+
+// What `decode` accepts, and so all that it's worth encoding.
+pub spec fn is_well_formed(message: Message) -> Bool {
+  match message.body {
+    :piece(offset, bytes) => 0 < bytes.size <= stream.max_size - offset
+    :request(spans) => are_in_order(spans)
+    :not_held | :mark(_) | :release => true
+  }
+}
 
 // Why one end of the link ignored a packet. A conflict is a piece that contradicts an earlier one.
 pub type Rejected = damaged | wrong_direction | conflict(WindowId)
@@ -88,11 +99,17 @@ table kind_of(body: Body) -> u8 {
 
 fn put_varint(edit packet: List<u8>, number: u32) {
   claim packet.size == old packet.size + varint_size(number)
+  claim packet == old packet + leb128.encoding(number)
 
   leb128.put(edit packet, number)
 }
 
 pub fn encode(message: Message) -> List<u8> {
+  proved require if message.body is :request(spans) { are_in_order(spans) }
+
+  // The other end reads just what this one meant.
+  claim if is_well_formed(message) { decode(result) == message }
+
   claim if message.body is :piece(offset, bytes) {
     result.size == piece_overhead(message.id, offset) + bytes.size
   }
@@ -107,23 +124,43 @@ pub fn encode(message: Message) -> List<u8> {
       put_varint(edit packet, u32(offset))
       packet.extend(bytes)
     }
-    :request(spans) => {
-      var end = 0
-      for span in spans {
-        put_varint(edit packet, u32(span.from - end))
-        put_varint(edit packet, u32(span.to - span.from))
-        end = span.to
-      }
-    }
+    :request(spans) => put_spans(edit packet, spans)
     :not_held | :mark(_) | :release => {}
   }
 
+  prove packet == contents_of(message)
   packet.put_le32(crc.crc32c(0, packet))
+  prove is_packet_of(packet, message)
   packet
+}
+
+fn put_spans(edit packet: List<u8>, spans: [Span]) {
+  proved require are_in_order(spans)
+  claim packet == old packet + spans_bytes(0, spans)
+
+  var end = 0
+  for i, span in spans {
+    invariant end == if i == 0 { 0 } else { spans[i - 1].to }
+    invariant packet + spans_bytes(end, spans[i..]) == old packet + spans_bytes(0, spans)
+
+    put_varint(edit packet, u32(span.from - end))
+    put_varint(edit packet, u32(span.to - span.from))
+    end = span.to
+  }
 }
 
 pub fn decode(packet: [u8]) -> Message fails Rejected {
   claim never panics
+  claim if succeeds { is_well_formed(result) }
+
+  // A packet is only accepted if it has the checksum that it ends with.
+  claim if succeeds {
+    packet.le32(packet.size - 4) == crc.crc32c(0, packet[..packet.size - 4])
+  }
+
+  claim every message: Message {
+    if is_well_formed(message) and is_packet_of(packet, message) { succeeds and result == message }
+  }
 
   contents = packet.slice(0, packet.size - checksum_size) else fail :damaged
   if packet.le32(contents.size) != crc.crc32c(0, contents) { fail :damaged }
@@ -151,12 +188,27 @@ fn read_up_to(edit input: cursor.Cursor, limit: Size) -> Size fails Rejected {
     result <= limit and input.remaining() < (old input).remaining()
   }
 
+  claim every number: Size {
+    if number <= limit and (old input.rest).starts_with(leb128.encoding(number)) {
+      succeeds and result == number and old input.rest == leb128.encoding(number) + input.rest
+    }
+  }
+
   number = input.varint_size() catch _ { fail :damaged }
   if number > limit { fail :damaged }
   number
 }
 
 fn read_piece(edit input: cursor.Cursor) -> Body fails Rejected {
+  claim every offset: Offset {
+    every bytes: List<u8> {
+      if 0 < bytes.size <= stream.max_size - offset
+          and old input.rest == leb128.encoding(offset) + bytes {
+        succeeds and result == :piece(offset, bytes) and input.rest.is_empty()
+      }
+    }
+  }
+
   offset = read_up_to(edit input, stream.max_size)
   bytes = input.bytes(input.remaining()) catch _ { fail :damaged }
   if bytes.is_empty() or bytes.size > stream.max_size - offset { fail :damaged }
@@ -164,8 +216,20 @@ fn read_piece(edit input: cursor.Cursor) -> Body fails Rejected {
 }
 
 fn read_spans(edit input: cursor.Cursor) -> List<Span> fails Rejected {
+  claim if succeeds { are_in_order(result) and input.rest.is_empty() }
+  claim every sent: List<Span> {
+    if are_in_order(sent) and old input.rest == spans_bytes(0, sent) { succeeds and result == sent }
+  }
+
   var spans = List<Span>(), end: Offset = 0
   while not input.is_at_end() {
+    invariant are_in_order(spans) and end == (spans.last()?.to else 0)
+    invariant every sent: List<Span> {
+      if are_in_order(sent) and old input.rest == spans_bytes(0, sent) {
+        spans.is_prefix_of(sent) and input.rest == spans_bytes(end, sent[spans.size..])
+      }
+    }
+
     from = end + read_up_to(edit input, stream.max_size - end)
     end = from + read_up_to(edit input, stream.max_size - from)
     if end == from { fail :damaged }

@@ -1,0 +1,35 @@
+// The format, as the bytes that each message has to have. `encode` is proved to write them, and
+// `decode` to read them back.
+part of packet
+
+spec fn is_packet_of(packet: [u8], message: Message) -> Bool {
+  size = packet.size - 4
+  size >= 0
+    and packet[..size] == contents_of(message)
+    and packet.le32(size) == crc.crc32c_of(0, packet[..size])
+}
+
+spec fn contents_of(message: Message) -> List<u8> {
+  [kind_of(message.body)]
+    + leb128.encoding(message.id.sensor)
+    + leb128.encoding(message.id.minute)
+    + body_bytes(message.body)
+}
+
+spec fn body_bytes(body: Body) -> List<u8> {
+  match body {
+    :piece(offset, bytes) => leb128.encoding(offset) + bytes
+    :request(spans) => spans_bytes(0, spans)
+    :not_held | :mark(_) | :release => []
+  }
+}
+
+// The bytes of the spans that follow one that ended at `end`.
+spec fn spans_bytes(end: Int, spans: [Span]) -> List<u8> {
+  claim result.is_empty() == spans.is_empty()
+
+  first = spans.first() else return []
+  leb128.encoding(max(first.from - end, 0))
+    + leb128.encoding(first.to - first.from)
+    + spans_bytes(first.to, spans[1..])
+}
