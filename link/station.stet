@@ -60,8 +60,11 @@ pub fn Station.record(
 ) -> Receipt fails Unrecorded {
   claim fails == (samples.size > stream.max_samples or (old self).marking(id) is not none)
   claim if fails { identical(self, old self) }
+
+  // The start of its stream joins the back of the queue, and those ahead of it are left alone.
   claim if succeeds {
-    @live.size == old @live.size + 1 and @live[old @live.size].id == id
+    rough = Rough { id, bytes: stream.encode(samples).bytes.first_items(@rough_bytes).list() }
+    @live.items() == (old @live).items() + [rough]
   }
 
   claim if succeeds {
@@ -160,34 +163,40 @@ pub fn Station.receive(edit self, bytes: [u8]) fails Rejected {
 // Returns the next packet to send, of at most `room` bytes. Returns none if there's nothing to
 // send, or too little room for it.
 pub fn Station.next_packet(edit self, room: Size) -> List<u8>? {
-  claim if result is some(bytes) { bytes.size <= room }
+  claim if result is some(bytes) { bytes.size <= room and packet.decode(bytes) succeeds }
 
-  packet.encode(try @next_message(room))
-}
-
-fn Station.next_message(edit self, room: Size) -> Message? {
   // While a rough version is waiting, nothing is sent but its next bytes.
-  claim if (old @live).first() is some(rough) and result is some(message) {
+  claim if (old @live).first() is some(rough) and result is some(bytes) {
+    message = packet.decode(bytes)
     message.id == rough.id
-      and message.body is :piece(from, bytes)
+      and message.body is :piece(from, piece)
       and from == rough.sent
-      and 0 < bytes.size <= rough.bytes.size - from
-      and bytes == rough.bytes[from..from + bytes.size]
+      and 0 < piece.size <= rough.bytes.size - from
+      and piece == rough.bytes[from..from + piece.size]
   }
 
   // It stays first in line until its last byte has gone, and those behind it are left alone.
   claim if (old @live).first() is some(rough) {
-    sent = rough.sent + if result?.body is some(:piece(_, bytes)) { bytes.size } else { 0 }
+    sent = rough.sent
+      + if result is some(bytes) and packet.decode(bytes).body is :piece(_, piece) {
+        piece.size
+      } else {
+        0
+      }
+
     finished = Int(sent == rough.bytes.size)
     @live.size == old @live.size - finished
       and (finished == 1 or @live[0] == Rough { ..rough, sent })
       and every i in 1..old @live.size { @live[i - finished] == (old @live)[i] }
   }
 
+  claim if (old @live).is_empty() { @live.is_empty() }
+
   // It waits for nothing but room.
   claim if not (old @live).is_empty() and room >= packet.min_room { result is not none }
 
-  if @live.is_empty() { @next_refinement(room) } else { @next_live(room) }
+  message = if @live.is_empty() { @next_refinement(room) } else { @next_live(room) }
+  packet.encode(try message)
 }
 
 fn Station.next_live(edit self, room: Size) -> Message? {

@@ -155,3 +155,16 @@ test "an event that's been requested, answered or not, still outlasts an unmarke
   expect station.marking(at(1)) == :event
   expect station.record(at(3), shaking(3), :event).evicted == [at(2)]
 }
+
+test "no rough version is dropped, however long the link is down" {
+  var station = Station.new(256, 50)
+  for minute in 0..2000 {
+    _ = station.record(at(u32(minute)), shaking(minute))
+    expect station.next_packet(0) is none and station.backlog() == minute + 1
+  }
+
+  // A few of these minutes are all zeros, and take fewer than 50 bytes.
+  expect station.drain(255) == List.filled_by(2000, minute => {
+    piece(u32(minute), 0, min(50, stream.encode(shaking(minute)).bytes.size))
+  })
+}
