@@ -8,6 +8,8 @@
 // The arithmetic wraps, which lets the loops be vectorized. Nothing that's made from 32-bit samples
 // comes near to wrapping, and a forged stream gives a wrong trace instead of a panic.
 
+part proofs/lifting
+
 // A step adds the sum of an item's two neighbors, times numerator / 2^shift.
 data Step { numerator: Int, shift: Int where 1 <= it <= 10 }
 
@@ -23,6 +25,7 @@ pub fn low_size(band_size: Size) -> Size { (band_size + 1) / 2 }
 
 pub simd fn split(band: [Int], edit low: [Int], edit high: [Int]) {
   require band.size >= 2, low.size == low_size(band.size), high.size == band.size / 2
+  claim is_split_of(band, low, high)
 
   for i in 0..high.size {
     low[i] = band[2 * i]
@@ -30,6 +33,7 @@ pub simd fn split(band: [Int], edit low: [Int], edit high: [Int]) {
   }
 
   if low.size > high.size { low[high.size] = band[band.size - 1] }
+  prove low == evens(band) and high == odds(band)
 
   predict(low, edit high, first_predict, :forward)
   update(edit low, high, first_update, :forward)
@@ -40,11 +44,21 @@ pub simd fn split(band: [Int], edit low: [Int], edit high: [Int]) {
 // Undoes `split`. It works in the two halves, and so overwrites them.
 pub simd fn merge(edit low: [Int], edit high: [Int], edit band: [Int]) {
   require band.size >= 2, low.size == low_size(band.size), high.size == band.size / 2
+  claim every original: List<Int> {
+    if is_split_of(original, old low, old high) { band == original }
+  }
 
   update(edit low, high, second_update, :backward)
   predict(low, edit high, second_predict, :backward)
   update(edit low, high, first_update, :backward)
   predict(low, edit high, first_predict, :backward)
+  prove every original: List<Int> {
+    if is_split_of(original, old low, old high) {
+      low == evens(original) and high == odds(original)
+    }
+  } by {
+    steps_are_undone(original)
+  }
 
   for i in 0..high.size {
     band[2 * i] = low[i]
@@ -52,11 +66,21 @@ pub simd fn merge(edit low: [Int], edit high: [Int], edit band: [Int]) {
   }
 
   if low.size > high.size { band[band.size - 1] = low[high.size] }
+  prove every i in 0..band.size {
+    band[i] == if i % 2 == 0 { low[i / 2] } else { high[i / 2] }
+  }
+
+  prove every original: List<Int> {
+    if low == evens(original) and high == odds(original) { band == original }
+  } by {
+    prove every i in 0..band.size { band[i] == original[i] }
+  }
 }
 
 // Lifts each odd item by the even items on either side of it.
 inline fn predict(low: [Int], edit high: [Int], step: Step, direction: Direction) {
   require 1 <= high.size <= low.size <= high.size + 1
+  claim high == predicted(low, old high, step, direction)
 
   last = low.size - 1
   for i in 0..last {
@@ -71,6 +95,7 @@ inline fn predict(low: [Int], edit high: [Int], step: Step, direction: Direction
 // Lifts each even item by the odd items on either side of it.
 inline fn update(edit low: [Int], high: [Int], step: Step, direction: Direction) {
   require 1 <= high.size <= low.size <= high.size + 1
+  claim low == updated(old low, high, step, direction)
 
   end = high.size
   low[0] = lifted(low[0], high[0], high[0], step, direction)
