@@ -1,5 +1,5 @@
 // Holds windows' streams in a fixed amount of memory, and chooses which to evict when it's full.
-import sorted { SortedSet }
+import sorted { SortedMap }
 import ../window_id { WindowId }
 import ./pages { Capacity, Pages, Run }
 
@@ -19,6 +19,11 @@ pub spec fn spares_events(before: Store, after: Store) -> Bool {
       every other: WindowId { after.marking(other) != :unmarked }
     }
   }
+}
+
+// Loudness and then age, which put the windows that have one marking in the order that they go.
+spec fn Store.priority(self, id: WindowId) -> (Int, u32) {
+  (@events.windows.get(id)?.loudness else @unmarked.windows.get(id)?.loudness else 0, id.minute)
 }
 
 pub fn Store.new(capacity: Capacity) -> Store {
@@ -63,6 +68,21 @@ pub fn Store.hold(
       or @marking(other) == if result.evicted.has(other) { none } else { (old self).marking(other) }
   }
 
+  // None goes unless its room is needed, and then the quietest go first, and the oldest of those.
+  claim if stream.size <= (old self).free_bytes() { result.evicted.is_empty() }
+  claim every gone in result.evicted {
+    every kept: WindowId {
+      if kept != id and @marking(kept) == (old self).marking(gone) {
+        (old self).priority(gone) <= (old self).priority(kept)
+      }
+    }
+  }
+
+  claim if result.is_held { @priority(id).0 == peak.bit_width() }
+  claim every other: WindowId {
+    other == id or @marking(other) is none or @priority(other) == (old self).priority(other)
+  }
+
   needed = pages.pages_for(stream.size)
   protected = if marking == :event { 0 } else { @events.page_count }
   if needed > @size() / pages.page_size - protected {
@@ -83,6 +103,7 @@ pub fn Store.mark(edit self, id: WindowId, marking: Marking) -> Bool {
   claim result == ((old self).marking(id) is not none)
   claim @marking(id) == if result { some(marking) } else { none }
   claim every other: WindowId { other == id or @marking(other) == (old self).marking(other) }
+  claim every other: WindowId { @priority(other) == (old self).priority(other) }
 
   held = @events.remove(id) else @unmarked.remove(id) else return false
   edit tier = if marking == :event { @events } else { @unmarked }
@@ -120,9 +141,17 @@ data Held { run: Run, loudness: Int }
 // The windows that have one marking.
 type Tier {
   windows: Map<WindowId, Held> = Map(),
-  eviction_order: SortedSet<Rank> = SortedSet.new(),
+  eviction_order: SortedMap<Rank, ()> = SortedMap.new(),
   page_count: Size = 0,
 }
+  claim @page_count == @windows.values().sum(held => pages.pages_for(held.run.size))
+
+  // Each window has one rank, and each rank has its window.
+  claim @eviction_order.is_valid()
+  claim every id, held in @windows { @eviction_order.has(rank(id, held)) }
+  claim every entry in @eviction_order.entries() {
+    @windows.get(entry.key.id())?.loudness == entry.key.loudness
+  }
 
 data Rank { loudness: Int, minute: u32, sensor: u32 }
 
@@ -132,9 +161,13 @@ fn rank(id: WindowId, held: Held) -> Rank {
   Rank { loudness: held.loudness, minute: id.minute, sensor: id.sensor }
 }
 
+fn Rank.id(self) -> WindowId { WindowId { sensor: @sensor, minute: @minute } }
+
 fn Tier.add(edit self, id: WindowId, held: Held) {
+  proved require not @windows.has(id)
+
   @windows[id] = held
-  _ = @eviction_order.add(rank(id, held))
+  _ = @eviction_order.put(rank(id, held), ())
   @page_count += pages.pages_for(held.run.size)
 }
 
@@ -147,22 +180,29 @@ fn Tier.remove(edit self, id: WindowId) -> Held? {
 
 // Evicts the quietest windows until enough pages are free, or none is left.
 fn Tier.make_room(edit self, needed: Size, edit memory: Pages, edit evicted: List<WindowId>) {
+  claim terminates
   claim memory.free >= needed or @windows.is_empty()
-  claim if old memory.free >= needed { identical(self, old self) }
-  claim every id: WindowId {
-    if @windows.has(id) { (old @windows).has(id) }
-  }
+  claim if old memory.free >= needed { identical(self, old self) and evicted == old evicted }
+  claim every id, kept in @windows { (old @windows).get(id) == kept }
 
   claim every id: WindowId {
     evicted.has(id) == ((old evicted).has(id) or ((old @windows).has(id) and not @windows.has(id)))
   }
 
-  while memory.free < needed and not @windows.is_empty() {
-    decreases @windows.size
+  // Each window that goes is quieter than all that stay, or as quiet and older.
+  claim every gone, held in old @windows {
+    @windows.has(gone) or every id, kept in @windows { rank(gone, held) < rank(id, kept) }
+  }
 
-    first = @eviction_order.first() else panic("every window has a rank")
-    id = WindowId { sensor: first.sensor, minute: first.minute }
-    held = @remove(id) else panic("every rank has a window")
+  while memory.free < needed and @eviction_order.first() is some(first) {
+    decreases @windows.size
+    invariant every id, kept in @windows { (old @windows).get(id) == kept }
+    invariant every gone, held in old @windows {
+      @windows.has(gone) or every id, kept in @windows { rank(gone, held) < rank(id, kept) }
+    }
+
+    id = first.key.id()
+    held = @remove(id) else never
     memory.release(held.run)
     evicted.push(id)
   }
