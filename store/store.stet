@@ -9,6 +9,17 @@ pub data Admission { is_held: Bool, evicted: List<WindowId> }
 
 pub type Store { pages: Pages, unmarked: Tier, events: Tier }
   claim every id: WindowId { not (@events.windows.has(id) and @unmarked.windows.has(id)) }
+
+  // Each window has pages of its own, and every other page is free.
+  claim @events.is_in(@pages) and @unmarked.is_in(@pages)
+  claim every _, event in @events.windows {
+    every _, other in @unmarked.windows {
+      pages.are_apart(event.run, other.run) and pages.are_apart(other.run, event.run)
+    }
+  }
+  claim (@pages.free + @events.page_count + @unmarked.page_count) * pages.page_size == @pages.size()
+
+  claim every pub method { keeps_contents(old self, self) }
   claim every pub method { @size() == (old self).size() }
   claim every pub method except [release] { spares_events(old self, self) }
 
@@ -21,6 +32,20 @@ pub spec fn spares_events(before: Store, after: Store) -> Bool {
   }
 }
 
+// A window that stays has the bytes that it had.
+pub spec fn keeps_contents(before: Store, after: Store) -> Bool {
+  every id: WindowId {
+    before.contents(id) is none
+      or after.contents(id) is none
+      or before.contents(id) == after.contents(id)
+  }
+}
+
+// The stream that `hold` was given, which is what `read` reads from.
+pub spec fn Store.contents(self, id: WindowId) -> List<u8>? {
+  if @find(id) is some(run) { some(run.contents) } else { none }
+}
+
 // Loudness and then age, which put the windows that have one marking in the order that they go.
 spec fn Store.priority(self, id: WindowId) -> (Int, u32) {
   (@events.windows.get(id)?.loudness else @unmarked.windows.get(id)?.loudness else 0, id.minute)
@@ -28,6 +53,7 @@ spec fn Store.priority(self, id: WindowId) -> (Int, u32) {
 
 pub fn Store.new(capacity: Capacity) -> Store {
   claim result.size() <= capacity
+  claim every id: WindowId { result.marking(id) is none }
 
   Store { pages: Pages.new(capacity), unmarked: Tier {}, events: Tier {} }
 }
@@ -53,13 +79,17 @@ pub fn Store.hold(
 ) -> Admission {
   require @marking(id) is none
   claim @marking(id) == if result.is_held { some(marking) } else { none }
+  claim if result.is_held { @contents(id) == some(stream) }
   claim if not result.is_held { result.evicted.is_empty() and identical(self, old self) }
 
   // An event is only turned away if it's larger than the whole store.
   claim if marking == :event { result.is_held == (stream.size.round_up(64) <= @size()) }
 
-  // A window that isn't an event never costs one its place.
+  // A window that isn't an event never costs one its place, and is held if it fits beside them.
   claim if marking == :unmarked { identical(@events, old @events) }
+  claim if marking == :unmarked {
+    result.is_held == (stream.size.round_up(64) <= @size() - 64 * @events.page_count)
+  }
 
   // The windows that go are just those that are reported, and the rest keep their marks.
   claim every other in result.evicted { (old self).marking(other) is not none }
@@ -125,9 +155,10 @@ pub fn Store.stream_size(self, id: WindowId) -> Size? { @find(id)?.size }
 
 // Returns part of the stream of a window that's held.
 pub fn Store.read(self, id: WindowId, from: Size, to: Size) -> List<u8> {
-  claim result.size == to - from
+  require @stream_size(id) is some(size) and from <= to <= size
+  claim @contents(id) is some(stream) and result == stream[from..to]
 
-  @pages.read(@find(id) else panic("only a window that's held is read"), from, to)
+  @pages.read(@find(id) else never, from, to)
 }
 
 fn Store.find(self, id: WindowId) -> Run? {
@@ -145,6 +176,9 @@ type Tier {
   page_count: Size = 0,
 }
   claim @page_count == @windows.values().sum(held => pages.pages_for(held.run.size))
+  claim every a, first in @windows {
+    every b, second in @windows { a == b or pages.are_apart(first.run, second.run) }
+  }
 
   // Each window has one rank, and each rank has its window.
   claim @eviction_order.is_valid()
@@ -152,6 +186,16 @@ type Tier {
   claim every entry in @eviction_order.entries() {
     @windows.get(entry.key.id())?.loudness == entry.key.loudness
   }
+
+spec fn Tier.is_in(self, memory: Pages) -> Bool {
+  every _, held in @windows { memory.holds(held.run) }
+}
+
+spec fn Tier.is_apart_from(self, run: Run) -> Bool {
+  every _, held in @windows {
+    pages.are_apart(held.run, run) and pages.are_apart(run, held.run)
+  }
+}
 
 data Rank { loudness: Int, minute: u32, sensor: u32 }
 
@@ -164,7 +208,13 @@ fn rank(id: WindowId, held: Held) -> Rank {
 fn Rank.id(self) -> WindowId { WindowId { sensor: @sensor, minute: @minute } }
 
 fn Tier.add(edit self, id: WindowId, held: Held) {
-  proved require not @windows.has(id)
+  proved require not @windows.has(id) and @is_apart_from(held.run)
+  claim identical(@windows.get(id), some(held))
+  claim every other: WindowId {
+    other == id or identical(@windows.get(other), (old @windows).get(other))
+  }
+
+  claim @page_count == old @page_count + pages.pages_for(held.run.size)
 
   @windows[id] = held
   _ = @eviction_order.put(rank(id, held), ())
@@ -172,6 +222,19 @@ fn Tier.add(edit self, id: WindowId, held: Held) {
 }
 
 fn Tier.remove(edit self, id: WindowId) -> Held? {
+  claim identical(result, (old @windows).get(id)) and not @windows.has(id)
+  claim every other: WindowId {
+    other == id or identical(@windows.get(other), (old @windows).get(other))
+  }
+
+  claim if result is some(held) {
+    @is_apart_from(held.run)
+      and @windows.size == old @windows.size - 1
+      and @page_count == old @page_count - pages.pages_for(held.run.size)
+  } else {
+    identical(self, old self)
+  }
+
   held = try @windows.swap_remove(id)
   _ = @eviction_order.remove(rank(id, held))
   @page_count -= pages.pages_for(held.run.size)
@@ -180,10 +243,17 @@ fn Tier.remove(edit self, id: WindowId) -> Held? {
 
 // Evicts the quietest windows until enough pages are free, or none is left.
 fn Tier.make_room(edit self, needed: Size, edit memory: Pages, edit evicted: List<WindowId>) {
+  proved require @is_in(memory)
   claim terminates
+  claim @is_in(memory) and memory.size() == (old memory).size()
+  claim memory.free + @page_count == old memory.free + old @page_count
+  claim every run: Run {
+    if (old memory).holds(run) and (old self).is_apart_from(run) { memory.holds(run) }
+  }
+
   claim memory.free >= needed or @windows.is_empty()
   claim if old memory.free >= needed { identical(self, old self) and evicted == old evicted }
-  claim every id, kept in @windows { (old @windows).get(id) == kept }
+  claim every id, kept in @windows { identical((old @windows).get(id), some(kept)) }
 
   claim every id: WindowId {
     evicted.has(id) == ((old evicted).has(id) or ((old @windows).has(id) and not @windows.has(id)))
@@ -196,7 +266,13 @@ fn Tier.make_room(edit self, needed: Size, edit memory: Pages, edit evicted: Lis
 
   while memory.free < needed and @eviction_order.first() is some(first) {
     decreases @windows.size
-    invariant every id, kept in @windows { (old @windows).get(id) == kept }
+    invariant @is_in(memory) and memory.size() == (old memory).size()
+    invariant memory.free + @page_count == old memory.free + old @page_count
+    invariant every run: Run {
+      if (old memory).holds(run) and (old self).is_apart_from(run) { memory.holds(run) }
+    }
+
+    invariant every id, kept in @windows { identical((old @windows).get(id), some(kept)) }
     invariant every gone, held in old @windows {
       @windows.has(gone) or every id, kept in @windows { rank(gone, held) < rank(id, kept) }
     }
