@@ -35,6 +35,11 @@ pub spec fn covers(spans: [Span], at: Int) -> Bool {
 
 pub data Message { id: WindowId, body: Body }
 
+// Whether this is a piece that has the byte at this offset of a window.
+pub spec fn Message.carries(self, id: WindowId, at: Int) -> Bool {
+  @id == id and @body is :piece(from, bytes) and from <= at < from + bytes.size
+}
+
 // The station sends the first two, and the post sends the rest. A request's spans are in order.
 pub type Body = piece(Offset, List<u8>) | not_held | request(List<Span>) | mark(Marking) | release
 

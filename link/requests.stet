@@ -3,34 +3,86 @@ import ../window_id { WindowId }
 import ./packet { Span }
 
 pub type Requests { line: Deque<WindowId>, wanted: Map<WindowId, List<Span>> }
+  // Each window that's been asked for has one place in line.
+  claim every id: WindowId { @line.items().count_of(id) == Int(@wanted.has(id)) }
+  claim every _, spans in @wanted { packet.are_in_order(spans) }
+
+// Whether the byte at this offset of a window has been asked for, and is still to be sent.
+pub spec fn Requests.wants(self, id: WindowId, at: Int) -> Bool {
+  @wanted.get(id) is some(spans) and packet.covers(spans, at)
+}
+
+pub spec fn Requests.size(self) -> Int { @line.size }
 
 pub fn Requests.new() -> Requests { Requests { line: Deque(), wanted: Map() } }
 
 // A second request for a window keeps the first one's place and replaces its spans, since it's the
 // post's later word on what's missing. So a repeat doesn't cost the link twice.
 pub fn Requests.put(edit self, id: WindowId, take spans: List<Span>) {
+  proved require packet.are_in_order(spans)
+  claim every at: Int { @wants(id, at) == packet.covers(old spans, at) }
+  claim keeps_others(old self, self, id)
+
   if @wanted.put(id, spans) is none { @line.push_back(id) }
 }
 
 // The window whose turn it is, and the next span that's wanted of it.
 pub fn Requests.first(self) -> (WindowId, Span?)? {
+  claim (result is none) == (@size() == 0)
+  claim every id: WindowId {
+    every at: Int {
+      if result is none { not @wants(id, at) }
+    }
+  }
+
+  // No byte before that span is wanted.
+  claim if result is some((id, next)) {
+    every at: Int {
+      match next {
+        some(span) => if at < span.to { @wants(id, at) == (span.from <= at) }
+        none => not @wants(id, at)
+      }
+    }
+  }
+
   id = try @line.first()
   (id, @wanted[id].first())
 }
 
 pub fn Requests.drop_first(edit self) {
+  claim if (old self).first() is some((id, _)) {
+    @size() == (old self).size() - 1
+      and keeps_others(old self, self, id)
+      and every at: Int { not @wants(id, at) }
+  }
+
   if @line.pop_front() is some(id) { @wanted.swap_remove(id) }
 }
 
 pub fn Requests.cancel(edit self, id: WindowId) {
+  claim every at: Int { not @wants(id, at) }
+  claim keeps_others(old self, self, id)
+
   if @wanted.swap_remove(id) is not none { @line.retain(waiting => waiting != id) }
 }
 
 // Takes some bytes that have been sent out of what's wanted.
 pub fn Requests.cross_off(edit self, id: WindowId, sent: Span) {
+  claim every at: Int {
+    @wants(id, at) == ((old self).wants(id, at) and not (sent.from <= at < sent.to))
+  }
+
+  claim keeps_others(old self, self, id)
+
   edit spans = @wanted.get(id) else return
   var left = List<Span>()
-  for span in spans {
+  for i, span in spans {
+    invariant packet.are_in_order(left)
+      and every kept in left { i > 0 and kept.to <= spans[i - 1].to }
+    invariant every at: Int {
+      packet.covers(left, at) == (packet.covers(spans[..i], at) and not (sent.from <= at < sent.to))
+    }
+
     if span.from < sent.from {
       left.push(Span { from: span.from, to: min(span.to, sent.from) })
     }
@@ -41,4 +93,13 @@ pub fn Requests.cross_off(edit self, id: WindowId, sent: Span) {
   }
 
   spans = left
+}
+
+// What's wanted of every other window is as it was.
+pub spec fn keeps_others(before: Requests, after: Requests, id: WindowId) -> Bool {
+  every other: WindowId {
+    every at: Int {
+      other == id or after.wants(other, at) == before.wants(other, at)
+    }
+  }
 }

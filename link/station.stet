@@ -19,6 +19,8 @@ pub type Station {
   claim every pub method except [receive] { store.spares_events(old @store, @store) }
   claim every pub method except [record, mark, receive] { identical(@store, old @store) }
   claim every pub method except [record, next_packet] { identical(@live, old @live) }
+  claim every pub method except [receive, next_packet] { identical(@requests, old @requests) }
+  claim every pub method { store.keeps_contents(old @store, @store) }
 
 // A rough version that's waiting for the radio. It has its own copy of the stream's start, so that
 // it's sent even if the store evicts its window, or never held it.
@@ -47,6 +49,9 @@ pub Unrecorded is Shown {
 // if that's enough to make it exact.
 pub fn Station.new(store_bytes: Capacity, rough_bytes: RoughSize) -> Station {
   claim result.store.size() <= store_bytes
+  claim every id: WindowId {
+    every at: Int { not result.requests.wants(id, at) }
+  }
 
   Station { rough_bytes, store: Store.new(store_bytes) }
 }
@@ -70,6 +75,8 @@ pub fn Station.record(
   claim if succeeds {
     @marking(id) == if result.is_held { some(marking) } else { none }
   }
+
+  claim if succeeds and result.is_held { @store.contents(id) == some(stream.encode(samples).bytes) }
 
   // Every other window keeps its mark, or is reported as evicted.
   claim every other: WindowId {
@@ -145,6 +152,18 @@ pub fn Station.receive(edit self, bytes: [u8]) fails Rejected {
     }
   }
 
+  // Detail is only owed once it's been asked for, and a request replaces the last for its window.
+  claim if packet.decode(bytes) returns message {
+    requests.keeps_others(old @requests, @requests, message.id) and every at: Int {
+      @requests.wants(message.id, at) == match message.body {
+        :request(spans) => packet.covers(spans, at)
+        :release => false
+        :mark(_) if @marking(message.id) is none => false
+        else => (old @requests).wants(message.id, at)
+      }
+    }
+  }
+
   message = packet.decode(bytes)
   id = message.id
   match message.body {
@@ -195,8 +214,39 @@ pub fn Station.next_packet(edit self, room: Size) -> List<u8>? {
   // It waits for nothing but room.
   claim if not (old @live).is_empty() and room >= packet.min_room { result is not none }
 
+  // Otherwise a piece has only bytes that were asked for, as the store was given them.
+  claim if (old @live).is_empty() and result is some(bytes) {
+    (old self).is_owed(packet.decode(bytes))
+  }
+
+  // A byte that was asked for stays owed until it's sent, as long as the store has it.
+  claim every id: WindowId {
+    every at: Int {
+      is_sent = result is some(bytes) and packet.decode(bytes).carries(id, at)
+      is_owed = (old @requests).wants(id, at) and not is_sent
+      if @requests.wants(id, at) {
+        is_owed
+      } else {
+        not is_owed or at >= (@store.stream_size(id) else 0)
+      }
+    }
+  }
+
+  // Given room, the station only falls silent when it owes nothing.
+  claim if result is none and room >= packet.min_room { @requests.first() is none }
+
   message = if @live.is_empty() { @next_refinement(room) } else { @next_live(room) }
   packet.encode(try message)
+}
+
+spec fn Station.is_owed(self, message: Message) -> Bool {
+  match message.body {
+    :piece(from, piece) => @store.contents(message.id) is some(whole)
+      and appears_at(whole, piece, from)
+      and every at in from..from + piece.size { @requests.wants(message.id, at) }
+    :not_held => @marking(message.id) is none
+    :request(_) | :mark(_) | :release => false
+  }
 }
 
 fn Station.next_live(edit self, room: Size) -> Message? {
@@ -213,6 +263,18 @@ fn Station.next_live(edit self, room: Size) -> Message? {
 
 fn Station.next_refinement(edit self, room: Size) -> Message? {
   while @requests.first() is some((id, wanted)) {
+    decreases @requests.size()
+    invariant every other: WindowId {
+      every at: Int {
+        is_owed = (old @requests).wants(other, at)
+        if @requests.wants(other, at) {
+          is_owed
+        } else {
+          not is_owed or at >= (@store.stream_size(other) else 0)
+        }
+      }
+    }
+
     size = @store.stream_size(id) else {
       if room < packet.frame_size(id) { return none }
       @requests.drop_first()
