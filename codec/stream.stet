@@ -116,7 +116,11 @@ fn read_header(prefix: [u8]) -> Header? fails Corrupt {
 }
 
 // The size of the stream that starts with this prefix, or none if too little of it is there to say.
-pub fn full_size(prefix: [u8]) -> Size? fails Corrupt { read_header(prefix)?.stream_size }
+pub fn full_size(prefix: [u8]) -> Size? fails Corrupt {
+  claim if succeeds and result is some(size) { prefix.size <= size <= max_size }
+
+  read_header(prefix)?.stream_size
+}
 
 // Returns none if the prefix is too short to say how many samples there are.
 pub fn decode(prefix: [u8]) -> Trace? fails Corrupt {

@@ -113,6 +113,7 @@ pub fn Assembly.prefix(self) -> [u8] {
 // The spans that are missing before `end`, in order.
 pub fn Assembly.gaps(self, end: Offset) -> List<Span> {
   claim packet.are_in_order(result)
+  claim every gap in result { gap.to <= end and not @has(gap.from) }
   claim every at: Int {
     packet.covers(result, at) == (0 <= at < end and not @has(at))
   }

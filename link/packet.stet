@@ -75,8 +75,19 @@ pub fn piece_overhead(id: WindowId, offset: Offset) -> Size { frame_size(id) + v
 
 // How many of a request's spans fit in a packet of this size.
 pub fn spans_that_fit(id: WindowId, spans: [Span], room: Size) -> Size {
+  proved require are_in_order(spans)
+  claim result <= spans.size
+  claim if room >= min_room and not spans.is_empty() { result > 0 }
+  claim result == 0 or frame_size(id) + spans_bytes(0, spans[..result]).size <= room
+
   var size = frame_size(id), end = 0
   for count, span in spans {
+    invariant end == if count == 0 { 0 } else { spans[count - 1].to }
+    invariant size == frame_size(id) + spans_bytes(0, spans[..count]).size
+    invariant count == 0 or size <= room
+
+    proof one_more_span(0, spans[..count], span)
+    prove spans[..count + 1] == spans[..count] + [span]
     size += varint_size(span.from - end) + varint_size(span.to - span.from)
     if size > room { return count }
     end = span.to
@@ -117,6 +128,10 @@ pub fn encode(message: Message) -> List<u8> {
 
   claim if message.body is :piece(offset, bytes) {
     result.size == piece_overhead(message.id, offset) + bytes.size
+  }
+
+  claim if message.body is :request(spans) {
+    result.size == frame_size(message.id) + spans_bytes(0, spans).size
   }
 
   claim if message.body is :not_held { result.size == frame_size(message.id) }

@@ -13,9 +13,48 @@ pub type News = piece(WindowId) | not_held(WindowId)
 // The most bytes that the radio can send in one packet.
 pub type Room = Int where packet.min_room <= it <= 1 << 56
 
-pub fn Post.new() -> Post { Post { windows: Map() } }
+// Whether the byte at this offset of a window has arrived.
+pub spec fn Post.has(self, id: WindowId, at: Int) -> Bool {
+  @windows.get(id) is some(window) and window.has(at)
+}
+
+// Whether all that has arrived of a window is from this stream.
+pub spec fn Post.agrees_with(self, id: WindowId, whole: [u8]) -> Bool {
+  if @windows.get(id) is some(window) { window.is_part_of(whole) }
+}
+
+pub fn Post.new() -> Post {
+  claim every id: WindowId { not result.windows.has(id) }
+
+  Post { windows: Map() }
+}
 
 pub fn Post.receive(edit self, bytes: [u8]) -> News fails Rejected {
+  claim never panics
+
+  // It gains the bytes of a piece that it accepts, and never loses any.
+  claim every id: WindowId {
+    every at: Int {
+      @has(id, at)
+        == ((old self).has(id, at) or (succeeds and packet.decode(bytes).carries(id, at)))
+    }
+  }
+
+  // A packet changes no window but its own.
+  claim every id: WindowId {
+    (succeeds and packet.decode(bytes).id == id)
+      or identical(@windows.get(id), (old @windows).get(id))
+  }
+
+  // The pieces of one stream are accepted in any order, however often they come.
+  claim if packet.decode(bytes) returns message and message.body is :piece(from, piece) {
+    every whole: List<u8> {
+      if (old self).agrees_with(message.id, whole) and appears_at(whole, piece, from) {
+        succeeds and result == :piece(message.id) and @agrees_with(message.id, whole)
+      }
+    }
+  }
+
   message = packet.decode(bytes)
   id = message.id
   match message.body {
@@ -30,6 +69,15 @@ pub fn Post.receive(edit self, bytes: [u8]) -> News fails Rejected {
 
 // Decodes what has arrived of a window. Returns none if its start hasn't.
 pub fn Post.trace(self, id: WindowId) -> Trace? fails Corrupt {
+  // Once every byte of a stream has come, that very stream is what's decoded.
+  claim every whole: List<u8> {
+    if not whole.is_empty()
+        and @agrees_with(id, whole)
+        and (every at in 0..whole.size { @has(id, at) }) {
+      if stream.decode(whole) returns trace { succeeds and result == trace }
+    }
+  }
+
   stream.decode((try @windows.get(id)).prefix())
 }
 
@@ -44,6 +92,25 @@ pub fn Post.request(
   up_to: Size = stream.max_size,
   room: Room = 255,
 ) -> List<u8>? fails Corrupt {
+  claim if succeeds {
+    end = min(up_to, @exact_bytes(id) else stream.max_size)
+    (result is none) == every at in 0..end { @has(id, at) }
+  }
+
+  // It asks for nothing that has arrived, and leaves out no gap before the last that it asks for.
+  claim if succeeds and result is some(bytes) {
+    message = packet.decode(bytes)
+    message.id == id
+      and message.body is :request(spans)
+      and spans.last() is some(last)
+      and last.to <= up_to
+      and every at: Int {
+        packet.covers(spans, at) == (0 <= at < last.to and not @has(id, at))
+      }
+  }
+
+  claim if succeeds and result is some(bytes) { bytes.size <= room }
+
   end = min(up_to, @exact_bytes(id) else stream.max_size)
   var gaps = if @windows.get(id) is some(window) {
     window.gaps(end)
@@ -52,7 +119,11 @@ pub fn Post.request(
   }
 
   if gaps.is_empty() { return none }
-  gaps.truncate(packet.spans_that_fit(id, gaps, room))
+  prove not @has(id, gaps[0].from)
+
+  count = packet.spans_that_fit(id, gaps, room)
+  proof packet.first_spans_cover(gaps, count)
+  gaps.truncate(count)
   packet.encode(Message { id, body: :request(gaps) })
 }
 
@@ -64,6 +135,8 @@ pub fn Post.exact_bytes(self, id: WindowId) -> Size? fails Corrupt {
 
 // Returns a packet that has the station mark a window as an event, or take the mark off.
 pub fn Post.mark(self, id: WindowId, marking: Marking) -> List<u8> {
+  claim packet.decode(result) == Message { id, body: :mark(marking) }
+
   packet.encode(Message { id, body: :mark(marking) })
 }
 
@@ -73,7 +146,7 @@ pub fn Post.release(self, id: WindowId) -> List<u8>? fails Corrupt {
   // The station's copy is only given up for a trace that has passed its checksum.
   claim (succeeds and result is not none) == (@trace(id) returns some(:exact(_)))
   claim if succeeds and result is some(bytes) {
-    bytes == packet.encode(Message { id, body: :release })
+    packet.decode(bytes) == Message { id, body: :release }
   }
 
   if @trace(id) is not some(:exact(_)) { return none }

@@ -33,3 +33,21 @@ spec fn spans_bytes(end: Int, spans: [Span]) -> List<u8> {
     + leb128.encoding(first.to - first.from)
     + spans_bytes(first.to, spans[1..])
 }
+
+proof fn one_more_span(end: Int, spans: [Span], next: Span) {
+  claim spans_bytes(end, spans + [next])
+    == spans_bytes(end, spans) + spans_bytes(spans.last()?.to else end, [next])
+
+  if spans.first() is some(first) { one_more_span(first.to, spans[1..], next) }
+}
+
+pub proof fn first_spans_cover(spans: [Span], count: Int) {
+  require are_in_order(spans), 0 < count <= spans.size
+  claim every at: Int {
+    covers(spans[..count], at) == (covers(spans, at) and at < spans[count - 1].to)
+  }
+
+  prove every i in count..spans.size { spans[count - 1].to <= spans[i].from }
+  prove every back in 0..count { spans[count - 1 - back].to <= spans[count - 1].to }
+  prove every i in 0..count { spans[i].to <= spans[count - 1].to }
+}
