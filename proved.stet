@@ -1,6 +1,12 @@
 // Laws about several calls, each as a function that makes them. This file is only here for its
 // proofs, and the package's users can't import it.
 import ./codec/lifting
+import ./codec/stream
+import ./link/packet
+import ./link/post { Post }
+import ./link/station { Station }
+import ./store/store { Marking }
+import ./window_id { WindowId }
 
 // A merge undoes a split, whatever numbers the band has, and whatever was in the buffers.
 pub fn split_then_merge(band: [Int], edit low: [Int], edit high: [Int], edit merged: [Int]) {
@@ -10,4 +16,63 @@ pub fn split_then_merge(band: [Int], edit low: [Int], edit high: [Int], edit mer
 
   lifting.split(band, edit low, edit high)
   lifting.merge(edit low, edit high, edit merged)
+}
+
+// A packet that's been sent may reach the post at any later time, as often as it likes, or never.
+// The station may hear any bytes at all.
+pub type Happening =
+  | record(WindowId, List<i32>, Marking)
+  | mark(WindowId, Marking)
+  | station_hears(List<u8>)
+  | station_sends(Size)
+  | post_hears(Size)
+  | forget(WindowId)
+
+// Records a window, and then lets anything happen but a second recording under its id. The post
+// never has a wrong byte of it, and once it has them all, it decodes just what was encoded.
+pub fn follow_window(
+  edit station: Station,
+  edit post: Post,
+  id: WindowId,
+  samples: [i32],
+  marking: Marking,
+  happenings: [Happening],
+) {
+  require samples.size <= stream.max_samples
+  spec whole = stream.encode(samples).bytes
+
+  // Neither end has anything else under this id.
+  proved require station.marking(id) is none
+    and station.agrees_with(id, whole)
+    and post.agrees_with(id, whole)
+  claim succeeds and post.agrees_with(id, whole)
+  claim if every at in 0..whole.size { post.has(id, at) } {
+    if stream.decode(whole) returns trace { post.trace(id) == trace }
+  }
+
+  _ = station.record(id, samples, marking)
+  var sent = List<List<u8>>()
+  for happening in happenings {
+    invariant station.agrees_with(id, whole) and post.agrees_with(id, whole)
+    invariant every bytes in sent {
+      if packet.decode(bytes) returns message
+          and message.id == id
+          and message.body is :piece(from, piece) {
+        appears_at(whole, piece, from)
+      }
+    }
+
+    match happening {
+      :record(other, others, its_marking) => if other != id {
+        _ = station.record(other, others, its_marking) catch _ { continue }
+      }
+      :mark(any_id, new_marking) => _ = station.mark(any_id, new_marking)
+      :station_hears(bytes) => station.receive(bytes) catch _ {}
+      :station_sends(room) => if station.next_packet(room) is some(bytes) { sent.push(bytes) }
+      :post_hears(index) => if sent.get(index) is some(bytes) {
+        _ = post.receive(bytes) catch _ { continue }
+      }
+      :forget(any_id) => post.forget(any_id)
+    }
+  }
 }

@@ -51,6 +51,7 @@ pub Corrupt is Shown {
 
 pub fn encode(samples: [i32]) -> Encoded {
   require samples.size <= max_samples
+  claim not result.bytes.is_empty()
 
   (mean, peak) = mean_and_peak(samples)
   var window = samples.map(sample => Int(sample) - mean), bits = Writer.new(), band_count = 0

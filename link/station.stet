@@ -21,6 +21,19 @@ pub type Station {
   claim every pub method except [record, next_packet] { identical(@live, old @live) }
   claim every pub method except [receive, next_packet] { identical(@requests, old @requests) }
   claim every pub method { store.keeps_contents(old @store, @store) }
+  claim every pub method except [record] {
+    every id: WindowId {
+      every whole: List<u8> {
+        if (old self).agrees_with(id, whole) { @agrees_with(id, whole) }
+      }
+    }
+  }
+
+// Whether all that the station could send of a window is from this stream.
+pub spec fn Station.agrees_with(self, id: WindowId, whole: [u8]) -> Bool {
+  (@store.contents(id) is none or @store.contents(id) == some(whole))
+    and every rough in @live.items() { rough.id != id or rough.bytes.is_prefix_of(whole) }
+}
 
 // A rough version that's waiting for the radio. It has its own copy of the stream's start, so that
 // it's sent even if the store evicts its window, or never held it.
@@ -49,6 +62,7 @@ pub Unrecorded is Shown {
 // if that's enough to make it exact.
 pub fn Station.new(store_bytes: Capacity, rough_bytes: RoughSize) -> Station {
   claim result.store.size() <= store_bytes
+  claim result.backlog() == 0 and every id: WindowId { result.marking(id) is none }
   claim every id: WindowId {
     every at: Int { not result.requests.wants(id, at) }
   }
@@ -77,6 +91,15 @@ pub fn Station.record(
   }
 
   claim if succeeds and result.is_held { @store.contents(id) == some(stream.encode(samples).bytes) }
+
+  claim every other: WindowId {
+    every whole: List<u8> {
+      if (old self).agrees_with(other, whole)
+          and (other != id or (succeeds and whole == stream.encode(samples).bytes)) {
+        @agrees_with(other, whole)
+      }
+    }
+  }
 
   // Every other window keeps its mark, or is reported as evicted.
   claim every other: WindowId {
@@ -228,6 +251,15 @@ pub fn Station.next_packet(edit self, room: Size) -> List<u8>? {
         is_owed
       } else {
         not is_owed or at >= (@store.stream_size(id) else 0)
+      }
+    }
+  }
+
+  claim if result is some(bytes) {
+    message = packet.decode(bytes)
+    every whole: List<u8> {
+      if (old self).agrees_with(message.id, whole) and message.body is :piece(from, piece) {
+        appears_at(whole, piece, from)
       }
     }
   }
