@@ -2,6 +2,7 @@
 // bands.stet has the format whose bits are counted here.
 import ./lifting
 import ./planes { Width }
+import ./search { BandSize }
 
 // At 100 samples a second, the narrowest band is 0.2 Hz wide, which parts a tremor's overtones.
 const max_splits = 8
@@ -9,12 +10,13 @@ const max_splits = 8
 // A node of the tree, which covers a run of the window's coefficients.
 pub data Node {
   start: Size,
-  size: Size,
-  number: Size = 1,  // The root is 1, and the halves of n are 2n and 2n + 1.
+  size: BandSize,
+  // The root is 1, and the halves of n are 2n and 2n + 1.
+  number: Int where 1 <= it < 2 << max_splits = 1,
 
   // How much more an error here harms the trace than the same error in a sample would.
   weight: Int = 0,
-}
+} where start + size <= 1 << 31, -number < weight < number
 
 // The filter leaves a lower half 12% smaller than one that kept energy would, and an upper half
 // that much larger. That's one unit of weight, and a sixth of a bit plane.
@@ -25,6 +27,9 @@ pub fn Node.end(self) -> Size { @start + @size }
 pub fn Node.can_split(self) -> Bool { @number < 1 << max_splits and @size >= 2 }
 
 pub fn Node.halves(self) -> (Node, Node) {
+  require @can_split()
+  claim result.0.start == @start and result.0.end() == result.1.start and result.1.end() == @end()
+
   low_size = lifting.low_size(@size)
   (
     Node { start: @start, size: low_size, number: 2 * @number, weight: @weight + 1 },
@@ -95,6 +100,9 @@ fn Pruner.prune(edit self, node: Node, edit values: [Int], edit scratch: [Int]) 
 
 // Turns coefficients back into samples, given the nodes that were split, with parents first.
 pub fn restore(edit window: [Int], splits: [Node]) {
+  proved require every node in splits { node.size >= 2 and node.end() <= window.size }
+  claim never panics
+
   var merged = List.filled(window.size, 0)
   for _, node in reverse splits {
     low_size = lifting.low_size(node.size)

@@ -5,7 +5,7 @@
 //   a sign for each of those, which is 1 if it's negative
 //   this plane's bit of each coefficient that an earlier pass found
 import cursor/low_bits { Writer }
-import ./search { Found, Search }
+import ./search { BandSize, Found, Search }
 
 // The bit width of a band's largest coefficient, which is also how many passes the band has.
 pub type Width = Int where 0 <= it < 64
@@ -54,7 +54,11 @@ pub type BandWriter {
   magnitudes: List<Int>,  // These are in the order that they were found.
 }
 
+pub spec fn BandWriter.size(self) -> Int { @search.size }
+
 pub fn BandWriter.new(band: [Int]) -> BandWriter {
+  claim result.size() == band.size
+
   var widths = List.filled(scratch_size(band.size), u8(0)), magnitudes = List<Int>()
   _ = fill_widths(band, edit widths)
   magnitudes.reserve(band.size)
@@ -70,7 +74,10 @@ pub simd fn BandWriter.pass(
   edit found: Found,
   edit out: Writer,
 ) {
-  @search.pass(edit found, (node, size) => {
+  proved require band.size == @size() and found.has_room_for(band.size)
+  claim @size() == (old self).size() and found.room() == (old found).room()
+
+  _ = @search.pass(edit found, (node, size, _) => {
     answer = Int(@widths[node] > plane)
     out.put(answer, size)
     answer
@@ -96,18 +103,31 @@ pub type BandReader {
 
   // These have an item for each coefficient that was found, in that order. A magnitude has its
   // known bits and then a 1, which puts it in the middle of the values that it may have.
-  magnitudes: List<Int> = [],
+  magnitudes: List<Magnitude> = [],
   places: List<Place> = [],
 }
+  claim @magnitudes.size == @places.size
+  claim every place in @places {
+    0 <= place.leaf - search.leaf_room(@search.size) < @search.size
+  }
+
+type Magnitude = Int where it >= 0
+
+pub spec fn BandReader.size(self) -> Int { @search.size }
 
 data Place { leaf: u32, is_negative: Bool }
 
-pub fn BandReader.new(band_size: Size) -> BandReader {
+pub fn BandReader.new(band_size: BandSize) -> BandReader {
+  claim result.size() == band_size
+
   BandReader { search: Search.new(band_size) }
 }
 
 // Writes what's known of the coefficients into a band of zeros.
 pub fn BandReader.fill(self, edit band: [Int]) {
+  proved require band.size == @size()
+  claim never panics
+
   first_leaf = @search.first_leaf()
   for i, place in @places {
     sign = 1 - 2 * Int(place.is_negative)
@@ -123,14 +143,16 @@ pub simd fn BandReader.pass(
   position: Size,
   plane: Plane,
   edit found: Found,
-) -> Size {
+) -> Int {
+  proved require found.has_room_for(@size())
+  claim @size() == (old self).size() and found.room() == (old found).room()
+  claim result >= position
+  claim never panics
+
   // Answers from past the end are made up, but do no harm, as a coefficient counts only once its
   // sign has been read.
-  var next: Int = position
-  @search.pass(edit found, (_, size) => {
-    answer = Int(low_bits.peek_at(bytes, next) & 1) | (1 - size)
-    next += size
-    answer
+  var next = position + @search.pass(edit found, (_, _, skipped) => {
+    Int(low_bits.peek_at(bytes, position + skipped) & 1)
   })
 
   end = bytes.size * 8

@@ -12,12 +12,17 @@ fn run(widths: [Width]) -> (List<u8>, Int) {
   var found_widths = List.filled(widths.size, u8(0)), bits = 0
   first_leaf = search.first_leaf()
   for plane in reverse 0..width_under(widths, first_leaf, 1) {
-    search.pass(edit found, (node, size) => {
+    var pass_bits = 0
+    counted = search.pass(edit found, (node, size, earlier) => {
+      expect earlier == pass_bits
       answer = Int(width_under(widths, first_leaf, node) > plane)
       expect size == 1 or answer == 1
-      bits += size
+      pass_bits += size
       answer
     })
+
+    expect counted == pass_bits
+    bits += pass_bits
 
     for leaf in found.leaves() {
       expect found_widths[leaf - first_leaf] == 0

@@ -95,6 +95,12 @@ data Header { size: Size, stream_size: Size, sample_count: Size, mean: i32 }
 
 // Returns none if the prefix ends inside the header.
 fn read_header(prefix: [u8]) -> Header? fails Corrupt {
+  claim if succeeds and result is some(header) {
+    header.size <= prefix.size <= header.stream_size <= max_size
+      and header.size + checksum_size <= header.stream_size
+      and header.sample_count <= max_samples
+  }
+
   var input = cursor.new(prefix)
   (rest_size, sample_count, mean) = (
     input.varint_size(),
@@ -125,6 +131,9 @@ pub fn full_size(prefix: [u8]) -> Size? fails Corrupt {
 
 // Returns none if the prefix is too short to say how many samples there are.
 pub fn decode(prefix: [u8]) -> Trace? fails Corrupt {
+  claim never panics
+  claim terminates
+
   // A trace is only called exact if it has the checksum that the stream ends with.
   claim if succeeds and result is some(:exact(samples)) {
     prefix.le32(prefix.size - 4) == checksum(samples)
