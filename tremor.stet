@@ -6,6 +6,10 @@
 
 pub module
 
+// Every index and sum has to be proved, and every loop to end.
+must only panic explicitly
+must terminate
+
 import ./codec/stream
 import ./link/packet
 import ./link/post

@@ -11,6 +11,7 @@
 // A drop is a 1 for each step down, and then a 0, unless it has come down to zero.
 import cursor/low_bits { Writer }
 import ./basis { Basis, Node }
+import ./lifting
 import ./planes { BandReader, BandWriter, Plane, Width }
 import ./search { Found }
 
@@ -73,6 +74,7 @@ fn comes_before(a: Task, b: Task) -> Bool {
 // Returns how many bands the basis has.
 pub fn write(coefficients: [Int], chosen: Basis, edit out: Writer) -> Size {
   require 1 <= coefficients.size <= 1 << 31
+  proved require lifting.is_within(coefficients, planes.max_coefficient)
   claim terminates
 
   var schedule = Schedule {}, writers = List<BandWriter>(), found = Found.new(coefficients.size)
@@ -81,6 +83,7 @@ pub fn write(coefficients: [Int], chosen: Basis, edit out: Writer) -> Size {
   schedule.add(Node { start: 0, size: coefficients.size }, chosen[1].reach, :open)
   while schedule.next() is some(task) {
     decreases schedule.work()
+    invariant 1 <= band_count <= 1 + 128 * coefficients.size - schedule.work()
     invariant schedule.is_within(coefficients.size, writers.map(writer => writer.size()))
     invariant every size in 1..=coefficients.size { found.has_room_for(size) }
 
@@ -94,7 +97,7 @@ pub fn write(coefficients: [Int], chosen: Basis, edit out: Writer) -> Size {
 
     choice = chosen[node.number]
     if node.can_split() { out.put(Int(choice.is_split), 1) }
-    if choice.is_split {
+    if node.can_split() and choice.is_split {
       (low, high) = node.halves()
       for half in [low, high] {
         write_drop(choice.reach, chosen[half.number].reach, edit out)

@@ -24,11 +24,21 @@ pub const weight_per_plane = 6
 
 pub fn Node.end(self) -> Size { @start + @size }
 
+// How many splits lead to this node.
+pub spec fn Node.depth(self) -> Int {
+  claim 0 <= result <= max_splits and (result < max_splits) == (@number < 1 << max_splits)
+
+  @number.bit_width() - 1
+}
+
 pub fn Node.can_split(self) -> Bool { @number < 1 << max_splits and @size >= 2 }
 
 pub fn Node.halves(self) -> (Node, Node) {
   require @can_split()
   claim result.0.start == @start and result.0.end() == result.1.start and result.1.end() == @end()
+  claim result.0.size == lifting.low_size(@size)
+  claim result.0.number == 2 * @number and result.1.number == 2 * @number + 1
+  claim result.0.depth() == @depth() + 1 and result.1.depth() == @depth() + 1
 
   low_size = lifting.low_size(@size)
   (
@@ -55,7 +65,9 @@ fn drop_bits(from: Width, to: Width) -> Int { from - to + Int(to > 0) }
 // Replaces a window's samples with their coefficients in the cheapest basis, and returns that
 // basis.
 pub fn choose(edit window: [Int]) -> Basis {
-  require window.size >= 1
+  require 1 <= window.size <= 1 << 31
+  proved require lifting.is_within(window, 1 << 32)
+  claim lifting.is_within(window, planes.max_coefficient)
 
   // Each level down the tree needs half the room of the last, rounded up.
   var scratch = List.filled(2 * window.size + max_splits, 0)
@@ -68,11 +80,24 @@ pub fn choose(edit window: [Int]) -> Basis {
   pruner.basis
 }
 
+// No value at this depth is further from zero.
+spec fn limit_at(depth: Int) -> Int {
+  claim 1 << 32 <= result <= planes.max_coefficient
+
+  1 << (32 + 3 * max(0, min(depth, max_splits)))
+}
+
 type Pruner { basis: Basis, widths: List<u8> }
 
 // Puts a node's values in their cheapest form, and returns how many bits that takes.
 fn Pruner.prune(edit self, node: Node, edit values: [Int], edit scratch: [Int]) -> Int {
-  decreases node.size
+  proved require values.size == node.size
+    and scratch.size >= 2 * node.size + max_splits - node.depth()
+  proved require @widths.size >= planes.scratch_size(node.size)
+  proved require lifting.is_within(values, limit_at(node.depth()))
+  claim lifting.is_within(values, planes.max_coefficient) and @widths.size == old @widths.size
+  claim result.abs() <= 4096 * node.size - 256
+  decreases (2 << max_splits) - node.number
 
   (width, pass_bits) = planes.measure(values, edit @widths)
   @basis[node.number] = Choice { reach: width, is_split: false }
@@ -82,8 +107,17 @@ fn Pruner.prune(edit self, node: Node, edit values: [Int], edit scratch: [Int]) 
   if not node.can_split() { return drop_bits(width, width) + pass_bits }
 
   (low, high) = node.halves()
+  prove limit_at(node.depth() + 1) == 8 * limit_at(node.depth())
+  prove planes.scratch_size(low.size) <= planes.scratch_size(node.size)
+  prove planes.scratch_size(high.size) <= planes.scratch_size(node.size)
   halves_bits = scratch.edit_split(node.size, (edit halves, edit rest) => {
     lifting.split(values, edit halves[..low.size], edit halves[low.size..])
+    proof lifting.growth_is_limited(
+      values,
+      halves[..low.size],
+      halves[low.size..],
+      limit_at(node.depth()),
+    )
     low_bits = @prune(low, edit halves[..low.size], edit rest)
     low_bits + @prune(high, edit halves[low.size..], edit rest)
   })

@@ -5,6 +5,7 @@
 //   a sign for each of those, which is 1 if it's negative
 //   this plane's bit of each coefficient that an earlier pass found
 import cursor/low_bits { Writer }
+import ./lifting
 import ./search { BandSize, Found, Search }
 
 // The bit width of a band's largest coefficient, which is also how many passes the band has.
@@ -12,30 +13,45 @@ pub type Width = Int where 0 <= it < 64
 
 pub type Plane = Int where 0 <= it < 63
 
+// The samples have 32 bits once their mean is taken out, and each of eight splits adds up to three.
+pub const max_coefficient = 1 << 56
+
 // Returns a band's width, and exactly how many bits its passes take. It works in `scratch`.
 pub fn measure(band: [Int], edit scratch: [u8]) -> (Width, Int) {
-  require band.size >= 1, scratch.size >= scratch_size(band.size)
+  require 1 <= band.size <= 1 << 31, scratch.size >= scratch_size(band.size)
+  proved require lifting.is_within(band, max_coefficient)
+  claim result.1.abs() <= 2048 * band.size
 
   bits = fill_widths(band, edit scratch)
   (Width(scratch[1]), bits)
 }
 
-pub fn scratch_size(band_size: Size) -> Size { 2 << (max(band_size, 1) - 1).bit_width() }
+pub fn scratch_size(band_size: BandSize) -> Size { 2 * search.leaf_room(band_size) }
 
 // Gives each node of the band's search tree the bit width of the largest coefficient under it.
 // Returns how many bits the band's passes take.
 simd fn fill_widths(band: [Int], edit widths: [u8]) -> Int {
+  proved require 1 <= band.size <= 1 << 31 and widths.size >= scratch_size(band.size)
+  proved require lifting.is_within(band, max_coefficient)
+  claim widths[1] <= 57 and result.abs() <= 2048 * band.size
+
   var first = scratch_size(band.size) / 2, size = band.size, bits = 0
 
   // A coefficient's highest bit isn't sent but its sign is, so it takes as many bits as it's wide.
   edit leaves = widths[first..first + size]
   for i, coefficient in band {
+    invariant 0 <= bits <= 57 * i and every k in 0..i { leaves[k] <= 57 }
+
     width = coefficient.abs().bit_width()
     leaves[i] = u8(width)
     bits += width
   }
 
   while first > 1 {
+    invariant first.is_power_of_two() and 1 <= size <= first and 2 * first <= widths.size
+    invariant every at in first..first + size { widths[at] <= 57 }
+    invariant bits.abs() <= 57 * band.size + 512 * (search.leaf_room(band.size) - first)
+
     size_above = (size + 1) / 2
     bits += widths.edit_split(first, (edit upper, edit lower) => {
       search.widths_above(lower[..size], edit upper[first / 2..first / 2 + size_above])
@@ -53,10 +69,13 @@ pub type BandWriter {
   widths: List<u8>,
   magnitudes: List<Int>,  // These are in the order that they were found.
 }
+  claim @widths.size == scratch_size(@search.size) and @widths[1] <= 57
 
 pub spec fn BandWriter.size(self) -> Int { @search.size }
 
 pub fn BandWriter.new(band: [Int]) -> BandWriter {
+  require 1 <= band.size <= 1 << 31
+  proved require lifting.is_within(band, max_coefficient)
   claim result.size() == band.size
 
   var widths = List.filled(scratch_size(band.size), u8(0)), magnitudes = List<Int>()
@@ -75,10 +94,11 @@ pub simd fn BandWriter.pass(
   edit out: Writer,
 ) {
   proved require band.size == @size() and found.has_room_for(band.size)
+  proved require lifting.is_within(band, max_coefficient)
   claim @size() == (old self).size() and found.room() == (old found).room()
 
   _ = @search.pass(edit found, (node, size, _) => {
-    answer = Int(@widths[node] > plane)
+    answer = Int(is_significant(@widths, node, plane))
     out.put(answer, size)
     answer
   })
@@ -96,6 +116,12 @@ pub simd fn BandWriter.pass(
     for i, magnitude in group { word |= ((magnitude >> plane) & 1) << i }
     out.put(word, group.size)
   }
+}
+
+fn is_significant(widths: [u8], node: u32, plane: Plane) -> Bool {
+  proved require node < widths.size
+
+  widths[node] > plane
 }
 
 pub type BandReader {

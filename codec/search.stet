@@ -170,6 +170,7 @@ pub inline fn Search.pass(edit self, edit found: Found, ask: fn(u32, Bit, Int) -
       and 2 * last_node(@size, @height, level + 1) <= last < 2 * first
     prove every other in 0..level { 2 * first <= first_node(@height, other) }
     prove every other in level + 1..@height { 2 * first_node(@height, other) <= first }
+    prove 2 * first <= 2 * leaf_room(@size)
     edit waiting = @waiting[first..2 * first]
     var kept = 0, count = 0
     spec bits_above = bits
@@ -181,6 +182,7 @@ pub inline fn Search.pass(edit self, edit found: Found, ask: fn(u32, Bit, Int) -
       invariant every k in 0..count { first <= found.nodes[k] <= last }
 
       node = waiting[i]
+      prove node < 2 * leaf_room(@size)
       answer = ask(node, 1, bits)
       waiting[kept] = node
       found.nodes[count] = node
@@ -204,6 +206,7 @@ pub inline fn Search.pass(edit self, edit found: Found, ask: fn(u32, Bit, Int) -
       }
 
       // At least one of the two is significant, so at most one has to wait.
+      prove left + 1 < 2 * leaf_room(@size)
       left_answer = ask(left, 1, bits)
       right_answer = ask(left + 1, left_answer, bits + 1) | (1 - left_answer)
       waiting[kept] = left + u32(left_answer)
@@ -226,9 +229,13 @@ pub inline fn Search.pass(edit self, edit found: Found, ask: fn(u32, Bit, Int) -
 // above. Returns how many answers a whole search needs about the nodes of the lower level.
 pub simd fn widths_above(below: [u8], edit above: [u8]) -> Int {
   require above.size == (below.size + 1) / 2
+  claim result.abs() <= 512 * (below.size / 2)
+  claim every width in above { below.has(width) }
 
   var answers = 0
   for i in 0..below.size / 2 {
+    invariant answers.abs() <= 512 * i and every k in 0..i { below.has(above[k]) }
+
     left = below[2 * i]
     right = below[2 * i + 1]
     parent = max(left, right)

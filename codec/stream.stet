@@ -51,7 +51,7 @@ pub Corrupt is Shown {
 
 pub fn encode(samples: [i32]) -> Encoded {
   require samples.size <= max_samples
-  claim not result.bytes.is_empty()
+  claim 0 < result.bytes.size <= max_size
 
   (mean, peak) = mean_and_peak(samples)
   var window = samples.map(sample => Int(sample) - mean), bits = Writer.new(), band_count = 0
@@ -67,11 +67,13 @@ pub fn encode(samples: [i32]) -> Encoded {
   leb128.put_zigzag(edit bytes, mean)
   bytes.extend(body)
   bytes.put_le32(checksum(samples))
+  if bytes.size > max_size { panic("no sample takes more than 16 bytes") }
   Encoded { bytes, band_count, peak }
 }
 
 simd fn mean_and_peak(samples: [i32]) -> (Int, Size) {
   require samples.size <= max_samples
+  claim i32.min_value() <= result.0 <= i32.max_value()
 
   var lowest = samples.first() else return (0, 0)
   var highest = lowest, total = 0

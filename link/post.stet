@@ -69,6 +69,8 @@ pub fn Post.receive(edit self, bytes: [u8]) -> News fails Rejected {
 
 // Decodes what has arrived of a window. Returns none if its start hasn't.
 pub fn Post.trace(self, id: WindowId) -> Trace? fails Corrupt {
+  claim never panics
+
   // Once every byte of a stream has come, that very stream is what's decoded.
   claim every whole: List<u8> {
     if not whole.is_empty()
@@ -92,6 +94,7 @@ pub fn Post.request(
   up_to: Size = stream.max_size,
   room: Room = 255,
 ) -> List<u8>? fails Corrupt {
+  claim never panics
   claim if succeeds {
     end = min(up_to, @exact_bytes(id) else stream.max_size)
     (result is none) == every at in 0..end { @has(id, at) }
@@ -143,6 +146,8 @@ pub fn Post.mark(self, id: WindowId, marking: Marking) -> List<u8> {
 // Returns a packet that lets the station drop a window, or none unless its trace here is exact.
 // Without this, old events would fill the store for good.
 pub fn Post.release(self, id: WindowId) -> List<u8>? fails Corrupt {
+  claim never panics
+
   // The station's copy is only given up for a trace that has passed its checksum.
   claim (succeeds and result is not none) == (@trace(id) returns some(:exact(_)))
   claim if succeeds and result is some(bytes) {

@@ -1,4 +1,5 @@
 // The hillside end of the link, which records windows and decides what the radio sends next.
+import sorted
 import ../codec/stream
 import ../store/pages { Capacity }
 import ../store/store { Marking, Store }
@@ -37,7 +38,8 @@ pub spec fn Station.agrees_with(self, id: WindowId, whole: [u8]) -> Bool {
 
 // A rough version that's waiting for the radio. It has its own copy of the stream's start, so that
 // it's sent even if the store evicts its window, or never held it.
-data Rough { id: WindowId, bytes: List<u8>, sent: Offset = 0 } where sent < bytes.size
+data Rough { id: WindowId, bytes: List<u8>, sent: Offset = 0 }
+  where sent < bytes.size <= stream.max_size
 
 // What became of a window that was recorded.
 pub data Receipt {
@@ -143,6 +145,8 @@ pub fn Station.backlog(self) -> Size { @live.size }
 
 // Takes a packet from the post.
 pub fn Station.receive(edit self, bytes: [u8]) fails Rejected {
+  // The exception is a SortedMap's limit of 2^48 entries, and a store has fewer than 2^32 pages.
+  claim never panics except [sorted.SortedMap.count_one_more]
   claim if fails { identical(self, old self) }
 
   // No window leaves the store unless the post has said that it has all of it.
@@ -205,6 +209,7 @@ pub fn Station.receive(edit self, bytes: [u8]) fails Rejected {
 // Returns the next packet to send, of at most `room` bytes. Returns none if there's nothing to
 // send, or too little room for it.
 pub fn Station.next_packet(edit self, room: Size) -> List<u8>? {
+  claim never panics
   claim if result is some(bytes) { bytes.size <= room and packet.decode(bytes) succeeds }
 
   // While a rough version is waiting, nothing is sent but its next bytes.

@@ -49,12 +49,18 @@ spec fn has_page(bytes: [u8], page: Int, contents: [u8], index: Int) -> Bool {
 
 // None of the run's pages is free, and they still have the bytes that were put there.
 pub spec fn Pages.holds(self, run: Run) -> Bool {
+  opaque
+
   is_chain(@links, run.first_page, run.chain)
     and share_no_page(run.chain, @free_chain)
     and every i in 0..run.chain.size { has_page(@bytes, run.chain[i], run.contents, i) }
 }
 
-pub spec fn are_apart(a: Run, b: Run) -> Bool { share_no_page(a.chain, b.chain) }
+pub spec fn are_apart(a: Run, b: Run) -> Bool {
+  opaque
+
+  share_no_page(a.chain, b.chain)
+}
 
 pub fn pages_for(size: Size) -> Size { size.ceil_div(page_size) }
 

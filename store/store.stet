@@ -209,6 +209,7 @@ fn Rank.id(self) -> WindowId { WindowId { sensor: @sensor, minute: @minute } }
 
 fn Tier.add(edit self, id: WindowId, held: Held) {
   proved require not @windows.has(id) and @is_apart_from(held.run)
+  proved require @page_count + pages.pages_for(held.run.size) < 1 << 32
   claim identical(@windows.get(id), some(held))
   claim every other: WindowId {
     other == id or identical(@windows.get(other), (old @windows).get(other))

@@ -62,3 +62,21 @@ proof fn predict_is_undone(low: [Int], high: [Int], step: Step) {
 proof fn update_is_undone(low: [Int], high: [Int], step: Step) {
   claim updated(updated(low, high, step, :forward), high, step, :backward) == low
 }
+
+pub spec fn is_within(numbers: [Int], limit: Int) -> Bool {
+  every i in 0..numbers.size { -limit <= numbers[i] <= limit }
+}
+
+// A split adds at most three bits to a band's numbers.
+pub proof fn growth_is_limited(band: [Int], low: [Int], high: [Int], limit: Int) {
+  require is_split_of(band, low, high), is_within(band, limit), 1 << 8 <= limit <= 1 << 56
+  claim is_within(low, 8 * limit) and is_within(high, 8 * limit)
+
+  spec first_high = predicted(evens(band), odds(band), first_predict, :forward)
+  spec first_low = updated(evens(band), first_high, first_update, :forward)
+  prove is_within(evens(band), limit) and is_within(odds(band), limit)
+  prove is_within(first_high, 4 * limit + 1)
+  prove is_within(first_low, 3 * limit / 2 + 2)
+  prove is_within(high, 13 * limit / 2)
+  prove is_within(low, 8 * limit)
+}
