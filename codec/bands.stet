@@ -9,6 +9,9 @@
 //   the reach of each of its halves if so, and otherwise its own width, as a drop from its reach
 //
 // A drop is a 1 for each step down, and then a 0, unless it has come down to zero.
+
+must not panic
+
 import cursor/low_bits { Writer }
 import ./basis { Basis, Node }
 import ./lifting
@@ -78,7 +81,7 @@ pub fn write(coefficients: [Int], chosen: Basis, edit out: Writer) -> Size {
   claim terminates
 
   var schedule = Schedule {}, writers = List<BandWriter>(), found = Found.new(coefficients.size)
-  var band_count = 1
+  var band_count: Size = 1
   out.put(chosen[1].reach, reach_bits)
   schedule.add(Node { start: 0, size: coefficients.size }, chosen[1].reach, :open)
   while schedule.next() is some(task) {
@@ -131,12 +134,11 @@ pub fn read(bytes: [u8], edit coefficients: [Int]) -> List<Node> {
 
   var schedule = Schedule {}, found = Found.new(coefficients.size)
   var readers = List<(Node, BandReader)>(), splits = List<Node>()
-  var position = reach_bits
+  var position: Size = reach_bits
   root_reach = Int(low_bits.peek_at(bytes, 0) % (1 << reach_bits))
   schedule.add(Node { start: 0, size: coefficients.size }, root_reach, :open)
   while position < bytes.size * 8 and schedule.next() is some(task) {
     decreases schedule.work()
-    invariant position >= 0
     invariant schedule.is_within(coefficients.size, readers.map(band => band.1.size()))
     invariant every size in 1..=coefficients.size { found.has_room_for(size) }
     invariant every (node, reader) in readers {
@@ -166,14 +168,16 @@ pub fn read(bytes: [u8], edit coefficients: [Int]) -> List<Node> {
 }
 
 // A bit past the end is a 0. What's made of it does no harm, since no coefficient follows it.
-fn read_bit(bytes: [u8], edit position: Int) -> Bool {
+fn read_bit(bytes: [u8], edit position: Size) -> Bool {
+  proved require position < 1 << 56
   claim position == old position + 1
 
   position += 1
   low_bits.peek_at(bytes, position - 1) & 1 == 1
 }
 
-fn read_drop(bytes: [u8], edit position: Int, from: Width) -> Width {
+fn read_drop(bytes: [u8], edit position: Size, from: Width) -> Width {
+  proved require position + from <= 1 << 56
   claim old position <= position <= old position + from
 
   var width = from

@@ -169,10 +169,10 @@ pub simd fn BandReader.pass(
   position: Size,
   plane: Plane,
   edit found: Found,
-) -> Int {
+) -> Size {
+  proved require position <= 1 << 55
   proved require found.has_room_for(@size())
   claim @size() == (old self).size() and found.room() == (old found).room()
-  claim result >= position
   claim never panics
 
   // Answers from past the end are made up, but do no harm, as a coefficient counts only once its

@@ -5,6 +5,8 @@
 // One answer rules out a whole calm stretch, so a quake costs bits only where it shakes. Nodes are
 // numbered as in a heap: the root is 1, and the children of n are 2n and 2n + 1.
 
+part proofs/search
+
 // Nodes are numbered by u32s.
 pub type BandSize = Int where 1 <= it <= 1 << 31
 
@@ -24,43 +26,8 @@ pub type Search {
   found_counts: ProofOnly<List<Int>>,
 }
   claim 1 << @height == leaf_room(@size) and @waiting.size == 2 << @height
-  claim @found_counts.size == 32 and @found_counts[@height] == Int(@has_started)
-  claim every level in 0..@height {
-    is_sound_level(
-      @size,
-      @height,
-      level,
-      @waiting,
-      @waiting_counts[level],
-      @found_counts[level],
-      @found_counts[level + 1],
-    )
-  }
-
-// A level's waiting nodes are its own. With those that have been found, they're no more than the
-// children of the nodes that were found above them, which is why they always have room.
-spec fn is_sound_level(
-  size: Int,
-  height: Int,
-  level: Int,
-  waiting: [u32],
-  waiting_count: Int,
-  found_count: Int,
-  parent_count: Int,
-) -> Bool {
-  first = first_node(height, level)
-  0 <= found_count
-    and waiting_count + found_count <= 2 * parent_count <= first
-    and every at in first..first + waiting_count {
-      waiting.get(at) is some(node) and first <= node <= last_node(size, height, level)
-    }
-}
-
-spec fn first_node(height: Int, level: Int) -> Int { 1 << max(height - level, 0) }
-
-spec fn last_node(size: Int, height: Int, level: Int) -> Int {
-  first_node(height, level) + ((size - 1) >> max(level, 0))
-}
+  claim are_sound(@size, @height, @waiting, @waiting_counts, @found_counts)
+  claim @found_counts[@height] == Int(@has_started)
 
 // How many leaves a band's tree would have if it were full.
 pub fn leaf_room(size: BandSize) -> BandSize {
@@ -123,46 +90,22 @@ pub inline fn Search.pass(edit self, edit found: Found, ask: fn(u32, Bit, Int) -
   found.nodes[0] = 1
   found.count = Int(not @has_started)
   @has_started = true
+  @found_counts = proof_only(@found_counts.with_item_at(@height, 1))
   var bits = 0
 
   for level in reverse 0..@height {
     invariant found.nodes.size == old found.nodes.size and found.parents.size == found.nodes.size
-    invariant @waiting.size == old @waiting.size and @found_counts.size == 32
-    invariant 0 <= bits < 2 * first_node(@height, level)
-    invariant 0 <= @found_counts[level]
-      and @found_counts[level] + found.count <= first_node(@height, level)
-    invariant every i in 0..found.count {
-      first_node(@height, level) <= found.nodes[i] <= last_node(@size, @height, level)
-    }
+    invariant @waiting.size == old @waiting.size and 0 <= bits < 2 * first_node(@height, level)
+    invariant are_sound(@size, @height, @waiting, @waiting_counts, @found_counts)
+    invariant @found_counts[@height] == 1 and @found_counts[level] <= first_node(@height, level)
+    invariant every i in 0..found.count { is_on_level(@size, @height, level, found.nodes[i]) }
 
-    invariant every other in 0..level {
-      is_sound_level(
-        @size,
-        @height,
-        other,
-        @waiting,
-        @waiting_counts[other],
-        @found_counts[other],
-        @found_counts[other + 1],
-      )
-    }
-
-    invariant @found_counts[@height] + (if level == @height { found.count } else { 0 }) == 1
-    invariant every other in level..@height {
-      is_sound_level(
-        @size,
-        @height,
-        other,
-        @waiting,
-        @waiting_counts[other],
-        @found_counts[other] + (if other == level { found.count } else { 0 }),
-        @found_counts[other + 1],
-      )
-    }
+    // The nodes that were just found have yet to add their children to the level below.
+    invariant level == 0
+      or @waiting_counts[level - 1] + @found_counts[level - 1]
+        <= 2 * (@found_counts[level] - found.count)
 
     swap(edit found.nodes, edit found.parents)
-    @found_counts =
-      proof_only(@found_counts.with_item_at(level + 1, @found_counts[level + 1] + found.count))
     first = 1 << (@height - level)
     last = first + ((@size - 1) >> level)
     prove first == first_node(@height, level) and first == 2 * first_node(@height, level + 1)
@@ -177,20 +120,20 @@ pub inline fn Search.pass(edit self, edit found: Found, ask: fn(u32, Bit, Int) -
 
     // Each node is written to both lists, and only one of the counts moves past it.
     for i in 0..@waiting_counts[level] {
-      invariant 0 <= kept and 0 <= count and kept + count == i and bits == bits_above + i
+      invariant 0 <= kept and 0 <= count and kept + count == i
       invariant every k in 0..@waiting_counts[level] { first <= waiting[k] <= last }
       invariant every k in 0..count { first <= found.nodes[k] <= last }
 
       node = waiting[i]
       prove node < 2 * leaf_room(@size)
-      answer = ask(node, 1, bits)
+      answer = ask(node, 1, bits + i)
       waiting[kept] = node
       found.nodes[count] = node
       kept += 1 - answer
       count += answer
-      bits += 1
     }
 
+    bits += @waiting_counts[level]
     for i, parent in found.parents[..found.count] {
       invariant 0 <= kept and 0 <= count and kept + count <= @waiting_counts[level] + 2 * i
       invariant bits_above <= bits <= bits_above + kept + count
@@ -219,9 +162,9 @@ pub inline fn Search.pass(edit self, edit found: Found, ask: fn(u32, Bit, Int) -
 
     @waiting_counts[level] = kept
     found.count = count
+    @found_counts = proof_only(@found_counts.with_item_at(level, @found_counts[level] + count))
   }
 
-  @found_counts = proof_only(@found_counts.with_item_at(0, @found_counts[0] + found.count))
   bits
 }
 

@@ -12,7 +12,7 @@ pub spec fn Requests.wants(self, id: WindowId, at: Int) -> Bool {
   @wanted.get(id) is some(spans) and packet.covers(spans, at)
 }
 
-pub spec fn Requests.size(self) -> Int { @line.size }
+pub fn Requests.size(self) -> Size { @line.size }
 
 pub fn Requests.new() -> Requests { Requests { line: Deque(), wanted: Map() } }
 
@@ -50,10 +50,9 @@ pub fn Requests.first(self) -> (WindowId, Span?)? {
 }
 
 pub fn Requests.drop_first(edit self) {
+  claim @size() == max((old self).size() - 1, 0)
   claim if (old self).first() is some((id, _)) {
-    @size() == (old self).size() - 1
-      and keeps_others(old self, self, id)
-      and every at: Int { not @wants(id, at) }
+    keeps_others(old self, self, id) and every at: Int { not @wants(id, at) }
   }
 
   if @line.pop_front() is some(id) { @wanted.swap_remove(id) }

@@ -223,15 +223,14 @@ fn Tier.add(edit self, id: WindowId, held: Held) {
 }
 
 fn Tier.remove(edit self, id: WindowId) -> Held? {
+  claim result is none or @windows.size < old @windows.size
   claim identical(result, (old @windows).get(id)) and not @windows.has(id)
   claim every other: WindowId {
     other == id or identical(@windows.get(other), (old @windows).get(other))
   }
 
   claim if result is some(held) {
-    @is_apart_from(held.run)
-      and @windows.size == old @windows.size - 1
-      and @page_count == old @page_count - pages.pages_for(held.run.size)
+    @is_apart_from(held.run) and @page_count == old @page_count - pages.pages_for(held.run.size)
   } else {
     identical(self, old self)
   }
