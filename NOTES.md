@@ -22,6 +22,6 @@
 - The store's size counts windows' bytes, in pages of 64. Its index is extra: 4 bytes a page, and an entry for each window.
 - Rough versions wait outside the store, in the order that they were recorded, and are never dropped. So that queue grows for as long as the link is slower than they are.
 - Requests are answered in the order that they came, one window at a time. A new request for a window replaces the old one, and keeps its place.
-- The station never resends unasked, and doesn't confirm a mark or a release. It answers a request or a mark with `:not_held` if the window was evicted, released, never held or not yet recorded.
+- The station never resends unasked, and doesn't confirm a mark or a release. It answers a request or a mark with `:not_held` if the window was evicted, released, never held or not yet recorded. A request that comes early is served if the window is recorded before its turn. A mark that comes early has no effect, and is answered with `:not_held` even then, unless a later mark or a release has overtaken it.
 - Recording an id that's still held is refused. If an id is reused later, the post rejects pieces that contradict what it has, or reports the window as corrupt once it's complete, until it's told to forget the window. Before then, its rough trace may be a mix of the two.
 - A window may be empty, and windows needn't be the same length or come in order.

@@ -2,14 +2,21 @@
 import ../window_id { WindowId }
 import ./packet { Span }
 
-pub type Requests { line: Deque<WindowId>, wanted: Map<WindowId, List<Span>> }
+pub type Requests { line: Deque<WindowId>, wanted: Map<WindowId, Wanted> }
   // Each window that's been asked for has one place in line.
   claim every id: WindowId { @line.items().count_of(id) == Int(@wanted.has(id)) }
-  claim every _, spans in @wanted { packet.are_in_order(spans) }
+  claim every _, wanted in @wanted { packet.are_in_order(wanted.spans) }
+
+data Wanted { spans: List<Span> = [], has_missed_mark: Bool = false }
 
 // Whether the byte at this offset of a window has been asked for, and is still to be sent.
 pub spec fn Requests.wants(self, id: WindowId, at: Int) -> Bool {
-  @wanted.get(id) is some(spans) and packet.covers(spans, at)
+  @wanted.get(id) is some(wanted) and packet.covers(wanted.spans, at)
+}
+
+// Whether the post has yet to be told that its mark came when the window wasn't held.
+pub fn Requests.has_missed_mark(self, id: WindowId) -> Bool {
+  @wanted.get(id)?.has_missed_mark else false
 }
 
 pub fn Requests.size(self) -> Size { @line.size }
@@ -21,9 +28,19 @@ pub fn Requests.new() -> Requests { Requests { line: Deque(), wanted: Map() } }
 pub fn Requests.put(edit self, id: WindowId, take spans: List<Span>) {
   proved require packet.are_in_order(spans)
   claim every at: Int { @wants(id, at) == packet.covers(old spans, at) }
-  claim keeps_others(old self, self, id)
+  claim @has_missed_mark(id) == (old self).has_missed_mark(id) and keeps_others(old self, self, id)
 
-  if @wanted.put(id, spans) is none { @line.push_back(id) }
+  if @wanted.put(id, Wanted { spans, has_missed_mark: @has_missed_mark(id) }) is none {
+    @line.push_back(id)
+  }
+}
+
+pub fn Requests.set_missed_mark(edit self, id: WindowId, is_missed: Bool) {
+  claim @has_missed_mark(id) == is_missed and keeps_others(old self, self, id)
+  claim every at: Int { @wants(id, at) == (old self).wants(id, at) }
+
+  if is_missed and not @wanted.has(id) { @put(id, []) }
+  if edit @wanted.get(id) is some(wanted) { wanted.has_missed_mark = is_missed }
 }
 
 // The window whose turn it is, and the next span that's wanted of it.
@@ -46,13 +63,15 @@ pub fn Requests.first(self) -> (WindowId, Span?)? {
   }
 
   id = try @line.first()
-  (id, @wanted[id].first())
+  (id, @wanted[id].spans.first())
 }
 
 pub fn Requests.drop_first(edit self) {
   claim @size() == max((old self).size() - 1, 0)
   claim if (old self).first() is some((id, _)) {
-    keeps_others(old self, self, id) and every at: Int { not @wants(id, at) }
+    keeps_others(old self, self, id)
+      and not @has_missed_mark(id)
+      and every at: Int { not @wants(id, at) }
   }
 
   if @line.pop_front() is some(id) { @wanted.swap_remove(id) }
@@ -71,9 +90,9 @@ pub fn Requests.cross_off(edit self, id: WindowId, sent: Span) {
     @wants(id, at) == ((old self).wants(id, at) and not (sent.from <= at < sent.to))
   }
 
-  claim keeps_others(old self, self, id)
+  claim @has_missed_mark(id) == (old self).has_missed_mark(id) and keeps_others(old self, self, id)
 
-  edit spans = @wanted.get(id) else return
+  edit spans = (@wanted.get(id) else return).spans
   var left = List<Span>()
   for i, span in spans {
     invariant packet.are_in_order(left)
@@ -97,8 +116,8 @@ pub fn Requests.cross_off(edit self, id: WindowId, sent: Span) {
 // What's wanted of every other window is as it was.
 pub spec fn keeps_others(before: Requests, after: Requests, id: WindowId) -> Bool {
   every other: WindowId {
-    every at: Int {
-      other == id or after.wants(other, at) == before.wants(other, at)
-    }
+    other == id
+      or (after.has_missed_mark(other) == before.has_missed_mark(other)
+        and every at: Int { after.wants(other, at) == before.wants(other, at) })
   }
 }

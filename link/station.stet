@@ -185,9 +185,17 @@ pub fn Station.receive(edit self, bytes: [u8]) fails Rejected {
       @requests.wants(message.id, at) == match message.body {
         :request(spans) => packet.covers(spans, at)
         :release => false
-        :mark(_) if @marking(message.id) is none => false
         else => (old @requests).wants(message.id, at)
       }
+    }
+  }
+
+  // A mark either takes effect or is owed an answer.
+  claim if packet.decode(bytes) returns message {
+    if message.body is :mark(_) {
+      @requests.has_missed_mark(message.id) == (@marking(message.id) is none)
+    } else if message.body is not :release {
+      @requests.has_missed_mark(message.id) == (old @requests).has_missed_mark(message.id)
     }
   }
 
@@ -195,9 +203,7 @@ pub fn Station.receive(edit self, bytes: [u8]) fails Rejected {
   id = message.id
   match message.body {
     :request(spans) => @requests.put(id, spans)
-
-    // An empty request is answered only if its window isn't held.
-    :mark(marking) => if not @store.mark(id, marking) { @requests.put(id, []) }
+    :mark(marking) => @requests.set_missed_mark(id, not @store.mark(id, marking))
     :release => {
       _ = @store.release(id)
       @requests.cancel(id)
@@ -269,6 +275,12 @@ pub fn Station.next_packet(edit self, room: Size) -> List<u8>? {
     }
   }
 
+  // A mark that missed its window stays owed an answer until that's sent.
+  claim every id: WindowId {
+    is_answered = result is some(bytes) and packet.decode(bytes) == Message { id, body: :not_held }
+    @requests.has_missed_mark(id) == ((old @requests).has_missed_mark(id) and not is_answered)
+  }
+
   // Given room, the station only falls silent when it owes nothing.
   claim if result is none and room >= packet.min_room { @requests.first() is none }
 
@@ -281,7 +293,7 @@ spec fn Station.is_owed(self, message: Message) -> Bool {
     :piece(from, piece) => @store.contents(message.id) is some(whole)
       and appears_at(whole, piece, from)
       and every at in from..from + piece.size { @requests.wants(message.id, at) }
-    :not_held => @marking(message.id) is none
+    :not_held => @marking(message.id) is none or @requests.has_missed_mark(message.id)
     :request(_) | :mark(_) | :release => false
   }
 }
@@ -302,6 +314,10 @@ fn Station.next_refinement(edit self, room: Size) -> Message? {
   while @requests.first() is some((id, wanted)) {
     decreases @requests.size()
     invariant every other: WindowId {
+      @requests.has_missed_mark(other) == (old @requests).has_missed_mark(other)
+    }
+
+    invariant every other: WindowId {
       every at: Int {
         is_owed = (old @requests).wants(other, at)
         if @requests.wants(other, at) {
@@ -315,6 +331,13 @@ fn Station.next_refinement(edit self, room: Size) -> Message? {
     size = @store.stream_size(id) else {
       if room < packet.frame_size(id) { return none }
       @requests.drop_first()
+      return Message { id, body: :not_held }
+    }
+
+    // The window was recorded after the mark came, so it doesn't have it.
+    if @requests.has_missed_mark(id) {
+      if room < packet.frame_size(id) { return none }
+      @requests.set_missed_mark(id, false)
       return Message { id, body: :not_held }
     }
 

@@ -168,3 +168,30 @@ test "no rough version is dropped, however long the link is down" {
     piece(u32(minute), 0, min(50, stream.encode(shaking(minute)).bytes.size))
   })
 }
+
+test "a mark that comes too early is answered, though the window is recorded in the meantime" {
+  var station = station_with(0)
+  station.receive(packet.encode(Message { id: at(1), body: :mark(:event) }))
+  _ = station.record(at(1), shaking(1))
+  expect station.marking(at(1)) == :unmarked
+  expect station.drain(255) == [piece(1, 0, 50), not_held(1)]
+}
+
+test "an early mark and an early request are both answered, in whichever order they came" {
+  var station = station_with(0)
+  is_mark_first = each(false, true)
+  if not is_mark_first { station.ask(1, [(50, 60)]) }
+  station.receive(packet.encode(Message { id: at(1), body: :mark(:event) }))
+  if is_mark_first { station.ask(1, [(50, 60)]) }
+  _ = station.record(at(1), shaking(1))
+  expect station.drain(255) == [piece(1, 0, 50), not_held(1), piece(1, 50, 60)]
+}
+
+test "an early mark needs no answer once a later one has taken effect" {
+  var station = station_with(0)
+  mark = packet.encode(Message { id: at(1), body: :mark(:event) })
+  station.receive(mark)
+  _ = station.record(at(1), shaking(1))
+  station.receive(mark)
+  expect station.marking(at(1)) == :event and station.drain(255) == [piece(1, 0, 50)]
+}
