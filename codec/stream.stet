@@ -52,6 +52,8 @@ pub Corrupt is Shown {
 pub fn encode(samples: [i32]) -> Encoded {
   require samples.size <= max_samples
   claim 0 < result.bytes.size <= max_size
+  claim result.bytes.le32(result.bytes.size - 4) == checksum(samples)
+  claim result.peak == mean_and_peak(samples).1
 
   (mean, peak) = mean_and_peak(samples)
   var window = samples.map(sample => Int(sample) - mean), bits = Writer.new(), band_count = 0
@@ -74,10 +76,17 @@ pub fn encode(samples: [i32]) -> Encoded {
 simd fn mean_and_peak(samples: [i32]) -> (Int, Size) {
   require samples.size <= max_samples
   claim i32.min_value() <= result.0 <= i32.max_value()
+  claim samples.is_empty() or result.0 == samples.sum() / samples.size
+  claim every sample in samples { (sample - result.0).abs() <= result.1 }
+  claim samples.is_empty() or any sample in samples { (sample - result.0).abs() == result.1 }
 
   var lowest = samples.first() else return (0, 0)
   var highest = lowest, total = 0
-  for sample in samples {
+  for i, sample in samples {
+    invariant samples.has(lowest) and samples.has(highest)
+    invariant every earlier in samples[..i] { lowest <= earlier <= highest }
+    invariant total == samples[..i].sum()
+
     total += sample
     lowest = min(lowest, sample)
     highest = max(highest, sample)
@@ -88,9 +97,17 @@ simd fn mean_and_peak(samples: [i32]) -> (Int, Size) {
 }
 
 fn checksum(samples: [i32]) -> u32 {
+  // It covers every bit of every sample.
+  claim result == crc.crc32c_of(0, bytes_of(samples))
+
   var bytes = List<u8>()
   bytes.put_le32s(samples, sample => u32.wrap(sample))
+  prove bytes == bytes_of(samples)
   crc.crc32c(0, bytes)
+}
+
+spec fn bytes_of(samples: [i32]) -> List<u8> {
+  range_list(0, 4 * samples.size).map(at => u32.wrap(samples[at / 4]).le_bytes()[at % 4])
 }
 
 data Header { size: Size, stream_size: Size, sample_count: Size, mean: i32 }

@@ -159,4 +159,11 @@ pub fn Post.release(self, id: WindowId) -> List<u8>? fails Corrupt {
 }
 
 // Drops all that has arrived of a window. The post keeps every window until this is called.
-pub fn Post.forget(edit self, id: WindowId) { @windows.swap_remove(id) }
+pub fn Post.forget(edit self, id: WindowId) {
+  claim not @windows.has(id)
+  claim every other: WindowId {
+    other == id or identical(@windows.get(other), (old @windows).get(other))
+  }
+
+  @windows.swap_remove(id)
+}

@@ -29,6 +29,7 @@ pub fn Requests.put(edit self, id: WindowId, take spans: List<Span>) {
   proved require packet.are_in_order(spans)
   claim every at: Int { @wants(id, at) == packet.covers(old spans, at) }
   claim @has_missed_mark(id) == (old self).has_missed_mark(id) and keeps_others(old self, self, id)
+  claim @line.items() == old @line.items() + if (old @wanted).has(id) { [] } else { [id] }
 
   if @wanted.put(id, Wanted { spans, has_missed_mark: @has_missed_mark(id) }) is none {
     @line.push_back(id)

@@ -21,6 +21,7 @@ pub type Station {
   claim every pub method except [record, mark, receive] { identical(@store, old @store) }
   claim every pub method except [record, next_packet] { identical(@live, old @live) }
   claim every pub method except [receive, next_packet] { identical(@requests, old @requests) }
+  claim every pub method { @rough_bytes == old @rough_bytes }
   claim every pub method { store.keeps_contents(old @store, @store) }
   claim every pub method except [record] {
     every id: WindowId {
@@ -63,7 +64,8 @@ pub Unrecorded is Shown {
 // The store's memory is all allocated here. Each window's rough version has `rough_bytes`, or less
 // if that's enough to make it exact.
 pub fn Station.new(store_bytes: Capacity, rough_bytes: RoughSize) -> Station {
-  claim result.store.size() <= store_bytes
+  claim store_bytes - 64 < result.store.size() <= store_bytes
+  claim result.free_bytes() == result.store.size() and result.rough_bytes == rough_bytes
   claim result.backlog() == 0 and every id: WindowId { result.marking(id) is none }
   claim every id: WindowId {
     every at: Int { not result.requests.wants(id, at) }
@@ -101,6 +103,14 @@ pub fn Station.record(
         @agrees_with(other, whole)
       }
     }
+  }
+
+  // The store is offered the whole stream, and ranks it by its true peak.
+  claim if succeeds {
+    encoded = stream.encode(samples)
+    result.exact_bytes == encoded.bytes.size
+      and result.is_held == (old @store).has_room_for(encoded.bytes.size, marking)
+      and (not result.is_held or @store.priority(id) == (encoded.peak.bit_width(), id.minute))
   }
 
   // Every other window keeps its mark, or is reported as evicted.
@@ -356,6 +366,10 @@ fn Station.next_refinement(edit self, room: Size) -> Message? {
 
 // Where a piece has to end to fit in `room`, or none if not one byte would.
 fn piece_end(id: WindowId, from: Offset, to: Offset, room: Size) -> Offset? {
+  claim if result is some(end) {
+    end == to or packet.piece_overhead(id, from) + end - from == room
+  }
+
   space = room - packet.piece_overhead(id, from)
   if space > 0 { min(to, from + space) } else { none }
 }

@@ -47,8 +47,13 @@ pub spec fn Store.contents(self, id: WindowId) -> List<u8>? {
 }
 
 // Loudness and then age, which put the windows that have one marking in the order that they go.
-spec fn Store.priority(self, id: WindowId) -> (Int, u32) {
+pub spec fn Store.priority(self, id: WindowId) -> (Int, u32) {
   (@events.windows.get(id)?.loudness else @unmarked.windows.get(id)?.loudness else 0, id.minute)
+}
+
+// An event may take the whole store, and any other window only the room that events leave.
+pub spec fn Store.has_room_for(self, size: Size, marking: Marking) -> Bool {
+  size.round_up(64) <= @size() - if marking == :event { 0 } else { 64 * @events.page_count }
 }
 
 pub fn Store.new(capacity: Capacity) -> Store {
@@ -87,9 +92,7 @@ pub fn Store.hold(
 
   // A window that isn't an event never costs one its place, and is held if it fits beside them.
   claim if marking == :unmarked { identical(@events, old @events) }
-  claim if marking == :unmarked {
-    result.is_held == (stream.size.round_up(64) <= @size() - 64 * @events.page_count)
-  }
+  claim result.is_held == (old self).has_room_for(stream.size, marking)
 
   // The windows that go are just those that are reported, and the rest keep their marks.
   claim every other in result.evicted { (old self).marking(other) is not none }
