@@ -2,6 +2,8 @@ import random
 import cursor/low_bits { Writer }
 import ./basis { Basis, Choice }
 import ./lifting
+import ./planes { BandWriter }
+import ./search { Found }
 import ../demo/volcano
 
 fn widened(samples: [i32]) -> List<Int> { samples.map(sample => Int(sample)) }
@@ -79,11 +81,44 @@ test "no pruning of a short window is cheaper than the chosen one" (seed: u16, l
   })
 
   expect chosen_bits(samples) == fewest_bits(samples, 8)
+  expect 6 + cheapest(samples, 8).1 == fewest_bits(samples, 8)
 }
 
 test "no pruning three deep is cheaper for a whole minute" {
   samples = widened(each(volcano.calm(1), volcano.tremor(1), volcano.quake(1)))
   expect chosen_bits(samples) <= fewest_bits(samples, 3)
+}
+
+fn unsplit_bits(band: [Int]) -> (Int, Int) {
+  var writer = BandWriter.new(band), found = Found.new(band.size), out = Writer.new()
+  for plane in reverse 0..writer.width() { writer.pass(band, plane, edit found, edit out) }
+  (writer.width(), out.out.size * 8 + out.pending)
+}
+
+fn drop_size(from: Int, to: Int) -> Int {
+  if to == 0 { from } else { from - to + 1 }
+}
+
+// Writes out every band of the whole tree, and adds up the format's other bits by hand. Returns a
+// node's reach, and the fewest bits that any pruning of it takes.
+fn cheapest(band: [Int], splits_left: Int) -> (Int, Int) {
+  (width, pass_bits) = unsplit_bits(band)
+  if width == 0 { return (0, 0) }
+  if splits_left == 0 or band.size < 2 { return (width, drop_size(width, width) + pass_bits) }
+
+  (low, high) = halves(band)
+  (low_reach, low_cost) = cheapest(low, splits_left - 1)
+  (high_reach, high_cost) = cheapest(high, splits_left - 1)
+  reach = max(width, max(low_reach, high_reach))
+  whole = drop_size(reach, width) + pass_bits
+  split = drop_size(reach, low_reach) + low_cost + drop_size(reach, high_reach) + high_cost
+  (reach, 1 + min(whole, split))
+}
+
+test "no pruning of all eight splits is cheaper for a whole minute" (seed: u16) {
+  samples = widened(each(volcano.calm(seed), volcano.tremor(seed), volcano.quake(seed)))
+  window = samples.map(sample => sample - 41_000)
+  expect chosen_bits(window) == 6 + cheapest(window, 8).1
 }
 
 test "a basis and its bands read back, and restore their window" (first: i32, rest: List<i32>) {
