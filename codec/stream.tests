@@ -1,3 +1,4 @@
+import crc
 import leb128
 import random
 import ../demo/volcano
@@ -99,4 +100,23 @@ test "an impossible header is refused" {
   expect decode(forged_header(4, 1, 1 << 31)) fails Corrupt {}
   expect decode(List.filled(20, u8(0x80))) fails Corrupt {}
   expect decode(encode([1, 2]).bytes + [0]) fails Corrupt {}
+}
+
+// Motion that's made of whole numbers alone, so that it's the same on every machine.
+fn tones_and_burst(size: Size, gain: Int) -> List<i32> {
+  List.filled_by(size, i => {
+    tones = 40 * (i % 50 - 25).abs() + 90 * (i % 7) + i * i % 17
+    burst = if 2 * i > size { (i * i % 1999 - 999) * 300 / (2 * i - size) } else { 0 }
+    i32(gain * (tones + burst) - 5000)
+  })
+}
+
+// A station on the hillside may be older than its post, and a round trip can't see the two drift.
+test "the format is the one that was first released" {
+  (size, gain, stream_size, crc_of_stream) =
+    each((5, 1, 22, 0xacb1_1f65), (6000, 1, 6982, 0xe278_07e5), (10_001, 1500, 24_380, 0x5a1a_1efa))
+  samples = tones_and_burst(size, gain)
+  bytes = encode(samples).bytes
+  expect bytes.size == stream_size and crc.crc32c(0, bytes) == crc_of_stream
+  expect decode(bytes) == :exact(samples)
 }

@@ -14,6 +14,9 @@ test "the format, worked by hand" {
   spans: List<Span> = [Span { from: 5, to: 9 }, Span { from: 20, to: 21 }]
   expect encode(Message { id: sample_id, body: :request(spans) })
     == sealed([3, 3, 0xac, 2, 5, 4, 11, 1])
+  (body, kind) =
+    each((Body.not_held, 2), (Body.mark(:event), 4), (Body.mark(:unmarked), 5), (Body.release, 6))
+  expect encode(Message { id: sample_id, body }) == sealed([u8(kind), 3, 0xac, 2])
 }
 
 test "a piece reads back, and has the predicted size" (id: WindowId, at: Offset, bytes: List<u8>) {
