@@ -145,8 +145,6 @@ pub fn read(bytes: [u8], edit coefficients: [Int]) -> List<Node> {
       reader.size() == node.size and node.end() <= coefficients.size
     }
 
-    invariant every node in splits { node.size >= 2 and node.end() <= coefficients.size }
-
     node = task.node
     reach = task.plane + 1
     if task.job is :pass(index) {

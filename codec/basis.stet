@@ -108,8 +108,6 @@ fn Pruner.prune(edit self, node: Node, edit values: [Int], edit scratch: [Int]) 
 
   (low, high) = node.halves()
   prove limit_at(node.depth() + 1) == 8 * limit_at(node.depth())
-  prove planes.scratch_size(low.size) <= planes.scratch_size(node.size)
-  prove planes.scratch_size(high.size) <= planes.scratch_size(node.size)
   halves_bits = scratch.edit_split(node.size, (edit halves, edit rest) => {
     lifting.split(values, edit halves[..low.size], edit halves[low.size..])
     proof lifting.growth_is_limited(

@@ -69,12 +69,6 @@ pub simd fn merge(edit low: [Int], edit high: [Int], edit band: [Int]) {
   prove every i in 0..band.size {
     band[i] == if i % 2 == 0 { low[i / 2] } else { high[i / 2] }
   }
-
-  prove every original: List<Int> {
-    if low == evens(original) and high == odds(original) { band == original }
-  } by {
-    prove every i in 0..band.size { band[i] == original[i] }
-  }
 }
 
 // Lifts each odd item by the even items on either side of it.

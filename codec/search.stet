@@ -177,8 +177,6 @@ pub simd fn widths_above(below: [u8], edit above: [u8]) -> Int {
 
   var answers = 0
   for i in 0..below.size / 2 {
-    invariant answers.abs() <= 512 * i and every k in 0..i { below.has(above[k]) }
-
     left = below[2 * i]
     right = below[2 * i + 1]
     parent = max(left, right)

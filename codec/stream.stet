@@ -85,7 +85,6 @@ simd fn mean_and_peak(samples: [i32]) -> (Int, Size) {
   for i, sample in samples {
     invariant samples.has(lowest) and samples.has(highest)
     invariant every earlier in samples[..i] { lowest <= earlier <= highest }
-    invariant total == samples[..i].sum()
 
     total += sample
     lowest = min(lowest, sample)

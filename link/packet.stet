@@ -87,7 +87,6 @@ pub fn spans_that_fit(id: WindowId, spans: [Span], room: Size) -> Size {
     invariant count == 0 or size <= room
 
     proof one_more_span(0, spans[..count], span)
-    prove spans[..count + 1] == spans[..count] + [span]
     size += varint_size(span.from - end) + varint_size(span.to - span.from)
     if size > room { return count }
     end = span.to
@@ -148,9 +147,7 @@ pub fn encode(message: Message) -> List<u8> {
     :not_held | :mark(_) | :release => {}
   }
 
-  prove packet == contents_of(message)
   packet.put_le32(crc.crc32c(0, packet))
-  prove is_packet_of(packet, message)
   packet
 }
 
@@ -160,7 +157,6 @@ fn put_spans(edit packet: List<u8>, spans: [Span]) {
 
   var end = 0
   for i, span in spans {
-    invariant end == if i == 0 { 0 } else { spans[i - 1].to }
     invariant packet + spans_bytes(end, spans[i..]) == old packet + spans_bytes(0, spans)
 
     put_varint(edit packet, u32(span.from - end))

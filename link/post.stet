@@ -122,7 +122,6 @@ pub fn Post.request(
   }
 
   if gaps.is_empty() { return none }
-  prove not @has(id, gaps[0].from)
 
   count = packet.spans_that_fit(id, gaps, room)
   proof packet.first_spans_cover(gaps, count)

@@ -105,6 +105,8 @@ pub fn Pages.put(edit self, contents: [u8]) -> Run {
 
   for index in 0..count {
     invariant index == @free or @first_free == @free_chain[index]
+
+    // The pages so far have their part of the contents, and no other page has been touched.
     invariant every i in 0..index { has_page(@bytes, @free_chain[i], contents, i) }
     invariant every at in 0..@bytes.size {
       @bytes[at] == (old @bytes)[at] or any i in 0..index { @free_chain[i] == at / page_size }
@@ -136,7 +138,6 @@ pub fn Pages.release(edit self, run: Run) {
   @links[@page_at(run, run.size - 1)] = @first_free
   @first_free = run.first_page
   @free_chain = proof_only(run.chain + @free_chain)
-  prove is_chain(@links, @first_free, @free_chain)
   proof pigeonhole_in_range(@free_chain, page => page, 0, @links.size)
   @free += pages_for(run.size)
 }
@@ -150,13 +151,10 @@ pub fn Pages.read(self, run: Run, from: Size, to: Size) -> List<u8> {
 
   var contents = List<u8>(), page = @page_at(run, from), at = from
   while at < to {
-    invariant from <= at <= to and contents == run.contents[from..at]
     invariant at == to or page == run.chain[at / page_size]
 
     start = Int(page) * page_size + at % page_size
     size = min(to - at, page_size - at % page_size)
-    prove has_page(@bytes, page, run.contents, at / page_size)
-    prove @bytes[start..start + size] == run.contents[at..at + size]
     contents.extend(@bytes[start..start + size])
     at += size
     page = @links[page]

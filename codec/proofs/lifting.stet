@@ -49,8 +49,11 @@ proof fn steps_are_undone(band: [Int]) {
   claim updated(first_low, first_high, first_update, :backward) == evens(band)
   claim predicted(evens(band), first_high, first_predict, :backward) == odds(band)
 
+  // The second pair of steps is undone first.
   update_is_undone(first_low, high, second_update)
   predict_is_undone(first_low, first_high, second_predict)
+
+  // That leaves the halves as the first pair made them.
   update_is_undone(evens(band), first_high, first_update)
   predict_is_undone(evens(band), odds(band), first_predict)
 }

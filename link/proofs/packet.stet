@@ -46,8 +46,4 @@ pub proof fn first_spans_cover(spans: [Span], count: Int) {
   claim every at: Int {
     covers(spans[..count], at) == (covers(spans, at) and at < spans[count - 1].to)
   }
-
-  prove every i in count..spans.size { spans[count - 1].to <= spans[i].from }
-  prove every back in 0..count { spans[count - 1 - back].to <= spans[count - 1].to }
-  prove every i in 0..count { spans[i].to <= spans[count - 1].to }
 }
