@@ -4,6 +4,7 @@
 - **What is a "quiet" window?** The spec could mean one that isn't marked, or one with little motion. Both are honored: unmarked windows go before events, and the least motion goes first. So a store that stays full collects loud minutes, and a calm minute may be gone a minute later. If recent minutes matter more than loud ones, the order should be by age alone.
 - **Who marks events?** The spec doesn't say, so the package detects none. The station's program marks them, or an observer does, over the link.
 - **Cheapest in what?** It's taken to be the bits of the whole window, rough version and remainders together, since that's what the store and the link both pay for.
+- **Should a late order be ignored?** Packets from the post aren't numbered, so the station obeys them in the order that they arrive. An unmark that's delayed past a newer mark takes that mark off. If an id is used twice, a delayed release frees the second recording. Numbering the orders would stop both, but would change the packets.
 
 ## Rules that must always hold
 1. Once all of a window's detail has arrived, I get back exactly the samples that the sensor measured.
@@ -22,6 +23,8 @@
 - The store's size counts windows' bytes, in pages of 64. Its index is extra: 4 bytes a page, and an entry for each window.
 - Rough versions wait outside the store, in the order that they were recorded, and are never dropped. So that queue grows for as long as the link is slower than they are.
 - Requests are answered in the order that they came, one window at a time. A new request for a window replaces the old one, and keeps its place.
+- A request names what the post lacked when it asked. If it's delayed or repeated, it may bring bytes that have arrived since.
+- Requests wait outside the store, one for each window that's named, held or not. Nothing limits how many.
 - The station never resends unasked, and doesn't confirm a mark or a release. It answers a request or a mark with `:not_held` if the window was evicted, released, never held or not yet recorded. A request that comes early is served if the window is recorded before its turn. A mark that comes early has no effect, and is answered with `:not_held` even then, unless a later mark or a release has overtaken it.
 - Recording an id that's still held is refused. If an id is reused later, the post rejects pieces that contradict what it has, or reports the window as corrupt once it's complete, until it's told to forget the window. Before then, its rough trace may be a mix of the two.
 - A window may be empty, and windows needn't be the same length or come in order.

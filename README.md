@@ -82,21 +82,39 @@ demo/main.stet plays out twenty minutes on a volcano, over a link of 160 bits a 
 It hasn't been tried on real recordings. bench/main.stet times a day of one sensor, which took about 0.55 s to record and 0.25 s to decode, on one x86-64 core.
 
 ## What's proved
-- No event is evicted while an unmarked window remains. An unmarked window never takes an event's place, and an event is only turned away if it's larger than the whole store.
-- A packet from the post only removes a window if it's a release of that window.
-- The memory that holds windows' bytes never grows past the size that it was given. The store's index is extra.
-- While a rough version is waiting, the station chooses nothing to send but that version's next bytes, and it does send them if there are 23 bytes of room. None is dropped from the queue before its last byte has gone. Turning that choice into a packet's bytes is only tested.
-- No packet from the station is larger than the room that it was offered.
-- No bytes can make the reading of a packet's fields panic.
+**From the station to the post.** Each window is encoded as a stream of bytes.
+- The store, the packets and the post's assembly give that stream back unchanged, however packets are lost, repeated or delayed, and whatever else is recorded or evicted. Once the post has every byte, it decodes that very stream. This supposes that the window's id isn't used twice, and that damaged packets are caught by their checksum. The law is `follow_window`, in proved.stet.
+- A merge of two frequency bands undoes their split exactly, for any numbers.
+- The proof stops there. That decoding a whole stream undoes encoding it, through the pruned tree and the bit planes, is only tested, and checked at run time.
 
-These hold for calls that return. That nothing else panics is only tested.
+**Events and the store.**
+- No event is evicted while an unmarked window remains. An unmarked window never takes an event's place, and is held if it fits beside the events. An event is only turned away if it's larger than the whole store.
+- A held window's mark only changes by a call of `mark` or a mark packet for that window. It only leaves the store by a release of that window, or by an eviction that the receipt reports.
+- Nothing is evicted if the new window fits already. Among windows with the same marking, the quietest go first, and the oldest of those.
+- A window that stays keeps its bytes, and the memory that holds them never grows past the size that it was given. The store's index is extra.
+- `Post.release` gives a packet if the trace is exact, and never otherwise.
+
+**The link.** These are about the bytes that `next_packet` and `request` return, as the other end reads them.
+- Every recorded window's rough version joins the queue, and none leaves it before its last byte has gone. While one is waiting, nothing is sent but the next bytes of the first, and they are sent if there are 23 bytes of room.
+- Detail is only sent if it was asked for, and once for each request. What's asked for stays owed until it's sent, unless the store doesn't have it, or a new request or a release replaces it. Given 23 bytes of room, the station only falls silent when it owes nothing.
+- A mark for a window that isn't held stays owed a `:not_held` until that's sent, or a later mark or a release overtakes it.
+- The post asks for no byte that it has, and skips no gap before the last one that it asks for.
+- No packet from the station, and no request, is larger than the room that it was offered.
+
+**Crashes and hangs.**
+- No packet, even a forged one, makes either end panic: not in `receive`, and not later in `next_packet`, `trace`, `request` or `release`. That leaves out running out of memory, and the limit of 2^48 entries in the store's index.
+- Every index and sum in the package is safe, and every loop ends.
+- `stet add` still mentions two calls of `panic` and two loops. One panic is the check on size below, and the other is in the demo's made-up motion, which the tests import. The loops are proved to end by claims, which `stet add` doesn't run.
 
 ## What's checked at run time
-A trace is only called exact if it matches the CRC-32C of the samples that were recorded. Otherwise `trace` fails with `Corrupt`.
+- A trace is only called exact if it matches the CRC-32C of the samples that were recorded. Otherwise `trace` fails with `Corrupt`.
+- A packet is only accepted if it matches its own CRC-32C. Like any checksum, these two miss about one random corruption in four billion.
+- `record` panics if a window's stream takes more than 16 MiB, which is 16 bytes for each sample of the largest window. That window, full of noise, takes about a quarter of that. No packet leads there.
 
 ## What's only tested
-- A window with all of its detail gives back its samples exactly: on generated windows, at the ends of the 32-bit range, and at the largest size.
-- The chosen basis is the cheapest. It's compared with every pruning of short windows, and every one three splits deep of whole minutes, each really written out.
-- The quietest windows are evicted first, and those that stay keep their bytes. The store is compared with a plain list.
-- The post asks for just what it lacks, and the station sends just that.
+- A whole stream decodes to its samples exactly: on generated windows, at the ends of the 32-bit range, and at the largest size. The format is pinned by three windows.
+- The start of a stream is a fair likeness of its window, and more of it is a better one.
+- The chosen basis is the cheapest. It's compared with every pruning of short windows, each really written out, and for whole minutes with a plain search of all eight splits.
+- No more windows are evicted than the new one needs. The store is compared with a plain list.
+- Requests are answered in the order that they came, and one for a window that isn't held is answered with `:not_held`.
 - Over a link that loses, damages, repeats and delays packets, asking again makes every held window exact.

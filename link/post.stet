@@ -7,7 +7,8 @@ import ./packet { Message, Rejected }
 
 pub type Post { windows: Map<WindowId, Assembly> }
 
-// What a packet told the post: a piece of a window has arrived, or the station doesn't have it.
+// What a packet told the post: a piece of a window has arrived, or the station didn't have it when
+// a request or a mark came.
 pub type News = piece(WindowId) | not_held(WindowId)
 
 // The most bytes that the radio can send in one packet.
