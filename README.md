@@ -109,7 +109,7 @@ It hasn't been tried on real recordings. bench/main.stet times a day of one sens
 ## What's checked at run time
 - A trace is only called exact if it matches the CRC-32C of the samples that were recorded. Otherwise `trace` fails with `Corrupt`.
 - A packet is only accepted if it matches its own CRC-32C. Like any checksum, these two miss about one random corruption in four billion.
-- `record` panics if a window's stream takes more than 16 MiB, which is 16 bytes for each sample of the largest window. That window, full of noise, takes about a quarter of that. No packet leads there.
+- `record` panics if a window's stream takes more than 16 MiB. The largest window, full of noise, takes about 4 MiB. No packet leads there.
 
 ## What's only tested
 - A whole stream decodes to its samples exactly: on generated windows, at the ends of the 32-bit range, and at the largest size. The format is pinned by three windows.

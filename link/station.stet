@@ -21,6 +21,13 @@ pub type Station {
   claim every pub method except [record, mark, receive] { identical(@store, old @store) }
   claim every pub method except [record, next_packet] { identical(@live, old @live) }
   claim every pub method except [receive, next_packet] { identical(@requests, old @requests) }
+  claim every pub method {
+    every id: WindowId {
+      (old self).marking(id) is none
+        or @marking(id) is none
+        or @store.priority(id) == (old @store).priority(id)
+    }
+  }
   claim every pub method { @rough_bytes == old @rough_bytes }
   claim every pub method { store.keeps_contents(old @store, @store) }
   claim every pub method except [record] {
@@ -111,6 +118,18 @@ pub fn Station.record(
     result.exact_bytes == encoded.bytes.size
       and result.is_held == (old @store).has_room_for(encoded.bytes.size, marking)
       and (not result.is_held or @store.priority(id) == (encoded.peak.bit_width(), id.minute))
+  }
+
+  // None goes unless its room is needed, and then the quietest go first, and the oldest of those.
+  claim if succeeds and result.exact_bytes <= (old self).free_bytes() { result.evicted.is_empty() }
+  claim if succeeds {
+    every gone in result.evicted {
+      every kept: WindowId {
+        if kept != id and @marking(kept) == (old self).marking(gone) {
+          (old @store).priority(gone) <= (old @store).priority(kept)
+        }
+      }
+    }
   }
 
   // Every other window keeps its mark, or is reported as evicted.
