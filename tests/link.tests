@@ -151,3 +151,21 @@ test "requests never make a rough version later" (seed: u16) {
     expect (left_alone.post.trace(id) is some(:exact(_))) == is_small
   }
 }
+
+test "a release of one recording doesn't free another that has its id" {
+  id = WindowId { sensor: 1, minute: 0 }
+  calm = List.filled_by(200, i => i32(i % 3))
+  quake = List.filled_by(200, i => i32(i * i % 1999))
+  var world = World.new(0, 3000, 0.0)
+  _ = world.station.record(id, calm)
+  world.recorded[id] = calm
+  world.ask(id)
+  world.turn(10_000)
+  release = world.post.release(id) else panic("the calm minute is exact")
+
+  // The station restarts, and counts its minutes from 0 again.
+  world.station = Station.new(3000, rough_bytes)
+  _ = world.station.record(id, quake, :event)
+  world.station.receive(release) catch :conflict(_) {}
+  expect world.station.marking(id) == :event
+}
