@@ -76,3 +76,17 @@ pub fn follow_window(
     }
   }
 }
+
+// A release only costs the station a recording that the post has. Nothing ties the two ends
+// together here, so the release may be from long ago, and the id may have been used again since.
+pub fn release_window(edit station: Station, post: Post, id: WindowId, recorded: [i32]) {
+  require recorded.size <= stream.max_samples
+  proved require station.marking(id) is not none
+    and station.agrees_with(id, stream.encode(recorded).bytes)
+  claim (station.marking(id) is none)
+    == (post.trace(id) returns some(:exact(samples))
+      and stream.checksum(samples) == stream.checksum(recorded))
+
+  release = (post.release(id) catch _ { return }) else return
+  station.receive(release) catch _ {}
+}

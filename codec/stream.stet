@@ -95,7 +95,7 @@ simd fn mean_and_peak(samples: [i32]) -> (Int, Size) {
   (mean, max(highest - mean, mean - lowest))
 }
 
-fn checksum(samples: [i32]) -> u32 {
+pub fn checksum(samples: [i32]) -> u32 {
   // It covers every bit of every sample.
   claim result == crc.crc32c_of(0, bytes_of(samples))
 
