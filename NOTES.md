@@ -4,7 +4,7 @@
 - **What is a "quiet" window?** The spec could mean one that isn't marked, or one with little motion. Both are honored: unmarked windows go before events, and the least motion goes first. So a store that stays full collects loud minutes, and a calm minute may be gone a minute later. If recent minutes matter more than loud ones, the order should be by age alone.
 - **Who marks events?** The spec doesn't say, so the package detects none. The station's program marks them, or an observer does, over the link.
 - **Cheapest in what?** It's taken to be the bits of the whole window, rough version and remainders together, since that's what the store and the link both pay for.
-- **Should a late order be ignored?** Packets from the post aren't numbered, so the station obeys them in the order that they arrive. An unmark that's delayed past a newer mark takes that mark off. If an id is used twice, a delayed release frees the second recording. Numbering the orders would stop both, but would change the packets.
+- **Should a late order be ignored?** Packets from the post aren't numbered, so the station obeys them in the order that they arrive. An unmark that's delayed past a newer mark takes that mark off. Numbering the orders would stop that, but would change the packets.
 
 ## Rules that must always hold
 1. Once all of a window's detail has arrived, I get back exactly the samples that the sensor measured.
@@ -14,6 +14,7 @@
 5. Each window is sent in the cheapest form that its tree of splits offers.
 6. The link only carries detail that was asked for, and that the post was missing.
 7. A lost, repeated, late or damaged packet never crashes either end, and never makes a wrong trace pass for an exact one.
+8. A release only frees a recording that the post has exactly.
 
 ## Other rules
 - A window's loudness is its furthest sample from its mean, rounded to a power of two. Among those that tie, the earliest minute is evicted first. Events are evicted in the same order, and only for another event.
@@ -26,5 +27,5 @@
 - A request names what the post lacked when it asked. If it's delayed or repeated, it may bring bytes that have arrived since.
 - Requests wait outside the store, one for each window that's named, held or not. Nothing limits how many.
 - The station never resends unasked, and doesn't confirm a mark or a release. It answers a request or a mark with `:not_held` if the window was evicted, released, never held or not yet recorded. A request that comes early is served if the window is recorded before its turn. A mark that comes early has no effect, and is answered with `:not_held` even then, unless a later mark or a release has overtaken it.
-- Recording an id that's still held is refused. If an id is reused later, the post rejects pieces that contradict what it has, or reports the window as corrupt once it's complete, until it's told to forget the window. Before then, its rough trace may be a mix of the two.
+- Recording an id that's still held is refused. If an id is reused later, the post rejects pieces that contradict what it has, or reports the window as corrupt once it's complete, until it's told to forget the window. Before then, its rough trace may be a mix of the two. If the first was already exact, that's the trace that the post goes on showing. The station refuses a release of the first with `:conflict`, and keeps the second.
 - A window may be empty, and windows needn't be the same length or come in order.

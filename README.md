@@ -55,7 +55,7 @@ fn main() {
 | `Station.new(store_bytes, rough_bytes)` | Allocates the store. One station can serve all the sensors that share a radio. |
 | `record(id, samples, marking = :unmarked)` | Queues the rough version and holds the detail. The receipt says if it was held, and what was evicted. |
 | `next_packet(room)` | Returns the next packet, if one fits: rough versions first, and then detail. Call it whenever the radio can send. |
-| `receive(packet)` | Takes a request, a mark or a release from the post. |
+| `receive(packet)` | Takes a request, a mark or a release from the post. It refuses a release of a different recording with the same id. |
 | `mark(id, marking)`, `marking(id)` | Sets or reads whether a held window is an `:event` or `:unmarked`. |
 | `backlog()`, `free_bytes()` | The rough versions that are waiting, and the store's free room. |
 
@@ -92,7 +92,7 @@ It hasn't been tried on real recordings. bench/main.stet times a day of one sens
 - A held window's mark only changes by a call of `mark` or a mark packet for that window. It only leaves the store by a release of that window, or by an eviction that the receipt reports.
 - Nothing is evicted if the new window fits already. Among windows with the same marking, the quietest go first, and the oldest of those.
 - A window that stays keeps its bytes, and the memory that holds them never grows past the size that it was given. The store's index is extra.
-- `Post.release` gives a packet if the trace is exact, and never otherwise.
+- `Post.release` gives a packet if the trace is exact, and never otherwise. That packet frees a held window just if its samples have the same checksum as that trace, however late it comes, and even if the id has been used again. The law is `release_window`.
 
 **The link.** These are about the bytes that `next_packet` and `request` return, as the other end reads them.
 - Every recorded window's rough version joins the queue, and none leaves it before its last byte has gone. While one is waiting, nothing is sent but the next bytes of the first, and they are sent if there are 23 bytes of room.

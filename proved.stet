@@ -82,10 +82,12 @@ pub fn follow_window(
 pub fn release_window(edit station: Station, post: Post, id: WindowId, recorded: [i32]) {
   require recorded.size <= stream.max_samples
   proved require station.marking(id) is not none
-    and station.agrees_with(id, stream.encode(recorded).bytes)
-  claim (station.marking(id) is none)
-    == (post.trace(id) returns some(:exact(samples))
-      and stream.checksum(samples) == stream.checksum(recorded))
+  claim if stream.encode(recorded) returns encoded
+      and (old station).agrees_with(id, encoded.bytes) {
+    (station.marking(id) is none)
+      == (post.trace(id) returns some(:exact(samples))
+        and stream.checksum(samples) == stream.checksum(recorded))
+  }
 
   release = (post.release(id) catch _ { return }) else return
   station.receive(release) catch _ {}

@@ -24,7 +24,7 @@ pub const max_size = 16 * max_samples
 // Four bytes for the size, three for the count and five for the mean.
 pub const max_header_size = 12
 
-const checksum_size = 4
+pub const checksum_size = 4
 
 pub type Trace = rough(List<i32>) | exact(List<i32>)
 
@@ -95,6 +95,7 @@ simd fn mean_and_peak(samples: [i32]) -> (Int, Size) {
   (mean, max(highest - mean, mean - lowest))
 }
 
+// A stream ends with this, which also tells one recording from another that has its id.
 pub fn checksum(samples: [i32]) -> u32 {
   // It covers every bit of every sample.
   claim result == crc.crc32c_of(0, bytes_of(samples))

@@ -5,6 +5,7 @@
 //   varint    the minute
 //   …         for a piece, a varint offset into the window's stream, and the bytes from there on
 //             for a request, a pair of varints for each span: the bytes skipped, and those wanted
+//             for a release, the 4 bytes of checksum that end the window's stream
 //   4 bytes   the CRC-32C of all that, in little-endian order
 part proofs/packet
 
@@ -41,18 +42,25 @@ pub spec fn Message.carries(self, id: WindowId, at: Int) -> Bool {
 }
 
 // The station sends the first two, and the post sends the rest. A request's spans are in order.
-pub type Body = piece(Offset, List<u8>) | not_held | request(List<Span>) | mark(Marking) | release
+// A release has the checksum of the samples that the post has, since an id may be used twice.
+pub type Body =
+  | piece(Offset, List<u8>)
+  | not_held
+  | request(List<Span>)
+  | mark(Marking)
+  | release(u32)
 
 // What `decode` accepts, and so all that it's worth encoding.
 pub spec fn is_well_formed(message: Message) -> Bool {
   match message.body {
     :piece(offset, bytes) => 0 < bytes.size <= stream.max_size - offset
     :request(spans) => are_in_order(spans)
-    :not_held | :mark(_) | :release => true
+    :not_held | :mark(_) | :release(_) => true
   }
 }
 
-// Why one end of the link ignored a packet. A conflict is a piece that contradicts an earlier one.
+// Why one end of the link ignored a packet. A conflict is a piece or a release of one recording,
+// when that end has another under the same id.
 pub type Rejected = damaged | wrong_direction | conflict(WindowId)
 
 pub Rejected is Shown {
@@ -60,7 +68,7 @@ pub Rejected is Shown {
     match self {
       :damaged => "the packet is damaged"
       :wrong_direction => "the packet is meant for the other end of the link"
-      :conflict(id) => "the packet contradicts what has already arrived for {id}"
+      :conflict(id) => "the packet is for a different recording of {id}"
     }
   }
 }
@@ -109,7 +117,7 @@ table kind_of(body: Body) -> u8 {
   :request(_)      => 3
   :mark(:event)    => 4
   :mark(:unmarked) => 5
-  :release         => 6
+  :release(_)      => 6
 }
 
 fn put_varint(edit packet: List<u8>, number: u32) {
@@ -144,7 +152,8 @@ pub fn encode(message: Message) -> List<u8> {
       packet.extend(bytes)
     }
     :request(spans) => put_spans(edit packet, spans)
-    :not_held | :mark(_) | :release => {}
+    :release(checksum) => packet.put_le32(checksum)
+    :not_held | :mark(_) => {}
   }
 
   packet.put_le32(crc.crc32c(0, packet))
@@ -191,7 +200,7 @@ pub fn decode(packet: [u8]) -> Message fails Rejected {
     3 => :request(read_spans(edit input))
     4 => :mark(:event)
     5 => :mark(:unmarked)
-    6 => :release
+    6 => :release(input.le32() catch _ { fail :damaged })
     else => fail :damaged
   }
 

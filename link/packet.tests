@@ -14,8 +14,9 @@ test "the format, worked by hand" {
   spans: List<Span> = [Span { from: 5, to: 9 }, Span { from: 20, to: 21 }]
   expect encode(Message { id: sample_id, body: :request(spans) })
     == sealed([3, 3, 0xac, 2, 5, 4, 11, 1])
-  (body, kind) =
-    each((Body.not_held, 2), (Body.mark(:event), 4), (Body.mark(:unmarked), 5), (Body.release, 6))
+  expect encode(Message { id: sample_id, body: :release(0x0a0b_0c0d) })
+    == sealed([6, 3, 0xac, 2, 13, 12, 11, 10])
+  (body, kind) = each((Body.not_held, 2), (Body.mark(:event), 4), (Body.mark(:unmarked), 5))
   expect encode(Message { id: sample_id, body }) == sealed([u8(kind), 3, 0xac, 2])
 }
 
@@ -29,11 +30,14 @@ test "a piece reads back, and has the predicted size" (id: WindowId, at: Offset,
   }
 }
 
-test "an order or a notice reads back" (id: WindowId) {
-  for body in [Body.not_held, :mark(:event), :mark(:unmarked), :release] {
+test "an order or a notice reads back" (id: WindowId, checksum: u32) {
+  for body in [Body.not_held, :mark(:event), :mark(:unmarked)] {
     message = Message { id, body }
     expect decode(encode(message)) == message and encode(message).size == frame_size(id)
   }
+
+  release = Message { id, body: :release(checksum) }
+  expect decode(encode(release)) == release and encode(release).size == frame_size(id) + 4
 }
 
 test "a request takes as many spans as fit" (id: WindowId, edges: List<Offset>, spare: u8) {
@@ -55,6 +59,7 @@ test "the least room is enough for the largest numbers" {
   expect spans_that_fit(id, [Span { from: stream.max_size / 2, to: stream.max_size }], min_room)
     == 1
   expect piece_overhead(id, stream.max_size) < min_room
+  expect encode(Message { id, body: :release(u32.max_value()) }).size <= min_room
 }
 
 test "a packet that's cut short, or has a bit flipped, is rejected" {
@@ -70,8 +75,10 @@ test "a packet that's cut short, or has a bit flipped, is rejected" {
 test "nonsense is rejected even if its checksum is right" {
   expect decode(sealed([])) fails :damaged
   expect decode(sealed([7, 1, 1])) fails :damaged
+  expect decode(sealed([6, 1, 1])) fails :damaged
   expect decode(sealed([6, 1, 1, 0])) fails :damaged
-  expect decode(sealed([6, 0x80, 0x80, 0x80, 0x80, 0x10, 1])) fails :damaged
+  expect decode(sealed([6, 1, 1, 0, 0, 0, 0, 0])) fails :damaged
+  expect decode(sealed([6, 0x80, 0x80, 0x80, 0x80, 0x10, 1, 0, 0, 0, 0])) fails :damaged
   expect decode(sealed([3, 1, 1, 5])) fails :damaged
   expect decode(sealed([3, 1, 1, 5, 0])) fails :damaged
   expect decode(sealed([3, 1, 1, 1, 0x80, 0x80, 0x80, 0x08])) fails :damaged

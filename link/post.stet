@@ -64,7 +64,7 @@ pub fn Post.receive(edit self, bytes: [u8]) -> News fails Rejected {
       :piece(id)
     }
     :not_held => :not_held(id)
-    :request(_) | :mark(_) | :release => fail :wrong_direction
+    :request(_) | :mark(_) | :release(_) => fail :wrong_direction
   }
 }
 
@@ -151,11 +151,12 @@ pub fn Post.release(self, id: WindowId) -> List<u8>? fails Corrupt {
   // The station's copy is only given up for a trace that has passed its checksum.
   claim (succeeds and result is not none) == (@trace(id) returns some(:exact(_)))
   claim if succeeds and result is some(bytes) {
-    packet.decode(bytes) == Message { id, body: :release }
+    @trace(id) is some(:exact(samples))
+      and packet.decode(bytes) == Message { id, body: :release(stream.checksum(samples)) }
   }
 
-  if @trace(id) is not some(:exact(_)) { return none }
-  packet.encode(Message { id, body: :release })
+  some(:exact(samples)) = @trace(id) else return none
+  packet.encode(Message { id, body: :release(stream.checksum(samples)) })
 }
 
 // Drops all that has arrived of a window. The post keeps every window until this is called.

@@ -36,7 +36,7 @@ test "two recordings under one id never pass for an exact trace" {
 
 test "a post ignores orders that are meant for a station" {
   var post = Post.new()
-  expect post.receive(packet.encode(Message { id, body: :release })) fails :wrong_direction
+  expect post.receive(packet.encode(Message { id, body: :release(0) })) fails :wrong_direction
   expect post.receive(packet.encode(Message { id, body: :not_held })) == :not_held(id)
 }
 
@@ -73,7 +73,8 @@ test "a window can be marked at any time, but only released once it's exact" {
   _ = post.receive(piece(noise(1), 0, 40))
   expect post.release(id) is none
   _ = post.receive(piece(noise(1), 40, 999))
-  expect post.release(id) == packet.encode(Message { id, body: :release })
+  expect post.release(id)
+    == packet.encode(Message { id, body: :release(stream.checksum(noise(1))) })
 }
 
 test "a corrupt window isn't released, though no byte of it is missing" {

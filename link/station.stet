@@ -181,7 +181,9 @@ pub fn Station.receive(edit self, bytes: [u8]) fails Rejected {
   // No window leaves the store unless the post has said that it has all of it.
   claim every id: WindowId {
     if (old self).marking(id) is not none and @marking(id) is none {
-      packet.decode(bytes) == Message { id, body: :release }
+      (old @store).contents(id) is some(whole)
+        and whole.le32(whole.size - 4) is some(checksum)
+        and packet.decode(bytes) == Message { id, body: :release(checksum) }
     }
   }
 
@@ -190,30 +192,40 @@ pub fn Station.receive(edit self, bytes: [u8]) fails Rejected {
     if (old self).marking(id) == :event and @marking(id) != :event {
       packet.decode(bytes) returns message
         and message.id == id
-        and message.body is :mark(:unmarked) | :release
+        and message.body is :mark(:unmarked) | :release(_)
     }
   }
 
-  // Every order is accepted, and changes the one window that it names.
+  // Every order is accepted, unless it releases another recording than the one that's held.
   claim succeeds
-    == (packet.decode(bytes) returns message and message.body is :request(_) | :mark(_) | :release)
-  claim if packet.decode(bytes) returns message {
+    == (packet.decode(bytes) returns message and match message.body {
+      :request(_) | :mark(_) => true
+      :release(checksum) => if (old @store).contents(message.id) is some(whole) {
+        whole.le32(whole.size - 4) == checksum
+      }
+      :piece(_, _) | :not_held => false
+    })
+
+  // It changes the one window that it names.
+  claim if succeeds {
+    message = packet.decode(bytes)
     every id: WindowId {
       before = (old self).marking(id)
       @marking(id) == match message.body {
         :mark(marking) if id == message.id and before is not none => some(marking)
-        :release if id == message.id => none
+        :release(_) if id == message.id => none
         else => before
       }
     }
   }
 
   // Detail is only owed once it's been asked for, and a request replaces the last for its window.
-  claim if packet.decode(bytes) returns message {
+  claim if succeeds {
+    message = packet.decode(bytes)
     requests.keeps_others(old @requests, @requests, message.id) and every at: Int {
       @requests.wants(message.id, at) == match message.body {
         :request(spans) => packet.covers(spans, at)
-        :release => false
+        :release(_) => false
         else => (old @requests).wants(message.id, at)
       }
     }
@@ -223,7 +235,7 @@ pub fn Station.receive(edit self, bytes: [u8]) fails Rejected {
   claim if packet.decode(bytes) returns message {
     if message.body is :mark(_) {
       @requests.has_missed_mark(message.id) == (@marking(message.id) is none)
-    } else if message.body is not :release {
+    } else if message.body is not :release(_) {
       @requests.has_missed_mark(message.id) == (old @requests).has_missed_mark(message.id)
     }
   }
@@ -233,12 +245,19 @@ pub fn Station.receive(edit self, bytes: [u8]) fails Rejected {
   match message.body {
     :request(spans) => @requests.put(id, spans)
     :mark(marking) => @requests.set_missed_mark(id, not @store.mark(id, marking))
-    :release => {
+    :release(checksum) => {
+      if @holds_another_recording(id, checksum) { fail :conflict(id) }
       _ = @store.release(id)
       @requests.cancel(id)
     }
     :piece(_, _) | :not_held => fail :wrong_direction
   }
+}
+
+fn Station.holds_another_recording(self, id: WindowId, checksum: u32) -> Bool {
+  size = @store.stream_size(id) else return false
+  size < stream.checksum_size
+    or @store.read(id, size - stream.checksum_size, size).le32(0) != checksum
 }
 
 // Returns the next packet to send, of at most `room` bytes. Returns none if there's nothing to
@@ -323,7 +342,7 @@ spec fn Station.is_owed(self, message: Message) -> Bool {
       and appears_at(whole, piece, from)
       and every at in from..from + piece.size { @requests.wants(message.id, at) }
     :not_held => @marking(message.id) is none or @requests.has_missed_mark(message.id)
-    :request(_) | :mark(_) | :release => false
+    :request(_) | :mark(_) | :release(_) => false
   }
 }
 

@@ -142,9 +142,17 @@ test "a release frees an event's room, and ends its request" {
   _ = station.mark(at(1), :event)
   station.ask(1, [(50, 110)])
   station.ask(2, [(50, 60)])
-  station.receive(packet.encode(Message { id: at(1), body: :release }))
+  station.receive(packet.encode(Message { id: at(1), body: :release(stream.checksum(shaking(1))) }))
   expect station.marking(at(1)) is none and station.free_bytes() > free_before
   expect station.drain(255) == [piece(2, 50, 60)]
+}
+
+test "a release of another recording is refused, and leaves the request waiting" {
+  var station = station_with(1)
+  station.ask(1, [(50, 60)])
+  release = Message { id: at(1), body: :release(stream.checksum(shaking(2))) }
+  expect station.receive(packet.encode(release)) fails :conflict(at(1))
+  expect station.drain(255) == [piece(1, 50, 60)]
 }
 
 test "an event that's been requested, answered or not, still outlasts an unmarked window" {

@@ -166,6 +166,6 @@ test "a release of one recording doesn't free another that has its id" {
   // The station restarts, and counts its minutes from 0 again.
   world.station = Station.new(3000, rough_bytes)
   _ = world.station.record(id, quake, :event)
-  world.station.receive(release) catch :conflict(_) {}
+  expect world.station.receive(release) fails :conflict(id)
   expect world.station.marking(id) == :event
 }

@@ -20,7 +20,8 @@ spec fn body_bytes(body: Body) -> List<u8> {
   match body {
     :piece(offset, bytes) => leb128.encoding(offset) + bytes
     :request(spans) => spans_bytes(0, spans)
-    :not_held | :mark(_) | :release => []
+    :release(checksum) => checksum.le_bytes().list()
+    :not_held | :mark(_) => []
   }
 }
 
