@@ -203,3 +203,31 @@ test "an early mark needs no answer once a later one has taken effect" {
   station.receive(mark)
   expect station.marking(at(1)) == :event and station.drain(255) == [piece(1, 0, 50)]
 }
+
+test "a request that's been answered in full leaves no place in line for the next" {
+  var station = station_with(2)
+  station.ask(1, [(50, 60)])
+  station.ask(2, [(50, 60)])
+  expect station.next_packet(255) == packet.encode(piece(1, 50, 60))
+  station.ask(1, [(60, 70)])
+  expect station.drain(255) == [piece(2, 50, 60), piece(1, 60, 70)]
+}
+
+test "a request that's been answered in full gets no second answer once its window is evicted" {
+  var station = station_with(1, 256)
+  size = stream.encode(shaking(1)).bytes.size
+  station.ask(1, [(50, each(size, stream.max_size))])
+  expect station.next_packet(255) == packet.encode(piece(1, 50, size))
+  expect station.record(at(2), shaking(2)).evicted == [at(1)]
+  expect station.drain(255) == [piece(2, 0, 50)]
+}
+
+test "nor does an early mark that a later one has overtaken" {
+  var station = station_with(0, 256)
+  mark = packet.encode(Message { id: at(1), body: :mark(:event) })
+  station.receive(mark)
+  _ = station.record(at(1), shaking(1))
+  station.receive(mark)
+  expect station.record(at(2), shaking(2), :event).evicted == [at(1)]
+  expect station.drain(255) == [piece(1, 0, 50), piece(2, 0, 50)]
+}
