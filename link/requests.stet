@@ -7,6 +7,9 @@ pub type Requests { line: Deque<WindowId>, wanted: Map<WindowId, Wanted> }
   claim every id: WindowId { @line.items().count_of(id) == Int(@wanted.has(id)) }
   claim every _, wanted in @wanted { packet.are_in_order(wanted.spans) }
 
+  // A window only has a place while it's owed something.
+  claim every _, wanted in @wanted { wanted.has_missed_mark or not wanted.spans.is_empty() }
+
 data Wanted { spans: List<Span> = [], has_missed_mark: Bool = false }
 
 // Whether the byte at this offset of a window has been asked for, and is still to be sent.
