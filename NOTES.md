@@ -23,7 +23,7 @@
 - The store holds a window's rough bytes along with its remainder, so that a lost rough version can be sent again.
 - The store's size counts windows' bytes, in pages of 64. Its index is extra: 4 bytes a page, and an entry for each window.
 - Rough versions wait outside the store, in the order that they were recorded, and are never dropped. So that queue grows for as long as the link is slower than they are.
-- Requests are answered in the order that they came, one window at a time. A new request for a window replaces the old one, and keeps its place.
+- Requests are answered in the order that they came, one window at a time. A new request for a window replaces one that's still waiting, and keeps its place. Once a request is answered in full, the next for that window goes to the back.
 - A request names what the post lacked when it asked. If it's delayed or repeated, it may bring bytes that have arrived since.
 - Requests wait outside the store, one for each window that's named, held or not. Nothing limits how many.
 - The station never resends unasked, and doesn't confirm a mark or a release. It answers a request or a mark with `:not_held` if the window was evicted, released, never held or not yet recorded. A request that comes early is served if the window is recorded before its turn. A mark that comes early has no effect, and is answered with `:not_held` even then, unless a later mark or a release has overtaken it.

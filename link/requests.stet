@@ -10,7 +10,7 @@ pub type Requests { line: Deque<WindowId>, wanted: Map<WindowId, Wanted> }
   // A window only has a place while it's owed something.
   claim every _, wanted in @wanted { wanted.has_missed_mark or not wanted.spans.is_empty() }
 
-data Wanted { spans: List<Span> = [], has_missed_mark: Bool = false }
+data Wanted { spans: List<Span>, has_missed_mark: Bool }
 
 // Whether the byte at this offset of a window has been asked for, and is still to be sent.
 pub spec fn Requests.wants(self, id: WindowId, at: Int) -> Bool {
@@ -32,19 +32,29 @@ pub fn Requests.put(edit self, id: WindowId, take spans: List<Span>) {
   proved require packet.are_in_order(spans)
   claim every at: Int { @wants(id, at) == packet.covers(old spans, at) }
   claim @has_missed_mark(id) == (old self).has_missed_mark(id) and keeps_others(old self, self, id)
-  claim @line.items() == old @line.items() + if (old @wanted).has(id) { [] } else { [id] }
-
-  if @wanted.put(id, Wanted { spans, has_missed_mark: @has_missed_mark(id) }) is none {
-    @line.push_back(id)
+  claim if not (old spans).is_empty() {
+    @line.items() == old @line.items() + if (old @wanted).has(id) { [] } else { [id] }
   }
+
+  @set(id, Wanted { spans, has_missed_mark: @has_missed_mark(id) })
 }
 
 pub fn Requests.set_missed_mark(edit self, id: WindowId, is_missed: Bool) {
   claim @has_missed_mark(id) == is_missed and keeps_others(old self, self, id)
   claim every at: Int { @wants(id, at) == (old self).wants(id, at) }
 
-  if is_missed and not @wanted.has(id) { @put(id, []) }
-  if edit @wanted.get(id) is some(wanted) { wanted.has_missed_mark = is_missed }
+  @set(id, Wanted { spans: @wanted.get(id)?.spans else [], has_missed_mark: is_missed })
+}
+
+// A window joins the back of the line when it's first owed something, and leaves once it isn't.
+fn Requests.set(edit self, id: WindowId, take wanted: Wanted) {
+  proved require packet.are_in_order(wanted.spans)
+
+  if wanted.spans.is_empty() and not wanted.has_missed_mark {
+    @cancel(id)
+  } else if @wanted.put(id, wanted) is none {
+    @line.push_back(id)
+  }
 }
 
 // The window whose turn it is, and the next span that's wanted of it.
@@ -85,7 +95,12 @@ pub fn Requests.cancel(edit self, id: WindowId) {
   claim every at: Int { not @wants(id, at) }
   claim keeps_others(old self, self, id)
 
-  if @wanted.swap_remove(id) is not none { @line.retain(waiting => waiting != id) }
+  // It's usually the first in line, which needs no search.
+  if @line.first() == id {
+    @drop_first()
+  } else if @wanted.swap_remove(id) is not none {
+    @line.retain(waiting => waiting != id)
+  }
 }
 
 // Takes some bytes that have been sent out of what's wanted.
@@ -96,7 +111,7 @@ pub fn Requests.cross_off(edit self, id: WindowId, sent: Span) {
 
   claim @has_missed_mark(id) == (old self).has_missed_mark(id) and keeps_others(old self, self, id)
 
-  edit spans = (@wanted.get(id) else return).spans
+  spans = (@wanted.get(id) else return).spans
   var left = List<Span>()
   for i, span in spans {
     invariant packet.are_in_order(left)
@@ -114,7 +129,7 @@ pub fn Requests.cross_off(edit self, id: WindowId, sent: Span) {
     }
   }
 
-  spans = left
+  @put(id, left)
 }
 
 // What's wanted of every other window is as it was.

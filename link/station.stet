@@ -354,7 +354,7 @@ fn Station.next_live(edit self, room: Size) -> Message? {
   if to < rough.bytes.size { rough.sent = to } else { @live.pop_front() }
 
   // An observer may have asked for the window before all of its rough version had come.
-  @requests.cross_off(id, Span { from, to })
+  @cross_off(id, Span { from, to })
   message
 }
 
@@ -392,7 +392,7 @@ fn Station.next_refinement(edit self, room: Size) -> Message? {
     // A post that hasn't heard a stream's size asks for more than there is.
     if wanted is some(span) and span.from < size {
       to = try piece_end(id, span.from, min(span.to, size), room)
-      @requests.cross_off(id, Span { from: span.from, to })
+      @cross_off(id, Span { from: span.from, to })
       return Message { id, body: :piece(span.from, @store.read(id, span.from, to)) }
     }
 
@@ -400,6 +400,14 @@ fn Station.next_refinement(edit self, room: Size) -> Message? {
   }
 
   none
+}
+
+// What's wanted past a stream's end goes too, or it would keep an answered request in line.
+fn Station.cross_off(edit self, id: WindowId, sent: Span) {
+  @requests.cross_off(id, sent)
+  if @store.stream_size(id) is some(size) and size < stream.max_size {
+    @requests.cross_off(id, Span { from: size, to: stream.max_size })
+  }
 }
 
 // Where a piece has to end to fit in `room`, or none if not one byte would.
