@@ -1,10 +1,14 @@
 # Notes
 
 ## Open questions
+- **Should a late unmark be ignored?** The station obeys marks in the order that they arrive. If an observer unmarks a window and then marks it, and the unmark is delayed or repeated, the event can be evicted ahead of unmarked windows, and nobody is told. Marks could be numbered, but the post saves nothing, so the caller would have to supply a number or a time that survives a restart. Or the link could carry no unmarks at all, which leaves a release as the post's only way to give up an event.
+- **Should the station confirm a mark?** It doesn't, so an observer can't tell that a mark was lost, and the window is evicted like any other. A confirmation would take one more packet of 7 to 15 bytes for each mark, and a new kind of `News`.
+- **After an outage, which rough version goes first?** The oldest does, and none is dropped. On the demo's link, a quake that comes just after a day's outage is seen five hours late, and no detail moves until then. The queue is outside the fixed store, and takes about 14 MB for a month of one sensor. Sending the newest first would show the present at once, and a limit would bound the memory, but would lose minutes for good.
+- **Should waiting requests be limited?** They aren't. Each window that's named takes about 150 bytes until it's answered, so 100,000 take 15 MB. A limit would have to turn some requests away.
 - **What is a "quiet" window?** The spec could mean one that isn't marked, or one with little motion. Both are honored: unmarked windows go before events, and the least motion goes first. So a store that stays full collects loud minutes, and a calm minute may be gone a minute later. If recent minutes matter more than loud ones, the order should be by age alone.
 - **Who marks events?** The spec doesn't say, so the package detects none. The station's program marks them, or an observer does, over the link.
+- **Can an id be used twice?** It can if a station restarts its count, or its clock steps back. The post then can't get the second recording until it forgets the first, and a mark for one applies to the other. Telling them apart in every packet would cost some bytes in each, so it's left to the caller to choose ids that don't repeat.
 - **Cheapest in what?** It's taken to be the bits of the whole window, rough version and remainders together, since that's what the store and the link both pay for.
-- **Should a late order be ignored?** Packets from the post aren't numbered, so the station obeys them in the order that they arrive. An unmark that's delayed past a newer mark takes that mark off. Numbering the orders would stop that, but would change the packets.
 
 ## Rules that must always hold
 1. Once all of a window's detail has arrived, I get back exactly the samples that the sensor measured.

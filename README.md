@@ -71,6 +71,11 @@ fn main() {
 
 Samples are any `i32`s, up to 1,048,576 in a window. A packet adds 8 to 19 bytes to what it carries, and has a checksum but no signature, so the radio has to keep out forgers. Both ends live in memory, and save nothing.
 
+Take care with these. NOTES.md has each as a question for the owner.
+- A mark from the post isn't confirmed, so send it more than once if the link loses packets. An unmark that arrives late takes off a newer mark.
+- Only the store's size is fixed. Rough versions and requests wait outside it, with no limit, and after an outage the oldest rough version goes first.
+- Choose ids that don't repeat after a restart, such as minutes since 1970.
+
 demo/main.stet plays out twenty minutes on a volcano, over a link of 160 bits a second. Run it with `stet run demo/main.stet`. On its made-up motion, at 100 samples a second:
 
 | A minute of 24,000 raw bytes | Bands | Exact | Signal to error at 240 bytes |
@@ -88,7 +93,7 @@ It hasn't been tried on real recordings. bench/main.stet times a day of one sens
 - The proof stops there. That decoding a whole stream undoes encoding it, through the pruned tree and the bit planes, is only tested, and checked at run time.
 
 **Events and the store.**
-- No event is evicted while an unmarked window remains. An unmarked window never takes an event's place, and is held if it fits beside the events. An event is only turned away if it's larger than the whole store.
+- No event is evicted while an unmarked window remains. That goes by the marks that have reached the station, in the order that they came. An unmarked window never takes an event's place, and is held if it fits beside the events. An event is only turned away if it's larger than the whole store.
 - A held window's mark only changes by a call of `mark` or a mark packet for that window. It only leaves the store by a release of that window, or by an eviction that the receipt reports.
 - Nothing is evicted if the new window fits already. Among windows with the same marking, the quietest go first, and the oldest of those.
 - A window that stays keeps its bytes, and the memory that holds them never grows past the size that it was given. The store's index is extra.
@@ -98,7 +103,7 @@ It hasn't been tried on real recordings. bench/main.stet times a day of one sens
 - Every recorded window's rough version joins the queue, and none leaves it before its last byte has gone. While one is waiting, nothing is sent but the next bytes of the first, and they are sent if there are 23 bytes of room.
 - Detail is only sent if it was asked for, and once for each request. What's asked for stays owed until it's sent, unless the store doesn't have it, or a new request or a release replaces it. Given 23 bytes of room, the station only falls silent when it owes nothing.
 - A mark for a window that isn't held stays owed a `:not_held` until that's sent, or a later mark or a release overtakes it.
-- The post asks for no byte that it has, and skips no gap before the last one that it asks for.
+- The post asks for no byte that it has, and skips no gap before the last one that it asks for. That it reads a stream's size correctly, and so asks for all of it, is only tested.
 - No packet from the station, and no request, is larger than the room that it was offered.
 
 **Crashes and hangs.**
@@ -113,8 +118,8 @@ It hasn't been tried on real recordings. bench/main.stet times a day of one sens
 
 ## What's only tested
 - A whole stream decodes to its samples exactly: on generated windows, at the ends of the 32-bit range, and at the largest size. The format is pinned by three windows.
-- The start of a stream is a fair likeness of its window, and more of it is a better one.
+- On the demo's motion, the start of a stream is a fair likeness of its window, and twice as much is a better one. Plain noise has no short likeness, and for motion of just one or two counts, rounding can make a rough trace worse than a flat line.
 - The chosen basis is the cheapest. It's compared with every pruning of short windows, each really written out, and for whole minutes with a plain search of all eight splits.
-- No more windows are evicted than the new one needs. The store is compared with a plain list.
-- Requests are answered in the order that they came, and one for a window that isn't held is answered with `:not_held`.
+- Eviction stops as soon as the new window fits. Small, quiet windows still go first, even if the larger one that follows would have made room by itself. The store is compared with a plain list.
+- Requests are answered in the order that they came, and one for a window that isn't held is answered with `:not_held`. The station is compared with a plain queue, a packet at a time.
 - Over a link that loses, damages, repeats and delays packets, asking again makes every held window exact.
