@@ -5,6 +5,7 @@
 //   varint    the minute
 //   …         for a piece, a varint offset into the window's stream, and the bytes from there on
 //             for a request, a pair of varints for each span: the bytes skipped, and those wanted
+//             for an order to mark or unmark, its time, in 4 bytes and little-endian order
 //             for a release, the 4 bytes of checksum that end the window's stream
 //   4 bytes   the CRC-32C of all that, in little-endian order
 part proofs/packet
@@ -47,7 +48,7 @@ pub type Body =
   | piece(Offset, List<u8>)
   | not_held
   | request(List<Span>)
-  | mark(Marking)
+  | mark(Marking, u32)
   | release(u32)
 
 // What `decode` accepts, and so all that it's worth encoding.
@@ -55,7 +56,7 @@ pub spec fn is_well_formed(message: Message) -> Bool {
   match message.body {
     :piece(offset, bytes) => 0 < bytes.size <= stream.max_size - offset
     :request(spans) => are_in_order(spans)
-    :not_held | :mark(_) | :release(_) => true
+    :not_held | :mark(_, _) | :release(_) => true
   }
 }
 
@@ -112,12 +113,12 @@ table varint_size(number: Size) -> Size {
 }
 
 table kind_of(body: Body) -> u8 {
-  :piece(_, _)     => 1
-  :not_held        => 2
-  :request(_)      => 3
-  :mark(:event)    => 4
-  :mark(:unmarked) => 5
-  :release(_)      => 6
+  :piece(_, _)        => 1
+  :not_held           => 2
+  :request(_)         => 3
+  :mark(:event, _)    => 4
+  :mark(:unmarked, _) => 5
+  :release(_)         => 6
 }
 
 fn put_varint(edit packet: List<u8>, number: u32) {
@@ -142,6 +143,7 @@ pub fn encode(message: Message) -> List<u8> {
   }
 
   claim if message.body is :not_held { result.size == frame_size(message.id) }
+  claim if message.body is :mark(_, _) { result.size <= min_room }
 
   var packet: List<u8> = [kind_of(message.body)]
   put_varint(edit packet, message.id.sensor)
@@ -152,8 +154,9 @@ pub fn encode(message: Message) -> List<u8> {
       packet.extend(bytes)
     }
     :request(spans) => put_spans(edit packet, spans)
+    :mark(_, time) => packet.put_le32(time)
     :release(checksum) => packet.put_le32(checksum)
-    :not_held | :mark(_) => {}
+    :not_held => {}
   }
 
   packet.put_le32(crc.crc32c(0, packet))
@@ -198,9 +201,9 @@ pub fn decode(packet: [u8]) -> Message fails Rejected {
     1 => read_piece(edit input)
     2 => :not_held
     3 => :request(read_spans(edit input))
-    4 => :mark(:event)
-    5 => :mark(:unmarked)
-    6 => :release(input.le32() catch _ { fail :damaged })
+    4 => :mark(:event, read_le32(edit input))
+    5 => :mark(:unmarked, read_le32(edit input))
+    6 => :release(read_le32(edit input))
     else => fail :damaged
   }
 
@@ -222,6 +225,10 @@ fn read_up_to(edit input: cursor.Cursor, limit: Size) -> Size fails Rejected {
   number = input.varint_size() catch _ { fail :damaged }
   if number > limit { fail :damaged }
   number
+}
+
+fn read_le32(edit input: cursor.Cursor) -> u32 fails Rejected {
+  input.le32() catch _ { fail :damaged }
 }
 
 fn read_piece(edit input: cursor.Cursor) -> Body fails Rejected {

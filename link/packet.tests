@@ -16,8 +16,9 @@ test "the format, worked by hand" {
     == sealed([3, 3, 0xac, 2, 5, 4, 11, 1])
   expect encode(Message { id: sample_id, body: :release(0x0a0b_0c0d) })
     == sealed([6, 3, 0xac, 2, 13, 12, 11, 10])
-  (body, kind) = each((Body.not_held, 2), (Body.mark(:event), 4), (Body.mark(:unmarked), 5))
-  expect encode(Message { id: sample_id, body }) == sealed([u8(kind), 3, 0xac, 2])
+  expect encode(Message { id: sample_id, body: :not_held }) == sealed([2, 3, 0xac, 2])
+  (body, kind) = each((Body.mark(:event, 0x0102), 4), (Body.mark(:unmarked, 0x0102), 5))
+  expect encode(Message { id: sample_id, body }) == sealed([u8(kind), 3, 0xac, 2, 2, 1, 0, 0])
 }
 
 test "a piece reads back, and has the predicted size" (id: WindowId, at: Offset, bytes: List<u8>) {
@@ -30,14 +31,13 @@ test "a piece reads back, and has the predicted size" (id: WindowId, at: Offset,
   }
 }
 
-test "an order or a notice reads back" (id: WindowId, checksum: u32) {
-  for body in [Body.not_held, :mark(:event), :mark(:unmarked)] {
+test "an order or a notice reads back" (id: WindowId, time: u32, checksum: u32) {
+  notice = Message { id, body: :not_held }
+  expect decode(encode(notice)) == notice and encode(notice).size == frame_size(id)
+  for body in [Body.mark(:event, time), :mark(:unmarked, time), :release(checksum)] {
     message = Message { id, body }
-    expect decode(encode(message)) == message and encode(message).size == frame_size(id)
+    expect decode(encode(message)) == message and encode(message).size == frame_size(id) + 4
   }
-
-  release = Message { id, body: :release(checksum) }
-  expect decode(encode(release)) == release and encode(release).size == frame_size(id) + 4
 }
 
 test "a request takes as many spans as fit" (id: WindowId, edges: List<Offset>, spare: u8) {
@@ -59,6 +59,7 @@ test "the least room is enough for the largest numbers" {
   expect spans_that_fit(id, [Span { from: stream.max_size / 2, to: stream.max_size }], min_room)
     == 1
   expect piece_overhead(id, stream.max_size) < min_room
+  expect encode(Message { id, body: :mark(:event, u32.max_value()) }).size <= min_room
   expect encode(Message { id, body: :release(u32.max_value()) }).size <= min_room
 }
 
@@ -75,6 +76,7 @@ test "a packet that's cut short, or has a bit flipped, is rejected" {
 test "nonsense is rejected even if its checksum is right" {
   expect decode(sealed([])) fails :damaged
   expect decode(sealed([7, 1, 1])) fails :damaged
+  expect decode(sealed([each(u8(4), 5), 1, 1])) fails :damaged
   expect decode(sealed([6, 1, 1])) fails :damaged
   expect decode(sealed([6, 1, 1, 0])) fails :damaged
   expect decode(sealed([6, 1, 1, 0, 0, 0, 0, 0])) fails :damaged

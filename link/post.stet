@@ -64,7 +64,7 @@ pub fn Post.receive(edit self, bytes: [u8]) -> News fails Rejected {
       :piece(id)
     }
     :not_held => :not_held(id)
-    :request(_) | :mark(_) | :release(_) => fail :wrong_direction
+    :request(_) | :mark(_, _) | :release(_) => fail :wrong_direction
   }
 }
 
@@ -136,11 +136,13 @@ pub fn Post.exact_bytes(self, id: WindowId) -> Size? fails Corrupt {
   stream.full_size((try @windows.get(id)).prefix())
 }
 
-// Returns a packet that has the station mark a window as an event, or take the mark off.
-pub fn Post.mark(self, id: WindowId, marking: Marking) -> List<u8> {
-  claim packet.decode(result) == Message { id, body: :mark(marking) }
+// Returns an order, which is a packet that has the station mark a window as an event, or take the
+// mark off. Its time comes from a clock that all observers share, such as seconds since 1970.
+pub fn Post.mark(self, id: WindowId, marking: Marking, time: u32) -> List<u8> {
+  claim packet.decode(result) == Message { id, body: :mark(marking, time) }
+  claim result.size <= packet.min_room
 
-  packet.encode(Message { id, body: :mark(marking) })
+  packet.encode(Message { id, body: :mark(marking, time) })
 }
 
 // Returns a packet that lets the station drop a window, or none unless its trace here is exact.

@@ -68,7 +68,7 @@ test "a request for many gaps keeps to the radio's room" {
 
 test "a window can be marked at any time, but only released once it's exact" {
   var post = Post.new()
-  expect packet.decode(post.mark(id, :event)) == Message { id, body: :mark(:event) }
+  expect packet.decode(post.mark(id, :event, 70)) == Message { id, body: :mark(:event, 70) }
   expect post.release(id) is none
   _ = post.receive(piece(noise(1), 0, 40))
   expect post.release(id) is none

@@ -35,7 +35,7 @@ fn Modeled.ask(edit self, id: WindowId, spans: List<Span>) {
 }
 
 fn Modeled.mark(edit self, id: WindowId) {
-  @station.receive(packet.encode(Message { id, body: :mark(:event) }))
+  @station.receive(packet.encode(Message { id, body: :mark(:event, 0) }))
   is_missed = @station.marking(id) is none
   @change(id, (edit owed) => { owed.has_missed_mark = is_missed })
 }

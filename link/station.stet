@@ -192,14 +192,14 @@ pub fn Station.receive(edit self, bytes: [u8]) fails Rejected {
     if (old self).marking(id) == :event and @marking(id) != :event {
       packet.decode(bytes) returns message
         and message.id == id
-        and message.body is :mark(:unmarked) | :release(_)
+        and message.body is :mark(:unmarked, _) | :release(_)
     }
   }
 
   // Every order is accepted, unless it releases another recording than the one that's held.
   claim succeeds
     == (packet.decode(bytes) returns message and match message.body {
-      :request(_) | :mark(_) => true
+      :request(_) | :mark(_, _) => true
       :release(checksum) => if (old @store).contents(message.id) is some(whole) {
         whole.le32(whole.size - 4) == checksum
       }
@@ -212,7 +212,7 @@ pub fn Station.receive(edit self, bytes: [u8]) fails Rejected {
     every id: WindowId {
       before = (old self).marking(id)
       @marking(id) == match message.body {
-        :mark(marking) if id == message.id and before is not none => some(marking)
+        :mark(marking, _) if id == message.id and before is not none => some(marking)
         :release(_) if id == message.id => none
         else => before
       }
@@ -233,7 +233,7 @@ pub fn Station.receive(edit self, bytes: [u8]) fails Rejected {
 
   // A mark either takes effect or is owed an answer.
   claim if packet.decode(bytes) returns message {
-    if message.body is :mark(_) {
+    if message.body is :mark(_, _) {
       @requests.has_missed_mark(message.id) == (@marking(message.id) is none)
     } else if message.body is not :release(_) {
       @requests.has_missed_mark(message.id) == (old @requests).has_missed_mark(message.id)
@@ -244,7 +244,7 @@ pub fn Station.receive(edit self, bytes: [u8]) fails Rejected {
   id = message.id
   match message.body {
     :request(spans) => @requests.put(id, spans)
-    :mark(marking) => @requests.set_missed_mark(id, not @store.mark(id, marking))
+    :mark(marking, _) => @requests.set_missed_mark(id, not @store.mark(id, marking))
     :release(checksum) => {
       if @holds_another_recording(id, checksum) { fail :conflict(id) }
       _ = @store.release(id)
@@ -342,7 +342,7 @@ spec fn Station.is_owed(self, message: Message) -> Bool {
       and appears_at(whole, piece, from)
       and every at in from..from + piece.size { @requests.wants(message.id, at) }
     :not_held => @marking(message.id) is none or @requests.has_missed_mark(message.id)
-    :request(_) | :mark(_) | :release(_) => false
+    :request(_) | :mark(_, _) | :release(_) => false
   }
 }
 

@@ -129,7 +129,7 @@ test "the post can mark a window, and is told if it's too late" {
   var station = station_with(1)
   marking = each(Marking.all)
   for minute in [u32(1), 9] {
-    station.receive(packet.encode(Message { id: at(minute), body: :mark(marking) }))
+    station.receive(packet.encode(Message { id: at(minute), body: :mark(marking, 70) }))
   }
 
   expect station.marking(at(1)) == marking
@@ -179,7 +179,7 @@ test "no rough version is dropped, however long the link is down" {
 
 test "a mark that comes too early is answered, though the window is recorded in the meantime" {
   var station = station_with(0)
-  station.receive(packet.encode(Message { id: at(1), body: :mark(:event) }))
+  station.receive(packet.encode(Message { id: at(1), body: :mark(:event, 70) }))
   _ = station.record(at(1), shaking(1))
   expect station.marking(at(1)) == :unmarked
   expect station.drain(255) == [piece(1, 0, 50), not_held(1)]
@@ -189,7 +189,7 @@ test "an early mark and an early request are both answered, in whichever order t
   var station = station_with(0)
   is_mark_first = each(false, true)
   if not is_mark_first { station.ask(1, [(50, 60)]) }
-  station.receive(packet.encode(Message { id: at(1), body: :mark(:event) }))
+  station.receive(packet.encode(Message { id: at(1), body: :mark(:event, 70) }))
   if is_mark_first { station.ask(1, [(50, 60)]) }
   _ = station.record(at(1), shaking(1))
   expect station.drain(255) == [piece(1, 0, 50), not_held(1), piece(1, 50, 60)]
@@ -197,7 +197,7 @@ test "an early mark and an early request are both answered, in whichever order t
 
 test "an early mark needs no answer once a later one has taken effect" {
   var station = station_with(0)
-  mark = packet.encode(Message { id: at(1), body: :mark(:event) })
+  mark = packet.encode(Message { id: at(1), body: :mark(:event, 70) })
   station.receive(mark)
   _ = station.record(at(1), shaking(1))
   station.receive(mark)
@@ -224,7 +224,7 @@ test "a request that's been answered in full gets no second answer once its wind
 
 test "nor does an early mark that a later one has overtaken" {
   var station = station_with(0, 256)
-  mark = packet.encode(Message { id: at(1), body: :mark(:event) })
+  mark = packet.encode(Message { id: at(1), body: :mark(:event, 70) })
   station.receive(mark)
   _ = station.record(at(1), shaking(1))
   station.receive(mark)

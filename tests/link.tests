@@ -89,7 +89,10 @@ fn World.run(edit self, seed: Int) {
 
       picked = @recorded.key_at(rng.below(@recorded.size))
       match rng.below(5) {
-        0 => @up.send(@post.mark(picked, if rng.chance(0.5) { :event } else { :unmarked }))
+        0 => {
+          marking: Marking = if rng.chance(0.5) { :event } else { :unmarked }
+          @up.send(@post.mark(picked, marking, time: u32(minute)))
+        }
         1 => if @post.release(picked) is some(release) { @up.send(release) }
         2 => @ask(picked, rng.below(200))
         else => @ask(picked)
