@@ -92,3 +92,40 @@ pub fn release_window(edit station: Station, post: Post, id: WindowId, recorded:
   release = (post.release(id) catch _ { return }) else return
   station.receive(release) catch _ {}
 }
+
+// The station gets one order, then anything happens while it holds the window, and then another
+// order comes that's no newer. Returns whether that one left the marking as it found it.
+pub fn ignore_late_order(
+  edit station: Station,
+  post: Post,
+  id: WindowId,
+  first_marking: Marking,
+  first_time: u32,
+  happenings: [Happening],
+  late_marking: Marking,
+  late_time: u32,
+) -> Bool {
+  proved require station.marking(id) is not none
+  require late_time < first_time
+    or (late_time == first_time and (late_marking == :unmarked or first_marking == :event))
+  claim succeeds and result
+
+  station.receive(post.mark(id, first_marking, first_time))
+  for happening in happenings {
+    match happening {
+      :record(other, samples, marking) => _ = station.record(other, samples, marking) catch _ {
+        continue
+      }
+      :mark(any_id, marking) => _ = station.mark(any_id, marking)
+      :station_hears(bytes) => station.receive(bytes) catch _ {}
+      :station_sends(room) => _ = station.next_packet(room)
+      :post_hears(_) | :forget(_) => {}
+    }
+
+    if station.marking(id) is none { return true }
+  }
+
+  before = station.marking(id)
+  station.receive(post.mark(id, late_marking, late_time))
+  station.marking(id) == before
+}

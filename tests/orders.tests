@@ -1,4 +1,5 @@
 // Marks and unmarks from the post, through the package's public names.
+import random
 import tremor { Marking, Post, Station, WindowId }
 
 fn at(minute: u32) -> WindowId { WindowId { sensor: 1, minute } }
@@ -22,4 +23,22 @@ test "a repeated unmark doesn't lose an event that was marked since" {
   order(edit station, 1, :unmarked, 100)
   expect station.marking(at(1)) == :event
   expect station.record(at(4), [0, 1000]).evicted == [at(2)]
+}
+
+// There are few times, so that many orders tie.
+test "the newest order decides, however the link shuffles and repeats them" (seed: u16) {
+  var rng = random.new(seed), station = full_station(), arrived = List<(u32, Marking, u32)>()
+  for _ in 0..30 {
+    minute = u32(1 + rng.below(3))
+    marking: Marking = if rng.chance(0.5) { :event } else { :unmarked }
+    time = [0, 1, 2, 1 << 31, u32.max_value()][rng.below(5)]
+    order(edit station, minute, marking, time)
+    arrived.push((minute, marking, time))
+
+    for held in [u32(1), 2, 3] {
+      newest = arrived.filter(each => each.0 == held).map(each => each.2).max()
+      is_event = newest is some(latest) and arrived.has((held, :event, latest))
+      expect (station.marking(at(held)) == :event) == is_event
+    }
+  }
 }
