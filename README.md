@@ -55,7 +55,7 @@ fn main() {
 | `Station.new(store_bytes, rough_bytes)` | Allocates the store. One station can serve all the sensors that share a radio. |
 | `record(id, samples, marking = :unmarked)` | Queues the rough version and holds the detail. The receipt says if it was held, and what was evicted. |
 | `next_packet(room)` | Returns the next packet, if one fits: rough versions first, and then detail. Call it whenever the radio can send. |
-| `receive(packet)` | Takes a request, a mark or a release from the post. It refuses a release of a different recording with the same id. |
+| `receive(packet)` | Takes a request, an order or a release from the post. It refuses a release of a different recording with the same id. |
 | `mark(id, marking)`, `marking(id)` | Sets or reads whether a held window is an `:event` or `:unmarked`. |
 | `backlog()`, `free_bytes()` | The rough versions that are waiting, and the store's free room. |
 
@@ -65,14 +65,18 @@ fn main() {
 | `trace(id)` | Decodes what has arrived, as `:rough(samples)` or `:exact(samples)`. |
 | `request(id, up_to, room)` | Returns a packet that asks for what's missing, or just what's missing of the first `up_to` bytes. |
 | `exact_bytes(id)` | How many bytes the whole window takes. |
-| `mark(id, marking)` | Returns a packet that marks or unmarks the window. |
+| `mark(id, marking, time)` | Returns an order, which is a packet that marks or unmarks the window. The time is any `u32`, such as seconds since 1970. |
 | `release(id)` | Returns a packet that frees the window's room at the station, once it's exact here. |
 | `forget(id)` | Drops the window from the post's memory. |
 
 Samples are any `i32`s, up to 1,048,576 in a window. A packet adds 8 to 19 bytes to what it carries, and has a checksum but no signature, so the radio has to keep out forgers. Both ends live in memory, and save nothing.
 
-Take care with these. NOTES.md has each as a question for the owner.
-- A mark from the post isn't confirmed, so send it more than once if the link loses packets. An unmark that arrives late takes off a newer mark.
+The station obeys an order unless it has already obeyed one for that window with the same time or later, though a mark beats an unmark of the same time. Its own program can always mark and unmark.
+
+Take care with these.
+- Observers need one clock. An order from a clock that's ahead shuts out the others' for that window until they catch up.
+- The station's own marks have no time. So an unmark that first arrives after the station's own mark takes it off, even if it was sent before.
+- A mark from the post isn't confirmed, so send it more than once if the link loses packets.
 - Only the store's size is fixed. Rough versions and requests wait outside it, with no limit, and after an outage the oldest rough version goes first.
 - Choose ids that don't repeat after a restart, such as minutes since 1970.
 
@@ -93,8 +97,9 @@ It hasn't been tried on real recordings. bench/main.stet times a day of one sens
 - The proof stops there. That decoding a whole stream undoes encoding it, through the pruned tree and the bit planes, is only tested, and checked at run time.
 
 **Events and the store.**
-- No event is evicted while an unmarked window remains. That goes by the marks that have reached the station, in the order that they came. An unmarked window never takes an event's place, and is held if it fits beside the events. An event is only turned away if it's larger than the whole store.
-- A held window's mark only changes by a call of `mark` or a mark packet for that window. It only leaves the store by a release of that window, or by an eviction that the receipt reports.
+- No event is evicted while an unmarked window remains. That goes by the station's own marks, and the orders that it has obeyed. An unmarked window never takes an event's place, and is held if it fits beside the events. An event is only turned away if it's larger than the whole store.
+- An order is obeyed just if its window is held and it's newer than the last that was obeyed, where a mark counts as newer than an unmark of the same time. So one that's late or repeated changes nothing, whatever has happened in between, as long as the window has stayed held. The law is `ignore_late_order`.
+- A held window's mark only changes by a call of `mark` or an order for that window. It only leaves the store by a release of that window, or by an eviction that the receipt reports.
 - Nothing is evicted if the new window fits already. Among windows with the same marking, the quietest go first, and the oldest of those.
 - A window that stays keeps its bytes, and the memory that holds them never grows past the size that it was given. The store's index is extra.
 - `Post.release` gives a packet if the trace is exact, and never otherwise. That packet frees a held window just if its samples have the same checksum as that trace, however late it comes, and even if the id has been used again. The law is `release_window`.

@@ -112,6 +112,9 @@ pub fn ignore_late_order(
 
   station.receive(post.mark(id, first_marking, first_time))
   for happening in happenings {
+    invariant station.marking(id) is not none
+    invariant not station.would_obey(id, first_marking, first_time)
+
     match happening {
       :record(other, samples, marking) => _ = station.record(other, samples, marking) catch _ {
         continue

@@ -2,7 +2,7 @@
 import sorted
 import ../codec/stream
 import ../store/pages { Capacity }
-import ../store/store { Marking, Store }
+import ../store/store { Marking, Order, Store }
 import ../window_id { WindowId }
 import ./packet { Message, Offset, Rejected, Span }
 import ./requests { Requests }
@@ -18,6 +18,7 @@ pub type Station {
 }
   claim every pub method { @store.size() == (old @store).size() }
   claim every pub method except [receive] { store.spares_events(old @store, @store) }
+  claim every pub method except [receive] { store.keeps_orders(old @store, @store) }
   claim every pub method except [record, mark, receive] { identical(@store, old @store) }
   claim every pub method except [record, next_packet] { identical(@live, old @live) }
   claim every pub method except [receive, next_packet] { identical(@requests, old @requests) }
@@ -101,6 +102,7 @@ pub fn Station.record(
     @marking(id) == if result.is_held { some(marking) } else { none }
   }
 
+  claim if succeeds { @store.newest_order(id) is none }
   claim if succeeds and result.is_held { @store.contents(id) == some(stream.encode(samples).bytes) }
 
   claim every other: WindowId {
@@ -158,7 +160,12 @@ pub fn Station.record(
 // Returns none if the window isn't held.
 pub fn Station.marking(self, id: WindowId) -> Marking? { @store.marking(id) }
 
-// Marks a window as an event, or takes the mark off. Returns false if it isn't held.
+pub spec fn Station.would_obey(self, id: WindowId, marking: Marking, time: u32) -> Bool {
+  @store.would_obey(id, Order { marking, time })
+}
+
+// Marks a window as an event, or takes the mark off, whatever orders the post has sent. Returns
+// false if it isn't held.
 pub fn Station.mark(edit self, id: WindowId, marking: Marking) -> Bool {
   claim result == ((old self).marking(id) is not none)
   claim @marking(id) == if result { some(marking) } else { none }
@@ -196,7 +203,8 @@ pub fn Station.receive(edit self, bytes: [u8]) fails Rejected {
     }
   }
 
-  // Every order is accepted, unless it releases another recording than the one that's held.
+  // Every packet from the post is accepted, unless it releases another recording than the one
+  // that's held.
   claim succeeds
     == (packet.decode(bytes) returns message and match message.body {
       :request(_) | :mark(_, _) => true
@@ -206,15 +214,15 @@ pub fn Station.receive(edit self, bytes: [u8]) fails Rejected {
       :piece(_, _) | :not_held => false
     })
 
-  // It changes the one window that it names.
+  // It changes the one window that it names, and an order only does if it's the newest.
   claim if succeeds {
     message = packet.decode(bytes)
     every id: WindowId {
-      before = (old self).marking(id)
-      @marking(id) == match message.body {
-        :mark(marking, _) if id == message.id and before is not none => some(marking)
-        :release(_) if id == message.id => none
-        else => before
+      (@marking(id), @store.newest_order(id)) == match message.body {
+        :mark(marking, time) if id == message.id and (old self).would_obey(id, marking, time) =>
+          (some(marking), some(Order { marking, time }))
+        :release(_) if id == message.id => (none, none)
+        else => ((old self).marking(id), (old @store).newest_order(id))
       }
     }
   }
@@ -231,7 +239,7 @@ pub fn Station.receive(edit self, bytes: [u8]) fails Rejected {
     }
   }
 
-  // A mark either takes effect or is owed an answer.
+  // A mark for a window that isn't held is owed an answer.
   claim if packet.decode(bytes) returns message {
     if message.body is :mark(_, _) {
       @requests.has_missed_mark(message.id) == (@marking(message.id) is none)
@@ -244,7 +252,10 @@ pub fn Station.receive(edit self, bytes: [u8]) fails Rejected {
   id = message.id
   match message.body {
     :request(spans) => @requests.put(id, spans)
-    :mark(marking, _) => @requests.set_missed_mark(id, not @store.mark(id, marking))
+    :mark(marking, time) => {
+      @store.obey(id, Order { marking, time })
+      @requests.set_missed_mark(id, @marking(id) is none)
+    }
     :release(checksum) => {
       if @holds_another_recording(id, checksum) { fail :conflict(id) }
       _ = @store.release(id)

@@ -5,6 +5,14 @@ import ./pages { Capacity, Pages, Run }
 
 pub type Marking = event | unmarked
 
+// A mark or an unmark from the post, with the time that the observer gave it.
+pub data Order { marking: Marking, time: u32 }
+
+// A mark wins a tie, since losing an event is worse than keeping a calm minute.
+pub fn Order.is_newer_than(self, other: Order) -> Bool {
+  (@time, @marking == :event) > (other.time, other.marking == :event)
+}
+
 pub data Admission { is_held: Bool, evicted: List<WindowId> }
 
 pub type Store { pages: Pages, unmarked: Tier, events: Tier }
@@ -20,6 +28,7 @@ pub type Store { pages: Pages, unmarked: Tier, events: Tier }
   claim (@pages.free + @events.page_count + @unmarked.page_count) * pages.page_size == @pages.size()
 
   claim every pub method { keeps_contents(old self, self) }
+  claim every pub method except [obey] { keeps_orders(old self, self) }
   claim every pub method { @size() == (old self).size() }
   claim every pub method except [release] { spares_events(old self, self) }
 
@@ -41,6 +50,15 @@ pub spec fn keeps_contents(before: Store, after: Store) -> Bool {
   }
 }
 
+// A window that stays has the newest order that it had.
+pub spec fn keeps_orders(before: Store, after: Store) -> Bool {
+  every id: WindowId {
+    before.marking(id) is none
+      or after.marking(id) is none
+      or before.newest_order(id) == after.newest_order(id)
+  }
+}
+
 // The stream that `hold` was given, which is what `read` reads from.
 pub spec fn Store.contents(self, id: WindowId) -> List<u8>? {
   if @find(id) is some(run) { some(run.contents) } else { none }
@@ -54,6 +72,15 @@ pub spec fn Store.priority(self, id: WindowId) -> (Int, u32) {
 // An event may take the whole store, and any other window only the room that events leave.
 pub spec fn Store.has_room_for(self, size: Size, marking: Marking) -> Bool {
   size.round_up(64) <= @size() - if marking == :event { 0 } else { 64 * @events.page_count }
+}
+
+// An order has to be later than the newest that was obeyed, or a mark that ties with an unmark.
+pub spec fn Store.would_obey(self, id: WindowId, order: Order) -> Bool {
+  @marking(id) is not none
+    and if @newest_order(id) is some(newest) {
+      order.time > newest.time
+        or (order.time == newest.time and order.marking == :event and newest.marking == :unmarked)
+    }
 }
 
 pub fn Store.new(capacity: Capacity) -> Store {
@@ -74,6 +101,12 @@ pub fn Store.marking(self, id: WindowId) -> Marking? {
   if @unmarked.windows.has(id) { :unmarked } else { none }
 }
 
+// The newest order that a window has obeyed. Returns none if there's been none, or it isn't held.
+pub fn Store.newest_order(self, id: WindowId) -> Order? {
+  if @events.windows.get(id) is some(held) { return held.newest_order }
+  @unmarked.windows.get(id)?.newest_order
+}
+
 // Evicts windows until a new one fits. If it never would, it evicts none.
 pub fn Store.hold(
   edit self,
@@ -85,6 +118,7 @@ pub fn Store.hold(
   require @marking(id) is none
   claim @marking(id) == if result.is_held { some(marking) } else { none }
   claim if result.is_held { @contents(id) == some(stream) }
+  claim @newest_order(id) is none
   claim if not result.is_held { result.evicted.is_empty() and identical(self, old self) }
 
   // An event is only turned away if it's larger than the whole store.
@@ -144,6 +178,28 @@ pub fn Store.mark(edit self, id: WindowId, marking: Marking) -> Bool {
   true
 }
 
+// Marks a window as an order says, unless it isn't held, or has obeyed one that's at least as new.
+pub fn Store.obey(edit self, id: WindowId, order: Order) {
+  claim if (old self).would_obey(id, order) {
+    @marking(id) == order.marking and @newest_order(id) == order
+  } else {
+    identical(self, old self)
+  }
+
+  claim every other: WindowId {
+    other == id
+      or (@marking(other) == (old self).marking(other)
+        and @newest_order(other) == (old self).newest_order(other))
+  }
+
+  claim every other: WindowId { @priority(other) == (old self).priority(other) }
+
+  if @newest_order(id) is some(newest) and not order.is_newer_than(newest) { return }
+  held = @events.remove(id) else @unmarked.remove(id) else return
+  edit tier = if order.marking == :event { @events } else { @unmarked }
+  tier.add(id, Held { ..held, newest_order: order })
+}
+
 // Frees a window's room, even if it's an event. Returns false if it isn't held.
 pub fn Store.release(edit self, id: WindowId) -> Bool {
   claim result == ((old self).marking(id) is not none) and @marking(id) is none
@@ -170,7 +226,9 @@ fn Store.find(self, id: WindowId) -> Run? {
 
 // Loudness is the bit width of the peak. It's that coarse so that minutes of the same background
 // noise tie, and go by age, which leaves observers the recent ones.
-data Held { run: Run, loudness: Int }
+//
+// The newest order is kept whole, since the station's own program may have changed the marking.
+data Held { run: Run, loudness: Int, newest_order: Order? = none }
 
 // The windows that have one marking.
 type Tier {

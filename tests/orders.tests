@@ -25,6 +25,42 @@ test "a repeated unmark doesn't lose an event that was marked since" {
   expect station.record(at(4), [0, 1000]).evicted == [at(2)]
 }
 
+test "a mark beats an unmark of the same time, and the last time of all beats both" {
+  var station = full_station()
+  for marking in each([Marking.event, :unmarked], [Marking.unmarked, :event]) {
+    order(edit station, 1, marking, 0)
+  }
+
+  expect station.marking(at(1)) == :event
+  order(edit station, 1, :unmarked, 4_294_967_295)
+  expect station.marking(at(1)) == :unmarked
+  order(edit station, 1, :event, 200)
+  expect station.marking(at(1)) == :unmarked
+}
+
+test "a repeated order doesn't undo what the station's own program has done since" {
+  var station = full_station()
+  (ordered, own) = each((Marking.unmarked, Marking.event), (Marking.event, Marking.unmarked))
+  order(edit station, 1, ordered, 100)
+  expect station.mark(at(1), own)
+  order(edit station, 1, ordered, 100)
+  expect station.marking(at(1)) == own
+
+  // One that's new does.
+  order(edit station, 1, ordered, 101)
+  expect station.marking(at(1)) == ordered
+}
+
+test "an order's time is forgotten with its window" {
+  var station = full_station()
+  order(edit station, 1, :unmarked, 100)
+  expect station.record(at(4), [0, 1000]).evicted == [at(1)]
+  order(edit station, 1, :unmarked, 200)
+  _ = station.record(at(1), [0, 10])
+  order(edit station, 1, :event, 50)
+  expect station.marking(at(1)) == :event
+}
+
 // There are few times, so that many orders tie.
 test "the newest order decides, however the link shuffles and repeats them" (seed: u16) {
   var rng = random.new(seed), station = full_station(), arrived = List<(u32, Marking, u32)>()
