@@ -54,7 +54,7 @@ fn main() {
 |-|-|
 | `Station.new(store_bytes, rough_bytes)` | Allocates the store. One station can serve all the sensors that share a radio. |
 | `record(id, samples, marking = :unmarked)` | Queues the rough version and holds the detail. The receipt says if it was held, and what was evicted. |
-| `next_packet(room)` | Returns the next packet, if one fits: rough versions first, and then detail. Call it whenever the radio can send. |
+| `next_packet(room)` | Returns the next packet, if one fits: rough versions first, from the newest back, and then detail. Call it whenever the radio can send. |
 | `receive(packet)` | Takes a request, an order or a release from the post. It refuses a release of a different recording with the same id. |
 | `mark(id, marking)`, `marking(id)` | Sets or reads whether a held window is an `:event` or `:unmarked`. |
 | `backlog()`, `free_bytes()` | The rough versions that are waiting, and the store's free room. |
@@ -77,7 +77,7 @@ Take care with these.
 - Observers need one clock. An order from a clock that's ahead shuts out the others' for that window until they catch up.
 - The station's own marks have no time. So an unmark that first arrives after the station's own mark takes it off, even if it was sent before.
 - A mark from the post isn't confirmed, so send it more than once if the link loses packets.
-- Only the store's size is fixed. Rough versions and requests wait outside it, with no limit, and after an outage the oldest rough version goes first.
+- Only the store's size is fixed. Rough versions and requests wait outside it, with no limit. The newest rough version goes first, so the older ones only move when the link has room to spare.
 - Choose ids that don't repeat after a restart, such as minutes since 1970.
 
 demo/main.stet plays out twenty minutes on a volcano, over a link of 160 bits a second. Run it with `stet run demo/main.stet`. On its made-up motion, at 100 samples a second:
@@ -105,7 +105,7 @@ It hasn't been tried on real recordings. bench/main.stet times a day of one sens
 - `Post.release` gives a packet if the trace is exact, and never otherwise. That packet frees a held window just if its samples have the same checksum as that trace, however late it comes, and even if the id has been used again. The law is `release_window`.
 
 **The link.** These are about the bytes that `next_packet` and `request` return, as the other end reads them.
-- Every recorded window's rough version joins the queue, and none leaves it before its last byte has gone. While one is waiting, nothing is sent but the next bytes of the first, and they are sent if there are 23 bytes of room.
+- Every recorded window's rough version joins the queue, and none leaves it before its last byte has gone. While any is waiting, nothing is sent but the next bytes of the one that was recorded last, and they are sent if there are 23 bytes of room.
 - Detail is only sent if it was asked for, and once for each request. What's asked for stays owed until it's sent, unless the store doesn't have it, or a new request or a release replaces it. Given 23 bytes of room, the station only falls silent when it owes nothing.
 - A mark for a window that isn't held stays owed a `:not_held` until that's sent, or a later mark or a release overtakes it.
 - The post asks for no byte that it has, and skips no gap before the last one that it asks for. That it reads a stream's size correctly, and so asks for all of it, is only tested.

@@ -13,7 +13,7 @@ pub type RoughSize = Int where it >= stream.max_header_size
 pub type Station {
   rough_bytes: RoughSize,
   store: Store,
-  live: Deque<Rough> = Deque(),
+  live: Deque<Rough> = Deque(),  // The one that was recorded last comes first.
   requests: Requests = Requests.new(),
 }
   claim every pub method { @store.size() == (old @store).size() }
@@ -92,10 +92,10 @@ pub fn Station.record(
   claim fails == (samples.size > stream.max_samples or (old self).marking(id) is not none)
   claim if fails { identical(self, old self) }
 
-  // The start of its stream joins the back of the queue, and those ahead of it are left alone.
+  // The start of its stream joins the front of the queue, and those behind it are left alone.
   claim if succeeds {
     rough = Rough { id, bytes: stream.encode(samples).bytes.first_items(@rough_bytes).list() }
-    @live.items() == (old @live).items() + [rough]
+    @live.items() == [rough] + (old @live).items()
   }
 
   claim if succeeds {
@@ -145,7 +145,9 @@ pub fn Station.record(
   if @marking(id) is not none { fail :already_held(id) }
 
   encoded = stream.encode(samples)
-  @live.push_back(Rough { id, bytes: encoded.bytes.first_items(@rough_bytes).list() })
+
+  // After an outage, observers need the present more than the past.
+  @live.push_front(Rough { id, bytes: encoded.bytes.first_items(@rough_bytes).list() })
 
   // The rough version is held too, since the detail would be useless if the link lost that.
   admission = @store.hold(id, encoded.bytes, encoded.peak, marking)
@@ -277,7 +279,7 @@ pub fn Station.next_packet(edit self, room: Size) -> List<u8>? {
   claim never panics
   claim if result is some(bytes) { bytes.size <= room and packet.decode(bytes) succeeds }
 
-  // While a rough version is waiting, nothing is sent but its next bytes.
+  // While a rough version is waiting, nothing is sent but the next bytes of the newest.
   claim if (old @live).first() is some(rough) and result is some(bytes) {
     message = packet.decode(bytes)
     message.id == rough.id
@@ -287,7 +289,7 @@ pub fn Station.next_packet(edit self, room: Size) -> List<u8>? {
       and piece == rough.bytes[from..from + piece.size]
   }
 
-  // It stays first in line until its last byte has gone, and those behind it are left alone.
+  // It stays in line until its last byte has gone, and those behind it are left alone.
   claim if (old @live).first() is some(rough) {
     sent = rough.sent
       + if result is some(bytes) and packet.decode(bytes).body is :piece(_, piece) {

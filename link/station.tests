@@ -19,19 +19,43 @@ fn Station.drain(edit self, room: Size) -> List<Message> {
   messages
 }
 
-fn piece(minute: u32, from: Size, to: Size) -> Message {
-  Message {
-    id: at(minute),
-    body: :piece(from, stream.encode(shaking(minute)).bytes[from..to].list()),
-  }
+fn piece_of(samples: [i32], minute: u32, from: Size, to: Size) -> Message {
+  Message { id: at(minute), body: :piece(from, stream.encode(samples).bytes[from..to].list()) }
 }
 
-test "rough versions go in order, and are cut to fit the radio" {
+fn piece(minute: u32, from: Size, to: Size) -> Message {
+  piece_of(shaking(minute), minute, from, to)
+}
+
+test "the rough version that was recorded last goes first, cut to fit the radio" {
   var station = Station.new(10_000, 50)
   for minute in [u32(2), 1] { _ = station.record(at(minute), shaking(minute)) }
   expect station.backlog() == 2 and station.next_packet(8) is none
-  expect station.drain(38) == [piece(2, 0, 30), piece(2, 30, 50), piece(1, 0, 30), piece(1, 30, 50)]
+  expect station.drain(38) == [piece(1, 0, 30), piece(1, 30, 50), piece(2, 0, 30), piece(2, 30, 50)]
   expect station.backlog() == 0
+}
+
+test "after a day's outage, the rough versions go from the newest to the oldest" {
+  var station = Station.new(1 << 20, 240)
+  for minute in 0..=1440 { _ = station.record(at(u32(minute)), shaking(minute)) }
+  expect station.drain(255).map(message => message.id)
+    == List.filled_by(1441, i => at(u32(1440 - i)))
+  expect station.backlog() == 0
+}
+
+test "a rough version that's partly sent gives way, and then goes on from where it stopped" {
+  var station = Station.new(1 << 20, 240)
+  (first, second) = (volcano.calm(1), volcano.calm(2))
+  _ = station.record(at(1), first)
+  expect station.next_packet(51) == packet.encode(piece_of(first, 1, 0, 43))
+  _ = station.record(at(2), second)
+  expect station.drain(255) == [piece_of(second, 2, 0, 240), piece_of(first, 1, 43, 240)]
+}
+
+test "an older rough version doesn't slip into room that's too small for the newest" {
+  var station = Station.new(10_000, 50)
+  for minute in [1, u32.max_value()] { _ = station.record(at(minute), shaking(1)) }
+  expect station.next_packet(12) is none
 }
 
 test "a rough version is sent even if its window is evicted or never held" {
@@ -39,7 +63,7 @@ test "a rough version is sent even if its window is evicted or never held" {
   expect station.record(at(1), shaking(1)).is_held
   expect station.record(at(2), shaking(2), :event).evicted == [at(1)]
   expect not station.record(at(3), shaking(3)).is_held
-  expect station.drain(255) == [piece(1, 0, 50), piece(2, 0, 50), piece(3, 0, 50)]
+  expect station.drain(255) == [piece(3, 0, 50), piece(2, 0, 50), piece(1, 0, 50)]
 }
 
 test "a tremor outlasts a calm minute, and a mark outlasts both" {
@@ -172,9 +196,12 @@ test "no rough version is dropped, however long the link is down" {
   }
 
   // A few of these minutes are all zeros, and take fewer than 50 bytes.
-  expect station.drain(255) == List.filled_by(2000, minute => {
-    piece(u32(minute), 0, min(50, stream.encode(shaking(minute)).bytes.size))
-  })
+  expect station.drain(255)
+    == List
+      .filled_by(2000, minute => {
+        piece(u32(minute), 0, min(50, stream.encode(shaking(minute)).bytes.size))
+      })
+      .reversed()
 }
 
 test "a mark that comes too early is answered, though the window is recorded in the meantime" {
@@ -229,5 +256,5 @@ test "nor does an early mark that a later one has overtaken" {
   _ = station.record(at(1), shaking(1))
   station.receive(mark)
   expect station.record(at(2), shaking(2), :event).evicted == [at(1)]
-  expect station.drain(255) == [piece(1, 0, 50), piece(2, 0, 50)]
+  expect station.drain(255) == [piece(2, 0, 50), piece(1, 0, 50)]
 }
