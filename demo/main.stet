@@ -40,6 +40,7 @@ fn transmit(edit station: Station, edit post: Post) -> List<WindowId> {
     match post.receive(packet) {
       :piece(id) => heard.push_unique(id)
       :not_held(id) => Console.print("          minute {id.minute} is no longer held")
+      :marking(id, marking, _) => Console.print("          minute {id.minute} is held as {marking}")
     }
   }
 

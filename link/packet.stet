@@ -6,6 +6,7 @@
 //   …         for a piece, a varint offset into the window's stream, and the bytes from there on
 //             for a request, a pair of varints for each span: the bytes skipped, and those wanted
 //             for an order to mark or unmark, its time, in 4 bytes and little-endian order
+//             for an answer with a marking, the newest obeyed order's time likewise, or nothing
 //             for a release, the 4 bytes of checksum that end the window's stream
 //   4 bytes   the CRC-32C of all that, in little-endian order
 part proofs/packet
@@ -17,7 +18,8 @@ import ../codec/stream
 import ../store/store { Marking }
 import ../window_id { WindowId }
 
-// This much room is enough for any order, a request for one span, or a piece with a byte in it.
+// This much room is enough for any order, answer or release, a request for one span, or a piece
+// with a byte in it.
 pub const min_room = 23
 
 const checksum_size = 4
@@ -42,11 +44,14 @@ pub spec fn Message.carries(self, id: WindowId, at: Int) -> Bool {
   @id == id and @body is :piece(from, bytes) and from <= at < from + bytes.size
 }
 
-// The station sends the first two, and the post sends the rest. A request's spans are in order.
-// A release has the checksum of the samples that the post has, since an id may be used twice.
+// The station sends the first three, and the post sends the rest. A request's spans are in order.
+// `mark` is an order with its time, and `marking` answers it, with the time of the newest that was
+// obeyed. A release has the checksum of the samples that the post has, since an id may be used
+// twice.
 pub type Body =
   | piece(Offset, List<u8>)
   | not_held
+  | marking(Marking, u32?)
   | request(List<Span>)
   | mark(Marking, u32)
   | release(u32)
@@ -56,7 +61,7 @@ pub spec fn is_well_formed(message: Message) -> Bool {
   match message.body {
     :piece(offset, bytes) => 0 < bytes.size <= stream.max_size - offset
     :request(spans) => are_in_order(spans)
-    :not_held | :mark(_, _) | :release(_) => true
+    :not_held | :marking(_, _) | :mark(_, _) | :release(_) => true
   }
 }
 
@@ -113,12 +118,14 @@ table varint_size(number: Size) -> Size {
 }
 
 table kind_of(body: Body) -> u8 {
-  :piece(_, _)        => 1
-  :not_held           => 2
-  :request(_)         => 3
-  :mark(:event, _)    => 4
-  :mark(:unmarked, _) => 5
-  :release(_)         => 6
+  :piece(_, _)           => 1
+  :not_held              => 2
+  :request(_)            => 3
+  :mark(:event, _)       => 4
+  :mark(:unmarked, _)    => 5
+  :release(_)            => 6
+  :marking(:event, _)    => 7
+  :marking(:unmarked, _) => 8
 }
 
 fn put_varint(edit packet: List<u8>, number: u32) {
@@ -143,7 +150,7 @@ pub fn encode(message: Message) -> List<u8> {
   }
 
   claim if message.body is :not_held { result.size == frame_size(message.id) }
-  claim if message.body is :mark(_, _) { result.size <= min_room }
+  claim if message.body is :mark(_, _) | :marking(_, _) { result.size <= min_room }
 
   var packet: List<u8> = [kind_of(message.body)]
   put_varint(edit packet, message.id.sensor)
@@ -154,9 +161,9 @@ pub fn encode(message: Message) -> List<u8> {
       packet.extend(bytes)
     }
     :request(spans) => put_spans(edit packet, spans)
-    :mark(_, time) => packet.put_le32(time)
+    :mark(_, time) | :marking(_, some(time)) => packet.put_le32(time)
     :release(checksum) => packet.put_le32(checksum)
-    :not_held => {}
+    :not_held | :marking(_, none) => {}
   }
 
   packet.put_le32(crc.crc32c(0, packet))
@@ -204,6 +211,8 @@ pub fn decode(packet: [u8]) -> Message fails Rejected {
     4 => :mark(:event, read_le32(edit input))
     5 => :mark(:unmarked, read_le32(edit input))
     6 => :release(read_le32(edit input))
+    7 => :marking(:event, read_optional_time(edit input))
+    8 => :marking(:unmarked, read_optional_time(edit input))
     else => fail :damaged
   }
 
@@ -229,6 +238,10 @@ fn read_up_to(edit input: cursor.Cursor, limit: Size) -> Size fails Rejected {
 
 fn read_le32(edit input: cursor.Cursor) -> u32 fails Rejected {
   input.le32() catch _ { fail :damaged }
+}
+
+fn read_optional_time(edit input: cursor.Cursor) -> u32? fails Rejected {
+  if input.is_at_end() { none } else { read_le32(edit input) }
 }
 
 fn read_piece(edit input: cursor.Cursor) -> Body fails Rejected {

@@ -1,5 +1,6 @@
 import crc
 import ../codec/stream
+import ../store/store { Marking }
 import ../window_id { WindowId }
 
 const sample_id = WindowId { sensor: 3, minute: 300 }
@@ -21,6 +22,14 @@ test "the format, worked by hand" {
   expect encode(Message { id: sample_id, body }) == sealed([u8(kind), 3, 0xac, 2, 2, 1, 0, 0])
 }
 
+test "an answer's format, worked by hand" {
+  (marking, kind) = each((Marking.event, u8(7)), (Marking.unmarked, u8(8)))
+  expect encode(Message { id: sample_id, body: :marking(marking, none) })
+    == sealed([kind, 3, 0xac, 2])
+  expect encode(Message { id: sample_id, body: :marking(marking, 0x0102) })
+    == sealed([kind, 3, 0xac, 2, 2, 1, 0, 0])
+}
+
 test "a piece reads back, and has the predicted size" (id: WindowId, at: Offset, bytes: List<u8>) {
   message = Message { id, body: :piece(at, bytes) }
   expect encode(message).size == piece_overhead(id, at) + bytes.size
@@ -38,6 +47,11 @@ test "an order or a notice reads back" (id: WindowId, time: u32, checksum: u32) 
     message = Message { id, body }
     expect decode(encode(message)) == message and encode(message).size == frame_size(id) + 4
   }
+}
+
+test "an answer reads back, and fits the least room" (id: WindowId, marking: Marking, time: u32?) {
+  message = Message { id, body: :marking(marking, time) }
+  expect decode(encode(message)) == message and encode(message).size <= min_room
 }
 
 test "a request takes as many spans as fit" (id: WindowId, edges: List<Offset>, spare: u8) {
@@ -75,7 +89,9 @@ test "a packet that's cut short, or has a bit flipped, is rejected" {
 
 test "nonsense is rejected even if its checksum is right" {
   expect decode(sealed([])) fails :damaged
-  expect decode(sealed([7, 1, 1])) fails :damaged
+  expect decode(sealed([9, 1, 1])) fails :damaged
+  expect decode(sealed([7, 1, 1, 0])) fails :damaged
+  expect decode(sealed([8, 1, 1, 0, 0, 0, 0, 0])) fails :damaged
   expect decode(sealed([each(u8(4), 5), 1, 1])) fails :damaged
   expect decode(sealed([6, 1, 1])) fails :damaged
   expect decode(sealed([6, 1, 1, 0])) fails :damaged

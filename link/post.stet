@@ -8,8 +8,9 @@ import ./packet { Message, Rejected }
 pub type Post { windows: Map<WindowId, Assembly> }
 
 // What a packet told the post: a piece of a window has arrived, or the station didn't have it when
-// a request or a mark came.
-pub type News = piece(WindowId) | not_held(WindowId)
+// it answered a request or an order. Otherwise an order is answered with the window's marking as it
+// stood then, and the time of the newest order that the station had obeyed for it, if any.
+pub type News = piece(WindowId) | not_held(WindowId) | marking(WindowId, Marking, u32?)
 
 // The most bytes that the radio can send in one packet.
 pub type Room = Int where packet.min_room <= it <= 1 << 56
@@ -56,6 +57,18 @@ pub fn Post.receive(edit self, bytes: [u8]) -> News fails Rejected {
     }
   }
 
+  // The caller hears just what the station said.
+  claim if packet.decode(bytes) returns message {
+    match message.body {
+      :piece(_, _) => fails or result == :piece(message.id)
+      :not_held => succeeds and result == :not_held(message.id)
+      :marking(marking, time) => succeeds and result == :marking(message.id, marking, time)
+      :request(_) | :mark(_, _) | :release(_) => fails
+    }
+  } else {
+    fails
+  }
+
   message = packet.decode(bytes)
   id = message.id
   match message.body {
@@ -64,6 +77,7 @@ pub fn Post.receive(edit self, bytes: [u8]) -> News fails Rejected {
       :piece(id)
     }
     :not_held => :not_held(id)
+    :marking(marking, time) => :marking(id, marking, time)
     :request(_) | :mark(_, _) | :release(_) => fail :wrong_direction
   }
 }

@@ -1,4 +1,5 @@
 import ../codec/stream { Corrupt }
+import ../store/store { Marking }
 import ../window_id { WindowId }
 import ./packet { Message }
 
@@ -38,6 +39,12 @@ test "a post ignores orders that are meant for a station" {
   var post = Post.new()
   expect post.receive(packet.encode(Message { id, body: :release(0) })) fails :wrong_direction
   expect post.receive(packet.encode(Message { id, body: :not_held })) == :not_held(id)
+}
+
+test "an answer reaches the caller as it was sent" (marking: Marking, time: u32?) {
+  var post = Post.new()
+  answer = packet.encode(Message { id, body: :marking(marking, time) })
+  expect post.receive(answer) == :marking(id, marking, time) and post.trace(id) is none
 }
 
 fn asked(request: List<u8>?) -> List<(Int, Int)> {

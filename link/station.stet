@@ -213,7 +213,7 @@ pub fn Station.receive(edit self, bytes: [u8]) fails Rejected {
       :release(checksum) => if (old @store).contents(message.id) is some(whole) {
         whole.le32(whole.size - 4) == checksum
       }
-      :piece(_, _) | :not_held => false
+      :piece(_, _) | :not_held | :marking(_, _) => false
     })
 
   // It changes the one window that it names, and an order only does if it's the newest.
@@ -263,7 +263,7 @@ pub fn Station.receive(edit self, bytes: [u8]) fails Rejected {
       _ = @store.release(id)
       @requests.cancel(id)
     }
-    :piece(_, _) | :not_held => fail :wrong_direction
+    :piece(_, _) | :not_held | :marking(_, _) => fail :wrong_direction
   }
 }
 
@@ -355,7 +355,7 @@ spec fn Station.is_owed(self, message: Message) -> Bool {
       and appears_at(whole, piece, from)
       and every at in from..from + piece.size { @requests.wants(message.id, at) }
     :not_held => @marking(message.id) is none or @requests.has_missed_mark(message.id)
-    :request(_) | :mark(_, _) | :release(_) => false
+    :marking(_, _) | :request(_) | :mark(_, _) | :release(_) => false
   }
 }
 

@@ -144,9 +144,14 @@ test "the post is told of a window that was evicted while it waited, or was neve
 
 fn not_held(minute: u32) -> Message { Message { id: at(minute), body: :not_held } }
 
+fn answer(minute: u32, marking: Marking, time: u32?) -> Message {
+  Message { id: at(minute), body: :marking(marking, time) }
+}
+
 test "a station ignores its own packets" {
   var station = station_with(1)
-  expect station.receive(packet.encode(each(piece(1, 0, 50), not_held(1)))) fails :wrong_direction
+  own = each(piece(1, 0, 50), not_held(1), answer(1, :event, 70))
+  expect station.receive(packet.encode(own)) fails :wrong_direction
 }
 
 test "the post can mark a window, and is told if it's too late" {

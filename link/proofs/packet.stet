@@ -20,9 +20,9 @@ spec fn body_bytes(body: Body) -> List<u8> {
   match body {
     :piece(offset, bytes) => leb128.encoding(offset) + bytes
     :request(spans) => spans_bytes(0, spans)
-    :mark(_, time) => time.le_bytes().list()
+    :mark(_, time) | :marking(_, some(time)) => time.le_bytes().list()
     :release(checksum) => checksum.le_bytes().list()
-    :not_held => []
+    :not_held | :marking(_, none) => []
   }
 }
 
