@@ -54,14 +54,14 @@ fn main() {
 |-|-|
 | `Station.new(store_bytes, rough_bytes)` | Allocates the store. One station can serve all the sensors that share a radio. |
 | `record(id, samples, marking = :unmarked)` | Queues the rough version and holds the detail. The receipt says if it was held, and what was evicted. |
-| `next_packet(room)` | Returns the next packet, if one fits: rough versions first, from the newest back, and then detail. Call it whenever the radio can send. |
+| `next_packet(room)` | Returns the next packet, if one fits: rough versions first, from the newest back, then answers to orders, and then detail. Call it whenever the radio can send. |
 | `receive(packet)` | Takes a request, an order or a release from the post. It refuses a release of a different recording with the same id. |
 | `mark(id, marking)`, `marking(id)` | Sets or reads whether a held window is an `:event` or `:unmarked`. |
 | `backlog()`, `free_bytes()` | The rough versions that are waiting, and the store's free room. |
 
 | At the post | What it does |
 |-|-|
-| `receive(packet)` | Takes a packet, and returns `:piece(id)` or `:not_held(id)`. |
+| `receive(packet)` | Takes a packet, and returns `:piece(id)`, `:not_held(id)` or `:marking(id, marking, time)`. |
 | `trace(id)` | Decodes what has arrived, as `:rough(samples)` or `:exact(samples)`. |
 | `request(id, up_to, room)` | Returns a packet that asks for what's missing, or just what's missing of the first `up_to` bytes. |
 | `exact_bytes(id)` | How many bytes the whole window takes. |
@@ -73,11 +73,13 @@ Samples are any `i32`s, up to 1,048,576 in a window. A packet adds 8 to 19 bytes
 
 The station obeys an order unless it has already obeyed one for that window with the same time or later, though a mark beats an unmark of the same time. Its own program can always mark and unmark.
 
+Every order is answered, obeyed or not. The post's caller gets `:marking`, with the window's marking as the answer was sent and the time of the newest order obeyed, or none. If the window wasn't held then, it gets `:not_held`.
+
 Take care with these.
 - Observers need one clock. An order from a clock that's ahead shuts out the others' for that window until they catch up.
 - The station's own marks have no time. So an unmark that first arrives after the station's own mark takes it off, even if it was sent before.
-- A mark from the post isn't confirmed, so send it more than once if the link loses packets.
-- Only the store's size is fixed. Rough versions and requests wait outside it, with no limit. The newest rough version goes first, so the older ones only move when the link has room to spare.
+- An order or its answer can be lost, so send the same order again if no answer comes. The post passes on a late or repeated answer like any other, so check both its marking and its time.
+- Only the store's size is fixed. Rough versions, answers and requests wait outside it, with no limit. The newest rough version goes first, so the older ones only move when the link has room to spare.
 - Choose ids that don't repeat after a restart, such as minutes since 1970.
 
 demo/main.stet plays out twenty minutes on a volcano, over a link of 160 bits a second. Run it with `stet run demo/main.stet`. On its made-up motion, at 100 samples a second:
@@ -107,9 +109,10 @@ It hasn't been tried on real recordings. bench/main.stet times a day of one sens
 **The link.** These are about the bytes that `next_packet` and `request` return, as the other end reads them.
 - Every recorded window's rough version joins the queue, and none leaves it before its last byte has gone. While any is waiting, nothing is sent but the next bytes of the one that was recorded last, and they are sent if there are 23 bytes of room.
 - Detail is only sent if it was asked for, and once for each request. What's asked for stays owed until it's sent, unless the store doesn't have it, or a new request or a release replaces it. Given 23 bytes of room, the station only falls silent when it owes nothing.
-- A mark for a window that isn't held stays owed a `:not_held` until that's sent, or a later mark or a release overtakes it.
+- Every order is owed an answer until that's sent, or a release of its window is accepted. Orders for one window share one. Answers go after all rough versions and ahead of all detail, in the order that they became owed.
+- An answer has the window's marking as it's sent, and the time of the newest order obeyed, or is `:not_held` if the window isn't held. No packet calls a window an event unless the station holds it as one, and the post's caller gets just what the packet says.
 - The post asks for no byte that it has, and skips no gap before the last one that it asks for. That it reads a stream's size correctly, and so asks for all of it, is only tested.
-- No packet from the station, and no request, is larger than the room that it was offered.
+- No packet from the station, and no request, is larger than the room that it was offered. An order or an answer takes at most 23 bytes.
 
 **Crashes and hangs.**
 - No packet, even a forged one, makes either end panic: not in `receive`, and not later in `next_packet`, `trace`, `request` or `release`. That leaves out running out of memory, and the limit of 2^48 entries in the store's index.
@@ -126,5 +129,5 @@ It hasn't been tried on real recordings. bench/main.stet times a day of one sens
 - On the demo's motion, the start of a stream is a fair likeness of its window, and twice as much is a better one. Plain noise has no short likeness, and for motion of just one or two counts, rounding can make a rough trace worse than a flat line.
 - The chosen basis is the cheapest. It's compared with every pruning of short windows, each really written out, and for whole minutes with a plain search of all eight splits.
 - Eviction stops as soon as the new window fits. Small, quiet windows still go first, even if the larger one that follows would have made room by itself. The store is compared with a plain list.
-- Requests are answered in the order that they came, and one for a window that isn't held is answered with `:not_held`. The station is compared with a plain queue, a packet at a time.
+- Requests are answered in the order that they came, and one for a window that isn't held is answered with `:not_held`. The station is compared with plain queues, a packet at a time.
 - Over a link that loses, damages, repeats and delays packets, asking again makes every held window exact.

@@ -1,15 +1,27 @@
-// Compares a station's answers with a plain queue, one packet at a time, so that anything can
+// Compares what a station sends with plain queues, one packet at a time, so that anything can
 // happen between two packets.
 import random
 import ../codec/stream
+import ../store/store { Marking }
 import ../window_id { WindowId }
-import ./packet { Message, Span }
+import ./packet { Body, Message, Span }
 import ./station { Station }
 
-// The offsets that have been asked for and not sent, and whether a mark is owed an answer.
-data Owed { id: WindowId, offsets: List<Int> = [], has_missed_mark: Bool = false }
+// The offsets that have been asked for and not sent.
+data Owed { id: WindowId, offsets: List<Int> = [] }
 
-type Modeled { station: Station, queue: List<Owed> = [] }
+// A window that the station holds, with every order that it has obeyed.
+data Held { marking: Marking, obeyed: List<(Marking, u32)> = [] }
+
+const rough_bytes = 30
+
+type Modeled {
+  station: Station = Station.new(3 * 128, rough_bytes),
+  held: Map<WindowId, Held> = Map(),
+  rough: List<(WindowId, Int)> = [],  // These are in the order recorded, with the bytes sent.
+  unanswered: List<WindowId> = [],
+  queue: List<Owed> = [],
+}
 
 // Each takes between 64 and 128 bytes.
 fn samples_of(id: WindowId) -> List<i32> {
@@ -25,7 +37,7 @@ fn Modeled.change(edit self, id: WindowId, change: fn(edit Owed)) {
     if owed.id == id { change(edit owed) }
   }
 
-  @queue.retain(owed => owed.has_missed_mark or not owed.offsets.is_empty())
+  @queue.retain(owed => not owed.offsets.is_empty())
 }
 
 fn Modeled.ask(edit self, id: WindowId, spans: List<Span>) {
@@ -34,31 +46,66 @@ fn Modeled.ask(edit self, id: WindowId, spans: List<Span>) {
   @change(id, (edit owed) => { owed.offsets = offsets })
 }
 
-fn Modeled.mark(edit self, id: WindowId) {
-  @station.receive(packet.encode(Message { id, body: :mark(:event, 0) }))
-  is_missed = @station.marking(id) is none
-  @change(id, (edit owed) => { owed.has_missed_mark = is_missed })
+fn Modeled.record(edit self, id: WindowId, marking: Marking) {
+  receipt = @station.record(id, samples_of(id), marking)
+  @held.retain((other, _) => not receipt.evicted.has(other))
+  if receipt.is_held { @held[id] = Held { marking } }
+  @rough.push((id, 0))
+}
+
+fn Modeled.order(edit self, id: WindowId, marking: Marking, time: u32) {
+  @station.receive(packet.encode(Message { id, body: :mark(marking, time) }))
+  @unanswered.push_unique(id)
+  edit held = @held.get(id) else return
+  is_ignored = held.obeyed.any(((earlier, at)) => {
+    at >= time and not (at == time and marking == :event and earlier == :unmarked)
+  })
+
+  if is_ignored { return }
+  held.marking = marking
+  held.obeyed.push((marking, time))
+}
+
+fn Modeled.mark(edit self, id: WindowId, marking: Marking) {
+  expect @station.mark(id, marking) == @held.has(id)
+  if edit @held.get(id) is some(held) { held.marking = marking }
+}
+
+fn Modeled.answer(self, id: WindowId) -> Body {
+  held = @held.get(id) else return :not_held
+  :marking(held.marking, held.obeyed.map(order => order.1).max())
 }
 
 fn Modeled.release(edit self, id: WindowId) {
   @station.receive(packet.encode(Message { id, body: :release(stream.checksum(samples_of(id))) }))
+  @held.swap_remove(id)
+  @unanswered.retain(other => other != id)
   @queue.retain(owed => owed.id != id)
 }
 
 fn Modeled.send(edit self, room: Size) {
-  is_rough = @station.backlog() > 0
   bytes = @station.next_packet(room) else {
-    expect @queue.is_empty()
+    expect @rough.is_empty() and @unanswered.is_empty() and @queue.is_empty()
     return
   }
 
   message = packet.decode(bytes)
   id = message.id
-  is_held = @station.marking(id) is not none
-  if not is_rough {
+  is_held = @held.has(id)
+  if @rough.pop() is some((newest, sent)) {
+    :piece(from, piece) = message.body else panic("a rough version is waiting")
+    expect id == newest and from == sent
+    if sent + piece.size < min(size_of(id), rough_bytes) { @rough.push((id, sent + piece.size)) }
+  } else if not @unanswered.is_empty() {
+    expect id == @unanswered.remove(0) and message.body == @answer(id)
+    return
+  } else {
     expect @queue.first()?.id == id
-    expect (message.body is :not_held) == (@queue[0].has_missed_mark or not is_held)
-    if message.body is :piece(from, _) { expect @queue[0].offsets.first() == from }
+    if is_held {
+      expect message.body is :piece(from, _) and @queue[0].offsets.first() == from
+    } else {
+      expect message.body is :not_held
+    }
   }
 
   // A station only knows where a stream ends if it holds it.
@@ -67,30 +114,27 @@ fn Modeled.send(edit self, room: Size) {
     if message.body is :piece(from, piece) {
       owed.offsets.retain(at => at < end and not (from <= at < from + piece.size))
     } else {
-      owed.has_missed_mark = false
-      if not is_held { owed.offsets.clear() }
+      owed.offsets.clear()
     }
   })
 }
 
-test "each answer is for the window that has been owed one longest" (seed: u16) {
-  var rng = random.new(seed), modeled = Modeled { station: Station.new(3 * 128, 30) }, now = 0
+test "each packet is the newest rough version, or else what has been owed longest" (seed: u16) {
+  var rng = random.new(seed), modeled = Modeled {}, now = 0
   for _ in 0..300 {
     // It may have been evicted, or be yet to come.
     id = WindowId { sensor: 1, minute: u32(max(now - 4, 0) + rng.below(6)) }
-    match rng.below(16) {
+    marking: Marking = if rng.chance(0.5) { :event } else { :unmarked }
+    match rng.below(22) {
       0 => {
         next = WindowId { sensor: 1, minute: u32(now) }
-        _ = modeled.station.record(
-          next,
-          samples_of(next),
-          if rng.chance(0.2) { :event } else { :unmarked },
-        )
+        modeled.record(next, if rng.chance(0.2) { :event } else { :unmarked })
         now += 1
       }
-      1 => modeled.mark(id)
-      2 => if rng.chance(0.3) { modeled.release(id) }
-      3..=5 => {
+      1..=3 => modeled.order(id, marking, u32(rng.below(3)))
+      4 => modeled.mark(id, marking)
+      5 => if rng.chance(0.3) { modeled.release(id) }
+      6..=8 => {
         // A post that lacks a stream's start also asks for what lies past its end.
         from = rng.below(40)
         var spans: List<Span> = [Span { from, to: from + 1 + rng.below(20) }]

@@ -4,7 +4,8 @@ import ../codec/stream
 import ../store/pages { Capacity }
 import ../store/store { Marking, Order, Store }
 import ../window_id { WindowId }
-import ./packet { Message, Offset, Rejected, Span }
+import ./answers { Answers }
+import ./packet { Body, Message, Offset, Rejected, Span }
 import ./requests { Requests }
 
 // A rough version has to have at least a stream's header, or the post could draw nothing.
@@ -14,6 +15,7 @@ pub type Station {
   rough_bytes: RoughSize,
   store: Store,
   live: Deque<Rough> = Deque(),  // The one that was recorded last comes first.
+  answers: Answers = Answers.new(),
   requests: Requests = Requests.new(),
 }
   claim every pub method { @store.size() == (old @store).size() }
@@ -21,6 +23,7 @@ pub type Station {
   claim every pub method except [receive] { store.keeps_orders(old @store, @store) }
   claim every pub method except [record, mark, receive] { identical(@store, old @store) }
   claim every pub method except [record, next_packet] { identical(@live, old @live) }
+  claim every pub method except [receive, next_packet] { identical(@answers, old @answers) }
   claim every pub method except [receive, next_packet] { identical(@requests, old @requests) }
   claim every pub method {
     every id: WindowId {
@@ -75,6 +78,7 @@ pub fn Station.new(store_bytes: Capacity, rough_bytes: RoughSize) -> Station {
   claim store_bytes - 64 < result.store.size() <= store_bytes
   claim result.free_bytes() == result.store.size() and result.rough_bytes == rough_bytes
   claim result.backlog() == 0 and every id: WindowId { result.marking(id) is none }
+  claim result.answers.waiting().is_empty()
   claim every id: WindowId {
     every at: Int { not result.requests.wants(id, at) }
   }
@@ -241,12 +245,14 @@ pub fn Station.receive(edit self, bytes: [u8]) fails Rejected {
     }
   }
 
-  // A mark for a window that isn't held is owed an answer.
-  claim if packet.decode(bytes) returns message {
-    if message.body is :mark(_, _) {
-      @requests.has_missed_mark(message.id) == (@marking(message.id) is none)
-    } else if message.body is not :release(_) {
-      @requests.has_missed_mark(message.id) == (old @requests).has_missed_mark(message.id)
+  // Every order is owed an answer, obeyed or not. One that's waiting keeps its place.
+  claim if succeeds {
+    message = packet.decode(bytes)
+    before = (old @answers).waiting()
+    @answers.waiting() == match message.body {
+      :mark(_, _) if not before.has(message.id) => before + [message.id]
+      :release(_) => before.filter(id => id != message.id)
+      else => before
     }
   }
 
@@ -256,11 +262,12 @@ pub fn Station.receive(edit self, bytes: [u8]) fails Rejected {
     :request(spans) => @requests.put(id, spans)
     :mark(marking, time) => {
       @store.obey(id, Order { marking, time })
-      @requests.set_missed_mark(id, @marking(id) is none)
+      @answers.add(id)
     }
     :release(checksum) => {
       if @holds_another_recording(id, checksum) { fail :conflict(id) }
       _ = @store.release(id)
+      @answers.remove(id)
       @requests.cancel(id)
     }
     :piece(_, _) | :not_held | :marking(_, _) => fail :wrong_direction
@@ -309,8 +316,27 @@ pub fn Station.next_packet(edit self, room: Size) -> List<u8>? {
   // It waits for nothing but room.
   claim if not (old @live).is_empty() and room >= packet.min_room { result is not none }
 
+  // Next comes the answer that's been owed longest, and only sending it takes it out of line.
+  claim if (old @live).is_empty()
+      and (old @answers).waiting().first() is some(id)
+      and result is some(bytes) {
+    packet.decode(bytes).id == id
+      and (old self).is_true_answer(packet.decode(bytes))
+      and @answers.waiting() == (old @answers).waiting()[1..]
+      and identical(@requests, old @requests)
+  } else {
+    identical(@answers, old @answers)
+  }
+
+  // No packet calls a window an event unless it's held as one.
+  claim if result is some(bytes) and packet.decode(bytes).body is :marking(:event, _) {
+    @marking(packet.decode(bytes).id) == :event
+  }
+
   // Otherwise a piece has only bytes that were asked for, as the store was given them.
-  claim if (old @live).is_empty() and result is some(bytes) {
+  claim if (old @live).is_empty()
+      and (old @answers).waiting().is_empty()
+      and result is some(bytes) {
     (old self).is_owed(packet.decode(bytes))
   }
 
@@ -336,17 +362,29 @@ pub fn Station.next_packet(edit self, room: Size) -> List<u8>? {
     }
   }
 
-  // A mark that missed its window stays owed an answer until that's sent.
-  claim every id: WindowId {
-    is_answered = result is some(bytes) and packet.decode(bytes) == Message { id, body: :not_held }
-    @requests.has_missed_mark(id) == ((old @requests).has_missed_mark(id) and not is_answered)
+  // Given room, the station only falls silent when it owes nothing.
+  claim if result is none and room >= packet.min_room {
+    @answers.waiting().is_empty() and @requests.first() is none
   }
 
-  // Given room, the station only falls silent when it owes nothing.
-  claim if result is none and room >= packet.min_room { @requests.first() is none }
+  message = if not @live.is_empty() {
+    @next_live(room)
+  } else if @answers.first() is some(id) {
+    @next_answer(id, room)
+  } else {
+    @next_refinement(room)
+  }
 
-  message = if @live.is_empty() { @next_refinement(room) } else { @next_live(room) }
   packet.encode(try message)
+}
+
+spec fn Station.is_true_answer(self, message: Message) -> Bool {
+  match message.body {
+    :marking(marking, time) =>
+      @marking(message.id) == marking and time == @store.newest_order(message.id)?.time
+    :not_held => @marking(message.id) is none
+    :piece(_, _) | :request(_) | :mark(_, _) | :release(_) => false
+  }
 }
 
 spec fn Station.is_owed(self, message: Message) -> Bool {
@@ -354,7 +392,7 @@ spec fn Station.is_owed(self, message: Message) -> Bool {
     :piece(from, piece) => @store.contents(message.id) is some(whole)
       and appears_at(whole, piece, from)
       and every at in from..from + piece.size { @requests.wants(message.id, at) }
-    :not_held => @marking(message.id) is none or @requests.has_missed_mark(message.id)
+    :not_held => @marking(message.id) is none
     :marking(_, _) | :request(_) | :mark(_, _) | :release(_) => false
   }
 }
@@ -371,13 +409,21 @@ fn Station.next_live(edit self, room: Size) -> Message? {
   message
 }
 
-fn Station.next_refinement(edit self, room: Size) -> Message? {
-  while @requests.first() is some((id, wanted)) {
-    decreases @requests.size()
-    invariant every other: WindowId {
-      @requests.has_missed_mark(other) == (old @requests).has_missed_mark(other)
-    }
+fn Station.next_answer(edit self, id: WindowId, room: Size) -> Message? {
+  body: Body = match @marking(id) {
+    some(marking) => :marking(marking, @store.newest_order(id)?.time)
+    none => :not_held
+  }
 
+  message = Message { id, body }
+  if packet.encode(message).size > room { return none }
+  @answers.remove(id)
+  message
+}
+
+fn Station.next_refinement(edit self, room: Size) -> Message? {
+  while @requests.first() is some((id, span)) {
+    decreases @requests.size()
     invariant every other: WindowId {
       every at: Int {
         is_owed = (old @requests).wants(other, at)
@@ -395,15 +441,8 @@ fn Station.next_refinement(edit self, room: Size) -> Message? {
       return Message { id, body: :not_held }
     }
 
-    // The window was recorded after the mark came, so it doesn't have it.
-    if @requests.has_missed_mark(id) {
-      if room < packet.frame_size(id) { return none }
-      @requests.set_missed_mark(id, false)
-      return Message { id, body: :not_held }
-    }
-
     // A post that hasn't heard a stream's size asks for more than there is.
-    if wanted is some(span) and span.from < size {
+    if span.from < size {
       to = try piece_end(id, span.from, min(span.to, size), room)
       @cross_off(id, Span { from: span.from, to })
       return Message { id, body: :piece(span.from, @store.read(id, span.from, to)) }

@@ -2,7 +2,7 @@ import ../codec/stream
 import ../demo/volcano
 import ../store/store { Marking }
 import ../window_id { WindowId }
-import ./packet { Message, Span }
+import ./packet { Body, Message, Span }
 
 fn at(minute: u32) -> WindowId { WindowId { sensor: 1, minute } }
 
@@ -154,15 +154,41 @@ test "a station ignores its own packets" {
   expect station.receive(packet.encode(own)) fails :wrong_direction
 }
 
+fn Station.order(edit self, minute: u32, marking: Marking, time: u32) {
+  @receive(packet.encode(Message { id: at(minute), body: :mark(marking, time) }))
+}
+
 test "the post can mark a window, and is told if it's too late" {
   var station = station_with(1)
   marking = each(Marking.all)
-  for minute in [u32(1), 9] {
-    station.receive(packet.encode(Message { id: at(minute), body: :mark(marking, 70) }))
-  }
-
+  for minute in [u32(1), 9] { station.order(minute, marking, 70) }
   expect station.marking(at(1)) == marking
-  expect station.drain(255) == [not_held(9)]
+  expect station.drain(255) == [answer(1, marking, 70), not_held(9)]
+}
+
+test "an answer goes after a rough version, and ahead of detail that was asked for earlier" {
+  var station = station_with(2)
+  station.ask(1, [(50, 60)])
+  for _ in 0..2 { station.order(2, :event, 50) }
+  _ = station.record(at(3), shaking(3))
+  expect station.drain(255) == [piece(3, 0, 50), answer(2, :event, 50), piece(1, 50, 60)]
+}
+
+test "nothing slips into room that's too small for the first answer" {
+  var station = station_with(1)
+  station.ask(1, [(50, 60)])
+  for minute in [u32(1), 9] { station.order(minute, :event, 70) }
+  expect station.next_packet(10) is none
+  expect station.next_packet(11) == packet.encode(answer(1, :event, 70))
+}
+
+test "a release cancels its window's answer, unless it's refused" {
+  var station = station_with(3)
+  for minute in [u32(1), 2, 3] { station.order(minute, :event, 70) }
+  release = Body.release(stream.checksum(shaking(2)))
+  expect station.receive(packet.encode(Message { id: at(1), body: release })) fails :conflict(at(1))
+  station.receive(packet.encode(Message { id: at(2), body: release }))
+  expect station.drain(255) == [answer(1, :event, 70), answer(3, :event, 70)]
 }
 
 test "a release frees an event's room, and ends its request" {
@@ -211,29 +237,29 @@ test "no rough version is dropped, however long the link is down" {
 
 test "a mark that comes too early is answered, though the window is recorded in the meantime" {
   var station = station_with(0)
-  station.receive(packet.encode(Message { id: at(1), body: :mark(:event, 70) }))
+  station.order(1, :event, 70)
   _ = station.record(at(1), shaking(1))
   expect station.marking(at(1)) == :unmarked
-  expect station.drain(255) == [piece(1, 0, 50), not_held(1)]
+  expect station.drain(255) == [piece(1, 0, 50), answer(1, :unmarked, none)]
 }
 
 test "an early mark and an early request are both answered, in whichever order they came" {
   var station = station_with(0)
   is_mark_first = each(false, true)
   if not is_mark_first { station.ask(1, [(50, 60)]) }
-  station.receive(packet.encode(Message { id: at(1), body: :mark(:event, 70) }))
+  station.order(1, :event, 70)
   if is_mark_first { station.ask(1, [(50, 60)]) }
   _ = station.record(at(1), shaking(1))
-  expect station.drain(255) == [piece(1, 0, 50), not_held(1), piece(1, 50, 60)]
+  expect station.drain(255) == [piece(1, 0, 50), answer(1, :unmarked, none), piece(1, 50, 60)]
 }
 
-test "an early mark needs no answer once a later one has taken effect" {
+test "an early mark shares its answer with a later one that takes effect" {
   var station = station_with(0)
-  mark = packet.encode(Message { id: at(1), body: :mark(:event, 70) })
-  station.receive(mark)
+  station.order(1, :event, 70)
   _ = station.record(at(1), shaking(1))
-  station.receive(mark)
-  expect station.marking(at(1)) == :event and station.drain(255) == [piece(1, 0, 50)]
+  station.order(1, :event, 70)
+  expect station.marking(at(1)) == :event
+  expect station.drain(255) == [piece(1, 0, 50), answer(1, :event, 70)]
 }
 
 test "a request that's been answered in full leaves no place in line for the next" {
@@ -254,12 +280,11 @@ test "a request that's been answered in full gets no second answer once its wind
   expect station.drain(255) == [piece(2, 0, 50)]
 }
 
-test "nor does an early mark that a later one has overtaken" {
+test "a mark that took effect is answered with :not_held if its window is evicted first" {
   var station = station_with(0, 256)
-  mark = packet.encode(Message { id: at(1), body: :mark(:event, 70) })
-  station.receive(mark)
+  station.order(1, :event, 70)
   _ = station.record(at(1), shaking(1))
-  station.receive(mark)
+  station.order(1, :event, 70)
   expect station.record(at(2), shaking(2), :event).evicted == [at(1)]
-  expect station.drain(255) == [piece(2, 0, 50), piece(1, 0, 50)]
+  expect station.drain(255) == [piece(2, 0, 50), piece(1, 0, 50), not_held(1)]
 }
