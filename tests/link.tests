@@ -1,6 +1,6 @@
 // Runs both ends together, through the package's public names, over a link that misbehaves.
 import random
-import tremor { Marking, Post, Station, WindowId }
+import tremor { Marking, News, Post, Station, WindowId }
 
 const rough_bytes = 40
 
@@ -30,6 +30,7 @@ type World {
   down: Link,
   up: Link,
   recorded: Map<WindowId, List<i32>> = Map(),
+  answers: List<News> = [],
 }
 
 fn World.new(seed: Int, store_bytes: u16, odds: F64) -> World {
@@ -72,6 +73,7 @@ fn World.turn(edit self, capacity: Size) {
 
   for packet in @down.arrivals() {
     news = @post.receive(packet) catch :damaged { continue }
+    if news is :marking(_, _, _) { @answers.push(news) }
     :piece(id) = news else continue
     trace = @post.trace(id) else continue
     expect trace.samples().size == @recorded[id].size
@@ -117,6 +119,32 @@ test "whatever the link does, asking again makes every held window exact" (seed:
   held = world.recorded.keys().filter(id => world.station.marking(id) is not none)
   expect 3 <= held.size < world.recorded.size
   for id in held { expect world.post.trace(id) == :exact(world.recorded[id]) }
+}
+
+test "whatever the link does, marking until it's confirmed leaves a window an event" (seed: u16) {
+  var world = World.new(seed, 60_000, 0.15)
+  world.run(seed)
+
+  // A release that's still on its way would rightly get its window a :not_held.
+  while not world.up.in_flight.is_empty() { world.turn(10_000) }
+  held = world.recorded.keys().filter(id => world.station.marking(id) is not none)
+
+  // Each of these unmarks may come late, or twice.
+  for id in held { world.up.send(world.post.mark(id, :unmarked, 100)) }
+  for _ in 0..40 {
+    for id in held {
+      if not world.answers.has(:marking(id, :event, 200)) {
+        world.up.send(world.post.mark(id, :event, 200))
+      }
+    }
+
+    world.turn(10_000)
+  }
+
+  expect not held.is_empty()
+  for id in held {
+    expect world.answers.has(:marking(id, :event, 200)) and world.station.marking(id) == :event
+  }
 }
 
 test "over a sound link, every window is drawn, however small the store" (

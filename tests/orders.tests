@@ -1,6 +1,6 @@
 // Marks and unmarks from the post, through the package's public names.
 import random
-import tremor { Marking, Post, Station, WindowId }
+import tremor { Marking, News, Post, Station, WindowId }
 
 fn at(minute: u32) -> WindowId { WindowId { sensor: 1, minute } }
 
@@ -8,11 +8,19 @@ fn order(edit station: Station, minute: u32, marking: Marking, time: u32) {
   station.receive(Post.new().mark(at(minute), marking, time))
 }
 
+// What a post hears when the station sends all that it has, given the least room.
+fn heard(edit station: Station) -> List<News> {
+  var post = Post.new(), news = List<News>()
+  while station.next_packet(tremor.min_room) is some(packet) { news.push(post.receive(packet)) }
+  news
+}
+
 // A store that three minutes have filled, of which the first is the quietest.
 fn full_station() -> Station {
   var station = Station.new(192, 240)
   _ = station.record(at(1), [0, 10])
   for minute in [u32(2), 3] { _ = station.record(at(minute), [0, 1000]) }
+  _ = heard(edit station)
   station
 }
 
@@ -36,6 +44,7 @@ test "a mark beats an unmark of the same time, and the last time of all beats bo
   expect station.marking(at(1)) == :unmarked
   order(edit station, 1, :event, 200)
   expect station.marking(at(1)) == :unmarked
+  expect heard(edit station) == [:marking(at(1), :unmarked, 4_294_967_295)]
 }
 
 test "a repeated order doesn't undo what the station's own program has done since" {
@@ -45,6 +54,7 @@ test "a repeated order doesn't undo what the station's own program has done sinc
   expect station.mark(at(1), own)
   order(edit station, 1, ordered, 100)
   expect station.marking(at(1)) == own
+  expect heard(edit station) == [:marking(at(1), own, 100)]
 
   // One that's new does.
   order(edit station, 1, ordered, 101)
@@ -59,6 +69,31 @@ test "an order's time is forgotten with its window" {
   _ = station.record(at(1), [0, 10])
   order(edit station, 1, :event, 50)
   expect station.marking(at(1)) == :event
+}
+
+test "a mark that comes before its minute has no effect, and the post is told" {
+  var station = Station.new(1 << 20, 240)
+  order(edit station, 9, :event, 70)
+  is_sent_at_once = each(true, false)
+  if is_sent_at_once { expect heard(edit station) == [:not_held(at(9))] }
+
+  _ = station.record(at(9), [0, 10])
+  answers: List<News> = if is_sent_at_once { [] } else { [:marking(at(9), :unmarked, none)] }
+  expect heard(edit station) == [News.piece(at(9))] + answers
+
+  order(edit station, 9, :event, 70)
+  expect heard(edit station) == [:marking(at(9), :event, 70)]
+}
+
+test "the least room is enough for an order and its answer with the largest numbers" {
+  largest = u32.max_value()
+  id = WindowId { sensor: largest, minute: largest }
+  var station = Station.new(192, 240)
+  _ = station.record(id, [0, 10])
+  mark = Post.new().mark(id, :event, largest)
+  expect mark.size <= 23 and tremor.min_room == 23
+  station.receive(mark)
+  expect heard(edit station).last() == :marking(id, :event, largest)
 }
 
 // There are few times, so that many orders tie.
