@@ -200,3 +200,18 @@ test "a release of one recording doesn't free another that has its id" {
   expect world.station.receive(release) fails :conflict(id)
   expect world.station.marking(id) == :event
 }
+
+test "one request makes a long window exact" {
+  var rng = random.new(8), station = Station.new(1 << 20, 240), post = Post.new()
+  id = WindowId { sensor: 1, minute: 0 }
+  samples = List.filled_by(30_000, _ => i32.wrap(rng.next()))
+  receipt = station.record(id, samples)
+  expect 120_000 < receipt.exact_bytes < 124_000
+
+  while station.next_packet(255) is some(packet) { _ = post.receive(packet) }
+  expect post.exact_bytes(id) == receipt.exact_bytes
+
+  station.receive(post.request(id) else panic("the window is rough"))
+  while station.next_packet(255) is some(packet) { _ = post.receive(packet) }
+  expect post.trace(id) == :exact(samples) and post.request(id) is none
+}
