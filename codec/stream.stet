@@ -7,6 +7,8 @@
 //   zigzag    their mean, which is taken out of them, since digitizers have large offsets
 //   bits      the basis and its bands (bands.stet), padded to a whole byte
 //   4 bytes   the CRC-32C of the samples, with it and them in little-endian order
+part proofs/stream
+
 import crc
 import cursor
 import leb128
@@ -49,9 +51,23 @@ pub Corrupt is Shown {
   }
 }
 
+// Whether these bytes start with a header that's in range, and that says how many of them there
+// are.
+pub spec fn has_true_header(whole: [u8]) -> Bool {
+  count_at = leb128.end(whole, 0)
+  mean_at = count_at + leb128.end(whole[count_at..], 0)
+  body_at = mean_at + leb128.end(whole[mean_at..], 0)
+  0 < count_at < mean_at < body_at <= max_header_size
+    and body_at + checksum_size <= whole.size <= max_size
+    and leb128.first(whole) == whole.size - body_at
+    and leb128.first(whole[count_at..]) <= max_samples
+    and leb128.first(whole[mean_at..]) <= u32.max_value()
+}
+
 pub fn encode(samples: [i32]) -> Encoded {
   require samples.size <= max_samples
   claim 0 < result.bytes.size <= max_size
+  claim has_true_header(result.bytes)
   claim result.bytes.le32(result.bytes.size - 4) == checksum(samples)
   claim result.peak == mean_and_peak(samples).1
 
@@ -70,6 +86,12 @@ pub fn encode(samples: [i32]) -> Encoded {
   bytes.extend(body)
   bytes.put_le32(checksum(samples))
   if bytes.size > max_size { panic("no sample takes more than 16 bytes") }
+  proof header_reads_back(
+    bytes,
+    samples.size,
+    leb128.zigzag(mean),
+    body + checksum(samples).le_bytes().list(),
+  )
   Encoded { bytes, band_count, peak }
 }
 
@@ -120,6 +142,17 @@ fn read_header(prefix: [u8]) -> Header? fails Corrupt {
       and header.sample_count <= max_samples
   }
 
+  claim every whole: List<u8> {
+    if has_true_header(whole) and prefix.is_prefix_of(whole) {
+      succeeds and match result {
+        some(header) => header.stream_size == whole.size
+        none => prefix.size < min(max_header_size, whole.size)
+      }
+    }
+  } by {
+    header_in_prefix(prefix, whole)
+  }
+
   var input = cursor.new(prefix)
   (rest_size, sample_count, mean) = (
     input.varint_size(),
@@ -144,6 +177,15 @@ fn read_header(prefix: [u8]) -> Header? fails Corrupt {
 // The size of the stream that starts with this prefix, or none if too little of it is there to say.
 pub fn full_size(prefix: [u8]) -> Size? fails Corrupt {
   claim if succeeds and result is some(size) { prefix.size <= size <= max_size }
+
+  // Any start of a stream gives its true size, unless it's too short to have the header.
+  claim every whole: List<u8> {
+    if has_true_header(whole) and prefix.is_prefix_of(whole) {
+      succeeds
+        and (result == whole.size
+          or (result is none and prefix.size < min(max_header_size, whole.size)))
+    }
+  }
 
   read_header(prefix)?.stream_size
 }
