@@ -111,7 +111,8 @@ It hasn't been tried on real recordings. bench/main.stet times a day of one sens
 - Detail is only sent if it was asked for, and once for each request. What's asked for stays owed until it's sent, unless the store doesn't have it, or a new request or a release replaces it. Given 23 bytes of room, the station only falls silent when it owes nothing.
 - Every order is owed an answer until that's sent, or a release of its window is accepted. Orders for one window share one. Answers go after all rough versions and ahead of all detail, in the order that they became owed.
 - An answer has the window's marking as it's sent, and the time of the newest order obeyed, or is `:not_held` if the window isn't held. No packet calls a window an event unless the station holds it as one, and the post's caller gets just what the packet says.
-- The post asks for no byte that it has, and skips no gap before the last one that it asks for. That it reads a stream's size correctly, and so asks for all of it, is only tested.
+- The post asks for everything that it lacks, up to `up_to`, and for no byte that it has. A request only leaves out gaps if it's within 8 bytes of filling its room, and then it has the earliest, each of them whole.
+- `exact_bytes` gives the receipt's size or none, and gives the size once a window's first 12 bytes have come, or all of a shorter one. Like the rule above, this supposes that the id isn't used twice, and that damaged packets are caught.
 - No packet from the station, and no request, is larger than the room that it was offered. An order or an answer takes at most 23 bytes.
 
 **Crashes and hangs.**

@@ -29,7 +29,8 @@ pub type Happening =
   | forget(WindowId)
 
 // Records a window, and then lets anything happen but a second recording under its id. The post
-// never has a wrong byte of it, and once it has them all, it decodes just what was encoded.
+// never has a wrong byte of it or a wrong size for it, and has something to ask for until it has
+// every byte. Then it decodes just what was encoded.
 pub fn follow_window(
   edit station: Station,
   edit post: Post,
@@ -46,6 +47,9 @@ pub fn follow_window(
     and station.agrees_with(id, whole)
     and post.agrees_with(id, whole)
   claim succeeds and post.agrees_with(id, whole)
+  claim post.exact_bytes(id) returns size and (size is none or size == whole.size)
+  claim post.request(id) returns request
+    and (request is none) == every at in 0..whole.size { post.has(id, at) }
   claim if every at in 0..whole.size { post.has(id, at) } {
     if stream.decode(whole) returns trace { post.trace(id) == trace }
   }

@@ -114,6 +114,7 @@ pub fn Assembly.prefix(self) -> [u8] {
 pub fn Assembly.gaps(self, end: Offset) -> List<Span> {
   claim packet.are_in_order(result)
   claim every gap in result { gap.to <= end and not @has(gap.from) }
+  claim every gap in result { gap.to == end or @has(gap.to) }
   claim every at: Int {
     packet.covers(result, at) == (0 <= at < end and not @has(at))
   }
@@ -122,6 +123,7 @@ pub fn Assembly.gaps(self, end: Offset) -> List<Span> {
   for i, run in @runs {
     invariant from == if i == 0 { 0 } else { @runs[i - 1].end() }
     invariant packet.are_in_order(gaps) and every gap in gaps { gap.to <= from }
+    invariant every gap in gaps { @has(gap.to) }
     invariant every at: Int {
       packet.covers(gaps, at) == (0 <= at < min(from, end) and not @has(at))
     }

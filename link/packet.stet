@@ -22,6 +22,9 @@ import ../window_id { WindowId }
 // with a byte in it.
 pub const min_room = 23
 
+// The most that one span adds to a request.
+pub const max_span_size = 8
+
 const checksum_size = 4
 
 pub type Offset = Int where 0 <= it <= stream.max_size
@@ -93,6 +96,8 @@ pub fn spans_that_fit(id: WindowId, spans: [Span], room: Size) -> Size {
   claim result <= spans.size
   claim if room >= min_room and not spans.is_empty() { result > 0 }
   claim result == 0 or frame_size(id) + spans_bytes(0, spans[..result]).size <= room
+  claim result == spans.size
+    or frame_size(id) + spans_bytes(0, spans[..result]).size > room - max_span_size
 
   var size = frame_size(id), end = 0
   for count, span in spans {

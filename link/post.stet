@@ -127,6 +127,24 @@ pub fn Post.request(
       }
   }
 
+  // It asks for all that it lacks of the real stream. Only a full packet leaves out any gaps, and
+  // the last that it asks for is still whole.
+  claim every whole: List<u8> {
+    if stream.has_true_header(whole) and @agrees_with(id, whole) {
+      end = min(up_to, whole.size)
+      succeeds
+        and if result is some(bytes) {
+          packet.decode(bytes).body is :request(spans)
+            and spans.last() is some(last)
+            and (last.to >= end or @has(id, last.to))
+            and (bytes.size > room - packet.max_span_size
+              or every at in last.to..end { @has(id, at) })
+        } else {
+          every at in 0..end { @has(id, at) }
+        }
+    }
+  }
+
   claim if succeeds and result is some(bytes) { bytes.size <= room }
 
   end = min(up_to, @exact_bytes(id) else stream.max_size)
@@ -147,6 +165,13 @@ pub fn Post.request(
 // How many bytes make a window exact, with its rough version. Returns none if its start hasn't
 // come.
 pub fn Post.exact_bytes(self, id: WindowId) -> Size? fails Corrupt {
+  claim every whole: List<u8> {
+    if stream.has_true_header(whole) and @agrees_with(id, whole) {
+      has_start = every at in 0..min(stream.max_header_size, whole.size) { @has(id, at) }
+      succeeds and (result == whole.size or (result is none and not has_start))
+    }
+  }
+
   stream.full_size((try @windows.get(id)).prefix())
 }
 

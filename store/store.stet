@@ -210,7 +210,11 @@ pub fn Store.release(edit self, id: WindowId) -> Bool {
   true
 }
 
-pub fn Store.stream_size(self, id: WindowId) -> Size? { @find(id)?.size }
+pub fn Store.stream_size(self, id: WindowId) -> Size? {
+  claim result == @contents(id)?.size
+
+  @find(id)?.size
+}
 
 // Returns part of the stream of a window that's held.
 pub fn Store.read(self, id: WindowId, from: Size, to: Size) -> List<u8> {
