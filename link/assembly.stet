@@ -123,7 +123,6 @@ pub fn Assembly.gaps(self, end: Offset) -> List<Span> {
   for i, run in @runs {
     invariant from == if i == 0 { 0 } else { @runs[i - 1].end() }
     invariant packet.are_in_order(gaps) and every gap in gaps { gap.to <= from }
-    invariant every gap in gaps { @has(gap.to) }
     invariant every at: Int {
       packet.covers(gaps, at) == (0 <= at < min(from, end) and not @has(at))
     }

@@ -10,9 +10,11 @@ proof fn header_reads_back(whole: [u8], sample_count: Size, mean: u64, rest: [u8
 
   count_at = leb128.encoding(rest.size).size
   mean_at = count_at + leb128.encoding(sample_count).size
-  prove count_at <= 4 by { unfold leb128.encoding(rest.size) 4 }
-  prove leb128.encoding(sample_count).size <= 3 by { unfold leb128.encoding(sample_count) 3 }
-  prove leb128.encoding(mean).size <= 5 by { unfold leb128.encoding(mean) 5 }
+  prove count_at <= 4
+  prove leb128.encoding(sample_count).size <= 3
+  prove leb128.encoding(mean).size <= 5
+
+  // Each of the three numbers is read as it was written, and ends where the next begins.
   leb128.reads_back(whole, u64(rest.size))
   leb128.reads_back(whole[count_at..], u64(sample_count))
   leb128.reads_back(whole[mean_at..], mean)
@@ -56,6 +58,8 @@ proof fn header_in_prefix(prefix: [u8], whole: [u8]) {
   if has_true_header(whole) and prefix.is_prefix_of(whole) {
     count_at = leb128.end(whole, 0)
     mean_at = count_at + leb128.end(whole[count_at..], 0)
+
+    // The same holds for each of the three numbers that the prefix reaches.
     varint_in_prefix(prefix, whole)
     if prefix.size >= count_at { varint_in_prefix(prefix[count_at..], whole[count_at..]) }
     if prefix.size >= mean_at { varint_in_prefix(prefix[mean_at..], whole[mean_at..]) }
