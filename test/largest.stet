@@ -1,6 +1,7 @@
-// Sends the largest window, full of 32-bit noise, from end to end, and then churns a large store.
+// Sends the largest window, full of 32-bit noise, from end to end, churns a large store, and
+// catches up after a long outage.
 import random
-import tremor { Post, Station, WindowId }
+import tremor { News, Post, Station, WindowId }
 
 data Failed { what: Text }
 
@@ -19,6 +20,8 @@ fn send_largest_window() {
   }
 
   if post.trace(id) is not some(:rough(_)) { fail Failed { what: "there's no rough trace" } }
+  if post.exact_bytes(id) != receipt.exact_bytes { fail Failed { what: "the size is wrong" } }
+  if post.request(id) is none { fail Failed { what: "the gaps weren't requested" } }
   for packet in late { _ = post.receive(packet) }
   if post.trace(id) != :exact(samples) { fail Failed { what: "the trace isn't exact" } }
   Console.print("{samples.size} samples took {receipt.exact_bytes} bytes")
@@ -45,7 +48,31 @@ fn churn_store() {
   Console.print("{evicted} windows were evicted")
 }
 
+// Every minute of the outage is marked twice, and half of them have been evicted by then.
+fn catch_up() {
+  held = 1 << 16
+  var station = Station.new(held * 64, 240), post = Post.new()
+  ids = List.filled_by(2 * held, minute => WindowId { sensor: 1, minute: u32(minute) })
+  for id in ids { _ = station.record(id, [0, 10]) }
+  for id in ids + ids { station.receive(post.mark(id, :event, id.minute)) }
+
+  var heard = List<News>()
+  while station.next_packet(255) is some(packet) { heard.push(post.receive(packet)) }
+  answers: List<News> = ids.map(id => if id.minute < held {
+    News.not_held(id)
+  } else {
+    News.marking(id, :event, id.minute)
+  })
+
+  if heard != ids.reversed().map(id => News.piece(id)) + answers {
+    fail Failed { what: "the post heard the wrong news" }
+  }
+
+  Console.print("{answers.size} windows' orders were answered")
+}
+
 fn main() {
   send_largest_window()
   churn_store()
+  catch_up()
 }
