@@ -40,7 +40,7 @@ test "a piece reads back, and has the predicted size" (id: WindowId, at: Offset,
   }
 }
 
-test "an order or a notice reads back" (id: WindowId, time: u32, checksum: u32) {
+test "an order, a release or a notice reads back" (id: WindowId, time: u32, checksum: u32) {
   notice = Message { id, body: :not_held }
   expect decode(encode(notice)) == notice and encode(notice).size == frame_size(id)
   for body in [Body.mark(:event, time), :mark(:unmarked, time), :release(checksum)] {

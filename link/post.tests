@@ -35,7 +35,7 @@ test "two recordings under one id never pass for an exact trace" {
   expect post.trace(id) fails Corrupt {}
 }
 
-test "a post ignores orders that are meant for a station" {
+test "a post ignores packets that are meant for a station" {
   var post = Post.new()
   expect post.receive(packet.encode(Message { id, body: :release(0) })) fails :wrong_direction
   expect post.receive(packet.encode(Message { id, body: :not_held })) == :not_held(id)

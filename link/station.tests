@@ -167,11 +167,26 @@ test "the post can mark a window, and is told if it's too late" {
 }
 
 test "an answer goes after a rough version, and ahead of detail that was asked for earlier" {
-  var station = station_with(2)
-  station.ask(1, [(50, 60)])
+  var station = Station.new(1 << 20, 240)
+  for minute in [u32(1), 2] { _ = station.record(at(minute), volcano.calm(minute)) }
+  _ = station.drain(255)
+  station.ask(1, [(240, 300)])
   for _ in 0..2 { station.order(2, :event, 50) }
-  _ = station.record(at(3), shaking(3))
-  expect station.drain(255) == [piece(3, 0, 50), answer(2, :event, 50), piece(1, 50, 60)]
+  _ = station.record(at(3), volcano.calm(3))
+  expect station.drain(255) == [
+    piece_of(volcano.calm(3), 3, 0, 240),
+    answer(2, :event, 50),
+    piece_of(volcano.calm(1), 1, 240, 300),
+  ]
+}
+
+test "an order's :not_held leaves a request for the same window waiting" {
+  var station = station_with(0)
+  station.ask(1, [(50, 60)])
+  station.order(1, :event, 70)
+  expect station.next_packet(255) == packet.encode(not_held(1))
+  _ = station.record(at(1), shaking(1))
+  expect station.drain(255) == [piece(1, 0, 50), piece(1, 50, 60)]
 }
 
 test "nothing slips into room that's too small for the first answer" {
