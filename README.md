@@ -100,7 +100,7 @@ It hasn't been tried on real recordings. bench/main.stet times a day of one sens
 
 **Events and the store.**
 - No event is evicted while an unmarked window remains. That goes by the station's own marks, and the orders that it has obeyed. An unmarked window never takes an event's place, and is held if it fits beside the events. An event is only turned away if it's larger than the whole store.
-- An order is obeyed just if its window is held and it's newer than the last that was obeyed, where a mark counts as newer than an unmark of the same time. So one that's late or repeated changes nothing, whatever has happened in between, as long as the window has stayed held. The law is `ignore_late_order`.
+- An order is obeyed just if its window is held and it's newer than the last that was obeyed, where a mark counts as newer than an unmark of the same time. So one that's older or repeated leaves the marking alone, whatever has happened in between, as long as the window has stayed held. The law is `ignore_late_order`.
 - A held window's mark only changes by a call of `mark` or an order for that window. It only leaves the store by a release of that window, or by an eviction that the receipt reports.
 - Nothing is evicted if the new window fits already. Among windows with the same marking, the quietest go first, and the oldest of those.
 - A window that stays keeps its bytes, and the memory that holds them never grows past the size that it was given. The store's index is extra.
@@ -131,4 +131,4 @@ It hasn't been tried on real recordings. bench/main.stet times a day of one sens
 - The chosen basis is the cheapest. It's compared with every pruning of short windows, each really written out, and for whole minutes with a plain search of all eight splits.
 - Eviction stops as soon as the new window fits. Small, quiet windows still go first, even if the larger one that follows would have made room by itself. The store is compared with a plain list.
 - Requests are answered in the order that they came, and one for a window that isn't held is answered with `:not_held`. The station is compared with plain queues, a packet at a time.
-- Over a link that loses, damages, repeats and delays packets, asking again makes every held window exact.
+- Over a link that loses, damages, repeats and delays packets, asking again makes every held window exact, and marking until it's confirmed leaves it an event.
