@@ -1,11 +1,11 @@
 # Notes
 
 ## Open questions
-None.
+- Should a release cancel the late rough version of another recording with the same id? The ticket says that an accepted release cancels a late rough version, and any release is accepted if its window isn't held. But rule 8 says that a release only frees what the post has. For now rule 8 wins, and a release only cancels those of the recording that it names.
 
 ## Rules that must always hold
 1. Once all of a window's detail has arrived, I get back exactly the samples that the sensor measured.
-2. Detail never holds up a live window. It only gets the room that's left when every rough version has been sent.
+2. Detail never holds up a live window. It only gets the room that's left when every live rough version has been sent.
 3. An event is never evicted while an unmarked window remains.
 4. The store never grows, and making room for one window never damages another.
 5. Each window is sent in the cheapest form that its tree of splits offers.
@@ -14,8 +14,10 @@ None.
 8. A release only frees a recording that the post has exactly.
 9. However the link delays or repeats orders to mark and unmark, an older one never undoes a newer one that the station has obeyed.
 10. An answer only calls a window an event if the station held it as one when it answered.
-11. Every rough version is sent whole, ahead of any answer or detail, and never waits behind one that was recorded earlier.
+11. Nothing but a newer live rough version holds up a live one, and no waiting rough version is dropped unless its window is released.
 12. The post asks for everything that it lacks.
+13. An event's waiting rough version never waits behind detail, or behind the late rough version of a window that isn't an event.
+14. A catch-up only brings rough versions of windows that were holes when it was made.
 
 ## Other rules
 - The cheapest form is the one with the fewest bits for the whole window, rough version and remainders together.
@@ -26,8 +28,16 @@ None.
 - A request doesn't protect its window from eviction. A mark does.
 - The store holds a window's rough bytes along with its remainder, so that a lost rough version can be sent again.
 - The store's size counts windows' bytes, in pages of 64. Its index is extra: 4 bytes a page, and an entry for each window.
-- The waiting rough version that was recorded last goes first, whatever its minute. One that's partly sent gives way too, and later goes on from where it stopped.
-- Rough versions wait outside the store, with no limit, and are never dropped. So the backlog grows for as long as the link is slower than they are.
+- A rough version starts out live. If the station has a live limit, and a recording leaves more live ones waiting than that, the one recorded earliest becomes late, for good.
+- The station sends live rough versions, then answers, then the late rough versions of events, then requested detail, and then the other late rough versions. If the next packet doesn't fit the room, nothing goes in its place.
+- The live rough version that was recorded last goes first, whatever its minute. Among late ones, the highest minute goes first, and then the lowest sensor. A window counts as an event if it's held as one when each packet is sent.
+- A rough version that's partly sent gives way, and later goes on from where it stopped, even if it has become late.
+- If a piece of detail carries the next byte that a late rough version would send, that version goes on from the piece's end, or is finished. Bytes sent in any rough version come off a waiting request.
+- Rough versions wait outside the store, with no limit, and eviction drops none. So the backlog, which counts live and late together, grows for as long as the link is slower than they are.
+- An accepted release cancels its recording's late rough version. One that's live then is still sent, even if it becomes late.
+- A hole is an unbroken run of one sensor's minutes for which the post has no trace. A window whose start hasn't come, or that was forgotten, has none. A corrupt one isn't a hole.
+- A catch-up names the latest holes that fit its room, each whole. For each window in them that it holds, the station queues the whole rough version as late, unless one is waiting under that id, even partly sent. It doesn't answer or remember the other minutes, and changes no mark, request or answer.
+- A catch-up that's delayed or repeated may bring rough versions that have arrived since it was made.
 - Requests are answered in the order that they came, one window at a time. A new request for a window replaces one that's still waiting, and keeps its place. Once a request is answered in full, the next for that window goes to the back.
 - A request names what the post lacked when it asked. If it's delayed or repeated, it may bring bytes that have arrived since.
 - Requests wait outside the store, one for each window that's named, held or not. Nothing limits how many.
@@ -37,7 +47,8 @@ None.
 - The station's own program can always mark and unmark, which leaves the remembered order alone. So a repeat of that order doesn't undo the program's change.
 - Every order is answered, obeyed or not. The answer has the window's marking as it stands when it's sent, and the time of the newest order obeyed, or none. It's `:not_held` if the window isn't held then.
 - Orders for one window share the answer that's waiting, which keeps its place. An accepted release cancels it, even if the window wasn't held. Nothing limits how many windows wait for an answer.
-- Answers to orders go after all rough versions and ahead of all detail, in the order that they became owed. If the next packet doesn't fit the room, nothing goes in its place.
+- Answers to orders go in the order that they became owed. An answer or a `:not_held` may come before its window's late rough version.
 - Orders and requests are answered separately. So a window that isn't held gets a `:not_held` for each, and the order's doesn't end the request.
 - Callers choose ids that don't repeat. Recording an id that's still held is refused. If an id is reused later, an order for one recording applies to the other, and the post rejects pieces that contradict what it has, or reports the window as corrupt once it's complete, until it's told to forget the window. Before then, its rough trace may be a mix of the two. If the first was already exact, that's the trace that the post goes on showing. The station refuses a release of the first with `:conflict`, and keeps the second.
+- If an id is reused while its rough version waits, both are sent, and the later recording's goes first. Detail of one only counts toward the other's rough version if their bytes are the same.
 - A window may be empty, and windows needn't be the same length or come in order.
