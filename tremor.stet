@@ -33,6 +33,9 @@ pub type Capacity = pages.Capacity
 pub type RoughSize = station.RoughSize
 pub type Room = post.Room
 
+// The range of a station's limit on live rough versions.
+pub type LiveLimit = station.LiveLimit
+
 // The failures.
 pub type Unrecorded = station.Unrecorded
 pub type Rejected = packet.Rejected

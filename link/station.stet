@@ -5,16 +5,22 @@ import ../store/pages { Capacity }
 import ../store/store { Marking, Order, Store }
 import ../window_id { WindowId }
 import ./answers { Answers }
+import ./late { Late }
 import ./packet { Body, Message, Offset, Rejected, Span }
 import ./requests { Requests }
+import ./rough { Rough }
 
 // A rough version has to have at least a stream's header, or the post could draw nothing.
 pub type RoughSize = Int where it >= stream.max_header_size
 
+pub type LiveLimit = Int where it >= 1
+
 pub type Station {
   rough_bytes: RoughSize,
+  live_limit: LiveLimit?,
   store: Store,
   live: Deque<Rough> = Deque(),  // The one that was recorded last comes first.
+  late: Late = Late.new(),
   answers: Answers = Answers.new(),
   requests: Requests = Requests.new(),
 }
@@ -48,11 +54,6 @@ pub spec fn Station.agrees_with(self, id: WindowId, whole: [u8]) -> Bool {
     and every rough in @live.items() { rough.id != id or rough.bytes.is_prefix_of(whole) }
 }
 
-// A rough version that's waiting for the radio. It has its own copy of the stream's start, so that
-// it's sent even if the store evicts its window, or never held it.
-data Rough { id: WindowId, bytes: List<u8>, sent: Offset = 0 }
-  where sent < bytes.size <= stream.max_size
-
 // What became of a window that was recorded.
 pub data Receipt {
   exact_bytes: Size,  // This is the size of its rough version and all of its detail together.
@@ -73,8 +74,13 @@ pub Unrecorded is Shown {
 }
 
 // The store's memory is all allocated here. Each window's rough version has `rough_bytes`, or less
-// if that's enough to make it exact.
-pub fn Station.new(store_bytes: Capacity, rough_bytes: RoughSize) -> Station {
+// if that's enough to make it exact. With a `live_limit`, only that many of the newest go ahead of
+// everything else, and any others that are waiting become late.
+pub fn Station.new(
+  store_bytes: Capacity,
+  rough_bytes: RoughSize,
+  live_limit: LiveLimit? = none,
+) -> Station {
   claim store_bytes - 64 < result.store.size() <= store_bytes
   claim result.free_bytes() == result.store.size() and result.rough_bytes == rough_bytes
   claim result.backlog() == 0 and every id: WindowId { result.marking(id) is none }
@@ -83,7 +89,7 @@ pub fn Station.new(store_bytes: Capacity, rough_bytes: RoughSize) -> Station {
     every at: Int { not result.requests.wants(id, at) }
   }
 
-  Station { rough_bytes, store: Store.new(store_bytes) }
+  Station { rough_bytes, live_limit, store: Store.new(store_bytes) }
 }
 
 // Queues a window's rough version, and holds its detail if the store can.
@@ -155,6 +161,14 @@ pub fn Station.record(
 
   // The rough version is held too, since the detail would be useless if the link lost that.
   admission = @store.hold(id, encoded.bytes, encoded.peak, marking)
+  for gone in admission.evicted { @late.mark(gone, none) }
+  @late.mark(id, @store.marking(id))  // An earlier recording may have had this id.
+
+  if @live_limit is some(limit) and @live.size > limit and @live.pop_back() is some(earliest) {
+    its_marking = @store.marking(earliest.id)
+    @late.add(earliest, its_marking)
+  }
+
   Receipt {
     exact_bytes: encoded.bytes.size,
     band_count: encoded.band_count,
@@ -177,13 +191,19 @@ pub fn Station.mark(edit self, id: WindowId, marking: Marking) -> Bool {
   claim @marking(id) == if result { some(marking) } else { none }
   claim every other: WindowId { other == id or @marking(other) == (old self).marking(other) }
 
-  @store.mark(id, marking)
+  is_held = @store.mark(id, marking)
+  @late.mark(id, @store.marking(id))
+  is_held
 }
 
 pub fn Station.free_bytes(self) -> Size { @store.free_bytes() }
 
-// How many rough versions are waiting. If this keeps growing, they're too large for the link.
-pub fn Station.backlog(self) -> Size { @live.size }
+// How many rough versions are waiting, live or late. If this keeps growing, the link has too little
+// room for them.
+pub fn Station.backlog(self) -> Size { @live.size + @late.size }
+
+// How many of the waiting rough versions are late.
+pub fn Station.late_backlog(self) -> Size { @late.size }
 
 // Takes a packet from the post.
 pub fn Station.receive(edit self, bytes: [u8]) fails Rejected {
@@ -262,11 +282,13 @@ pub fn Station.receive(edit self, bytes: [u8]) fails Rejected {
     :request(spans) => @requests.put(id, spans)
     :mark(marking, time) => {
       @store.obey(id, Order { marking, time })
+      @late.mark(id, @store.marking(id))
       @answers.add(id)
     }
     :release(checksum) => {
       if @holds_another_recording(id, checksum) { fail :conflict(id) }
       _ = @store.release(id)
+      @late.mark(id, none)
       @answers.remove(id)
       @requests.cancel(id)
     }
@@ -371,8 +393,11 @@ pub fn Station.next_packet(edit self, room: Size) -> List<u8>? {
     @next_live(room)
   } else if @answers.first() is some(id) {
     @next_answer(id, room)
+  } else if @late.first() is some(rough) and @marking(rough.id) == :event {
+    @next_late(room)
   } else {
-    @next_refinement(room)
+    // A request that's still in line had too little room, and nothing may go in its place.
+    @next_refinement(room) else if @requests.size() == 0 { @next_late(room) } else { none }
   }
 
   packet.encode(try message)
@@ -405,6 +430,16 @@ fn Station.next_live(edit self, room: Size) -> Message? {
   if to < rough.bytes.size { rough.sent = to } else { @live.pop_front() }
 
   // An observer may have asked for the window before all of its rough version had come.
+  @cross_off(id, Span { from, to })
+  message
+}
+
+fn Station.next_late(edit self, room: Size) -> Message? {
+  rough = try @late.first()
+  (id, from) = (rough.id, rough.sent)
+  to = try piece_end(id, from, rough.bytes.size, room)
+  message = Message { id, body: :piece(from, rough.bytes[from..to].list()) }
+  @late.advance(id, to)
   @cross_off(id, Span { from, to })
   message
 }

@@ -303,3 +303,100 @@ test "a mark that took effect is answered with :not_held if its window is evicte
   expect station.record(at(2), shaking(2), :event).evicted == [at(1)]
   expect station.drain(255) == [piece(2, 0, 50), piece(1, 0, 50), not_held(1)]
 }
+
+fn calm_piece(minute: u32, from: Size = 0, to: Size = 240) -> Message {
+  piece_of(volcano.calm(minute), minute, from, to)
+}
+
+// A calm minute from this offset to its end, in packets of 255 bytes.
+fn calm_detail(minute: u32, start: packet.Offset) -> List<Message> {
+  size = stream.encode(volcano.calm(minute)).bytes.size
+  var pieces = List<Message>(), from = start
+  while from < size {
+    to = min(size, from + 255 - packet.piece_overhead(at(minute), from))
+    pieces.push(calm_piece(minute, from, to))
+    from = to
+  }
+
+  pieces
+}
+
+// A station that has recorded its first minutes, and sent nothing.
+fn after_outage(minutes: u32, live_limit: LiveLimit?, events: [u32] = []) -> Station {
+  var station = Station.new(1 << 20, 240, live_limit)
+  for minute in 1..=minutes {
+    marking: Marking = if events.has(u32(minute)) { :event } else { :unmarked }
+    expect station.record(at(u32(minute)), volcano.calm(minute), marking).exact_bytes > 1000
+  }
+
+  station
+}
+
+test "live rough versions go first, then answers, late events, detail and the other late ones" {
+  var station = after_outage(5, live_limit: 2, events: [1])
+  expect station.backlog() == 5 and station.late_backlog() == 3
+  station.ask(5, [(0, stream.max_size)])
+  station.order(4, :event, 9)
+  expect station.drain(255)
+    == [calm_piece(5), calm_piece(4), answer(4, :event, 9), calm_piece(1)]
+      + calm_detail(5, 240)
+      + [calm_piece(3), calm_piece(2)]
+}
+
+test "with no live limit, every rough version stays live" {
+  var station = after_outage(5, live_limit: none, events: [1])
+  expect station.backlog() == 5 and station.late_backlog() == 0
+  station.ask(5, [(0, stream.max_size)])
+  station.order(4, :event, 9)
+  expect station.drain(255)
+    == [u32(5), 4, 3, 2, 1].map(minute => calm_piece(minute))
+      + [answer(4, :event, 9)]
+      + calm_detail(5, 240)
+}
+
+test "a late rough version gives way to one that's been marked, and then goes on" {
+  var station = after_outage(4, live_limit: 1)
+  expect station.next_packet(255) == packet.encode(calm_piece(4))
+  expect station.next_packet(51) == packet.encode(calm_piece(3, 0, 43))
+  expect station.mark(at(1), :event)
+  expect station.drain(255) == [calm_piece(1), calm_piece(3, 43, 240), calm_piece(2)]
+}
+
+test "a rough version that becomes late goes on from where it stopped" {
+  var station = after_outage(1, live_limit: 1)
+  expect station.next_packet(51) == packet.encode(calm_piece(1, 0, 43))
+  _ = station.record(at(2), volcano.calm(2))
+  expect station.drain(255) == [calm_piece(2), calm_piece(1, 43, 240)]
+}
+
+test "a late event that's evicted goes with the windows that aren't events" {
+  var station = Station.new(256, 50, live_limit: 1)
+  _ = station.record(at(1), shaking(1), :event)
+  expect not station.record(at(2), shaking(2)).is_held
+  expect station.record(at(3), shaking(3), :event).evicted == [at(1)]
+  expect station.drain(255) == [piece(3, 0, 50), piece(2, 0, 50), piece(1, 0, 50)]
+}
+
+test "nothing slips into room that's too small for a late event, or for detail" {
+  var station = Station.new(10_000, 50, live_limit: 1)
+  (far, marking) = (u32.max_value(), each(Marking.all))
+  _ = station.record(at(far), shaking(1), marking)
+  for minute in [u32(1), 2] { _ = station.record(at(minute), shaking(minute)) }
+  expect station.next_packet(255) == packet.encode(piece(2, 0, 50))
+  station.ask(if marking == :event { 2 } else { far }, [(50, 60)])
+  expect station.next_packet(12) is none
+}
+
+test "a request for what's past a stream's end doesn't hold up a late rough version" {
+  var station = after_outage(2, live_limit: 1)
+  station.ask(1, [(9000, 9999)])
+  expect station.drain(255) == [calm_piece(2), calm_piece(1)]
+}
+
+test "both rough versions of a reused id are sent, though both are late" {
+  var station = Station.new(0, 50, live_limit: 1)
+  for seed in [2, 1] { _ = station.record(at(1), shaking(seed)) }
+  _ = station.record(at(3), shaking(3))
+  expect station.late_backlog() == 2
+  expect station.drain(255) == [piece(3, 0, 50), piece(1, 0, 50), piece_of(shaking(2), 1, 0, 50)]
+}
