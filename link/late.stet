@@ -59,8 +59,36 @@ pub fn Late.advance(edit self, id: WindowId, to: Offset) {
 
   waiting.versions.pop()
   @size -= 1
-  if waiting.versions.is_empty() {
-    _ = @line.remove(rank(id, waiting.is_event))
-    @windows.swap_remove(id)
+  drop_if_done(edit @windows, edit @line, id)
+}
+
+// Has a window's rough versions skip what a piece of its detail has just carried.
+pub fn Late.cross_off(edit self, id: WindowId, from: Offset, piece: [u8]) {
+  @retain(id, rough => rough.sent_after(from, piece) < rough.bytes.size)
+  edit waiting = @windows.get(id) else return
+  for edit rough in waiting.versions { rough.sent = rough.sent_after(from, piece) }
+}
+
+// Any other recording that had this id stays, since the post may never have seen it.
+pub fn Late.cancel(edit self, id: WindowId, checksum: u32) {
+  @retain(id, rough => rough.checksum != checksum)
+}
+
+fn Late.retain(edit self, id: WindowId, is_kept: pure fn(Rough) -> Bool) {
+  edit waiting = @windows.get(id) else return
+  count = waiting.versions.size
+  waiting.versions.retain(rough => is_kept(rough))
+  @size -= count - waiting.versions.size
+  drop_if_done(edit @windows, edit @line, id)
+}
+
+fn drop_if_done(
+  edit windows: Map<WindowId, Waiting>,
+  edit line: SortedMap<Rank, WindowId>,
+  id: WindowId,
+) {
+  if windows.get(id) is some(waiting) and waiting.versions.is_empty() {
+    _ = line.remove(rank(id, waiting.is_event))
+    windows.swap_remove(id)
   }
 }

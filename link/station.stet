@@ -104,7 +104,12 @@ pub fn Station.record(
 
   // The start of its stream joins the front of the queue, and those behind it are left alone.
   claim if succeeds {
-    rough = Rough { id, bytes: stream.encode(samples).bytes.first_items(@rough_bytes).list() }
+    rough = Rough {
+      id,
+      checksum: stream.checksum(samples),
+      bytes: stream.encode(samples).bytes.first_items(@rough_bytes).list(),
+    }
+
     @live.items() == [rough] + (old @live).items()
   }
 
@@ -155,9 +160,10 @@ pub fn Station.record(
   if @marking(id) is not none { fail :already_held(id) }
 
   encoded = stream.encode(samples)
+  checksum = encoded.bytes.load_le32(encoded.bytes.size - stream.checksum_size)
 
   // After an outage, observers need the present more than the past.
-  @live.push_front(Rough { id, bytes: encoded.bytes.first_items(@rough_bytes).list() })
+  @live.push_front(Rough { id, checksum, bytes: encoded.bytes.first_items(@rough_bytes).list() })
 
   // The rough version is held too, since the detail would be useless if the link lost that.
   admission = @store.hold(id, encoded.bytes, encoded.peak, marking)
@@ -288,6 +294,7 @@ pub fn Station.receive(edit self, bytes: [u8]) fails Rejected {
     :release(checksum) => {
       if @holds_another_recording(id, checksum) { fail :conflict(id) }
       _ = @store.release(id)
+      @late.cancel(id, checksum)
       @late.mark(id, none)
       @answers.remove(id)
       @requests.cancel(id)
@@ -479,8 +486,10 @@ fn Station.next_refinement(edit self, room: Size) -> Message? {
     // A post that hasn't heard a stream's size asks for more than there is.
     if span.from < size {
       to = try piece_end(id, span.from, min(span.to, size), room)
+      piece = @store.read(id, span.from, to)
       @cross_off(id, Span { from: span.from, to })
-      return Message { id, body: :piece(span.from, @store.read(id, span.from, to)) }
+      @late.cross_off(id, span.from, piece)
+      return Message { id, body: :piece(span.from, piece) }
     }
 
     @requests.drop_first()

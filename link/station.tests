@@ -400,3 +400,53 @@ test "both rough versions of a reused id are sent, though both are late" {
   expect station.late_backlog() == 2
   expect station.drain(255) == [piece(3, 0, 50), piece(1, 0, 50), piece_of(shaking(2), 1, 0, 50)]
 }
+
+test "a late rough version goes on from the end of detail that had its next byte" {
+  var station = after_outage(3, live_limit: 1)
+  expect station.next_packet(255) == packet.encode(calm_piece(3))
+  (from, resumed) = each((0, 100), (1, 0))
+  station.ask(1, [(from, 100)])
+  expect station.drain(255)
+    == [calm_piece(1, from, 100), calm_piece(2), calm_piece(1, resumed, 240)]
+}
+
+test "detail that has all of a late rough version finishes it" {
+  var station = after_outage(3, live_limit: 1)
+  expect station.next_packet(255) == packet.encode(calm_piece(3))
+  station.ask(1, [(0, stream.max_size)])
+  expect station.drain(255) == calm_detail(1, 0) + [calm_piece(2)] and station.backlog() == 0
+}
+
+test "detail doesn't finish the late rough version of an earlier recording with its id" {
+  var station = Station.new(256, 50, live_limit: 1)
+  _ = station.record(at(1), shaking(3))
+  for minute in [u32(2), 1] { _ = station.record(at(minute), shaking(minute)) }
+  expect station.next_packet(255) == packet.encode(piece(1, 0, 50))
+  station.ask(1, [(0, 60)])
+  expect station.drain(255) == [piece(1, 0, 60), piece(2, 0, 50), piece_of(shaking(3), 1, 0, 50)]
+}
+
+fn Station.release(edit self, minute: u32, samples: [i32]) {
+  @receive(packet.encode(Message { id: at(minute), body: :release(stream.checksum(samples)) }))
+}
+
+test "a release cancels a late rough version, held or not, and leaves a live one" {
+  var station = Station.new(each(0, 10_000), 50, live_limit: 1)
+  for minute in [u32(1), 2, 3] { _ = station.record(at(minute), shaking(minute)) }
+  for minute in [u32(1), 3] { station.release(minute, shaking(minute)) }
+  expect station.backlog() == 2 and station.late_backlog() == 1
+  expect station.drain(255) == [piece(3, 0, 50), piece(2, 0, 50)]
+}
+
+test "a release of another recording leaves a late rough version, held or not" {
+  is_held = each(true, false)
+  var station = Station.new(if is_held { 10_000 } else { 0 }, 50, live_limit: 1)
+  for minute in [u32(1), 2] { _ = station.record(at(minute), shaking(minute)) }
+  if is_held {
+    expect station.release(1, shaking(9)) fails :conflict(at(1))
+  } else {
+    station.release(1, shaking(9))
+  }
+
+  expect station.drain(255) == [piece(2, 0, 50), piece(1, 0, 50)]
+}
