@@ -26,6 +26,7 @@ pub type Receipt = station.Receipt
 
 pub type Post = post.Post
 pub type News = post.News
+pub type Hole = packet.Hole
 pub type Trace = stream.Trace
 
 // The ranges of a store's size, a rough version's size and a request's room, in bytes.

@@ -40,6 +40,9 @@ pub spec fn covers(spans: [Span], at: Int) -> Bool {
   any span in spans { span.from <= at < span.to }
 }
 
+// An unbroken run of one sensor's minutes for which the post has no trace, with both ends included.
+pub data Hole { first: u32, last: u32 } where first <= last
+
 pub data Message { id: WindowId, body: Body }
 
 // Whether this is a piece that has the byte at this offset of a window.

@@ -3,7 +3,7 @@ import ../codec/stream { Corrupt, Trace }
 import ../store/store { Marking }
 import ../window_id { WindowId }
 import ./assembly { Assembly }
-import ./packet { Message, Rejected }
+import ./packet { Hole, Message, Rejected }
 
 pub type Post { windows: Map<WindowId, Assembly> }
 
@@ -173,6 +173,29 @@ pub fn Post.exact_bytes(self, id: WindowId) -> Size? fails Corrupt {
   }
 
   stream.full_size((try @windows.get(id)).prefix())
+}
+
+// The runs of a sensor's minutes that have no trace, from `first` to `last` with both included. The
+// latest comes first.
+pub fn Post.holes(self, sensor: u32, first: u32, last: u32) -> List<Hole> {
+  var drawn = @windows.keys()
+  drawn.retain(id => id.sensor == sensor and first <= id.minute <= last and @has_trace(id))
+  drawn.sort_by(id => id.minute)
+
+  var holes = List<Hole>(), top = Int(last)
+  for id in reverse drawn {
+    if id.minute < top { holes.push(Hole { first: id.minute + 1, last: u32(top) }) }
+    top = Int(id.minute) - 1
+  }
+
+  if first <= top { holes.push(Hole { first, last: u32(top) }) }
+  holes
+}
+
+// The header settles this, so nothing is decoded. A corrupt window counts, since sending its rough
+// version again wouldn't mend it.
+fn Post.has_trace(self, id: WindowId) -> Bool {
+  (@exact_bytes(id) catch _ { return true }) is not none
 }
 
 // Returns an order, which is a packet that has the station mark a window as an event, or take the

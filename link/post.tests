@@ -1,7 +1,7 @@
 import ../codec/stream { Corrupt }
 import ../store/store { Marking }
 import ../window_id { WindowId }
-import ./packet { Message }
+import ./packet { Hole, Message }
 
 const id = WindowId { sensor: 1, minute: 7 }
 
@@ -96,4 +96,52 @@ test "a corrupt window isn't released, though no byte of it is missing" {
   expect asked(post.request(id)) == [(0, stream.max_size)]
   _ = post.receive(piece(noise(1), 0, 999))
   expect post.release(id) is not none
+}
+
+test "a window is a hole until its start has come, and again once it's forgotten" {
+  var post = Post.new()
+  whole_range: List<Hole> = [Hole { first: 5, last: 9 }]
+  for (from, to) in [(40, 60), (0, 2)] {
+    _ = post.receive(piece(noise(1), from, to))
+    expect post.holes(1, 5, 9) == whole_range
+  }
+
+  _ = post.receive(piece(noise(1), 2, 12))
+  expect post.holes(1, 5, 9) == [Hole { first: 8, last: 9 }, Hole { first: 5, last: 6 }]
+  expect post.holes(2, 5, 9) == whole_range
+  post.forget(id)
+  expect post.holes(1, 5, 9) == whole_range
+}
+
+test "a corrupt window isn't a hole, whether its header or its checksum is wrong" {
+  var post = Post.new(), bytes = stream.encode(noise(1)).bytes
+  bytes[each(1, bytes.size - 1)] ^= 1
+  _ = post.receive(packet.encode(Message { id, body: :piece(0, bytes) }))
+  expect post.trace(id) fails Corrupt {}
+  expect post.holes(1, 7, 7).is_empty()
+}
+
+type Few = u32 where it < 12
+
+test "the holes are those that a walk through every minute finds" (
+  heard: List<Few>,
+  first: Few,
+  last: Few,
+) {
+  var post = Post.new(), expected = List<Hole>()
+  for minute in heard {
+    body = packet.Body.piece(0, stream.encode([]).bytes)
+    _ = post.receive(packet.encode(Message { id: WindowId { sensor: 1, minute }, body }))
+  }
+
+  for minute in first..=last {
+    if heard.has(u32(minute)) { continue }
+    if edit expected.last() is some(hole) and hole.last + 1 == minute {
+      hole.last += 1
+    } else {
+      expected.push(Hole { first: u32(minute), last: u32(minute) })
+    }
+  }
+
+  expect post.holes(1, first, last) == expected.reversed()
 }
