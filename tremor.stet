@@ -29,7 +29,7 @@ pub type News = post.News
 pub type Hole = packet.Hole
 pub type Trace = stream.Trace
 
-// The ranges of a store's size, a rough version's size and a request's room, in bytes.
+// The ranges of a store's size, a rough version's size and the post's room for a packet, in bytes.
 pub type Capacity = pages.Capacity
 pub type RoughSize = station.RoughSize
 pub type Room = post.Room

@@ -25,6 +25,8 @@ fn rank(id: WindowId, is_event: Bool) -> Rank {
 
 pub fn Late.new() -> Late { Late {} }
 
+pub fn Late.has(self, id: WindowId) -> Bool { @windows.has(id) }
+
 // The marking is its window's in the store, which is none if that isn't held.
 pub fn Late.add(edit self, take rough: Rough, marking: Marking?) {
   (id, is_event) = (rough.id, marking == :event)

@@ -8,6 +8,8 @@
 //             for an order to mark or unmark, its time, in 4 bytes and little-endian order
 //             for an answer with a marking, the newest obeyed order's time likewise, or nothing
 //             for a release, the 4 bytes of checksum that end the window's stream
+//             for a catch-up, a pair of varints for each hole, counting down from the minute above:
+//             the minutes skipped, and those in the hole less one
 //   4 bytes   the CRC-32C of all that, in little-endian order
 part proofs/packet
 
@@ -18,8 +20,8 @@ import ../codec/stream
 import ../store/store { Marking }
 import ../window_id { WindowId }
 
-// This much room is enough for any order, answer or release, a request for one span, or a piece
-// with a byte in it.
+// This much room is enough for any order, answer or release, a request for one span, a catch-up for
+// one hole, or a piece with a byte in it.
 pub const min_room = 23
 
 // The most that one span adds to a request.
@@ -43,6 +45,13 @@ pub spec fn covers(spans: [Span], at: Int) -> Bool {
 // An unbroken run of one sensor's minutes for which the post has no trace, with both ends included.
 pub data Hole { first: u32, last: u32 } where first <= last
 
+// Whether these holes are before the minute `end`, and go from the latest to the earliest.
+pub spec fn descend_from(end: Int, holes: [Hole]) -> Bool {
+  (every hole in holes { hole.last < end }) and every j in 0..holes.size {
+    every i in 0..j { holes[j].last < holes[i].first }
+  }
+}
+
 pub data Message { id: WindowId, body: Body }
 
 // Whether this is a piece that has the byte at this offset of a window.
@@ -53,7 +62,7 @@ pub spec fn Message.carries(self, id: WindowId, at: Int) -> Bool {
 // The station sends the first three, and the post sends the rest. A request's spans are in order.
 // `mark` is an order with its time, and `marking` answers it, with the time of the newest that was
 // obeyed. A release has the checksum of the samples that the post has, since an id may be used
-// twice.
+// twice. A catch-up's id has the sensor, and a minute that its holes go down from.
 pub type Body =
   | piece(Offset, List<u8>)
   | not_held
@@ -61,12 +70,14 @@ pub type Body =
   | request(List<Span>)
   | mark(Marking, u32)
   | release(u32)
+  | catch_up(List<Hole>)
 
 // What `decode` accepts, and so all that it's worth encoding.
 pub spec fn is_well_formed(message: Message) -> Bool {
   match message.body {
     :piece(offset, bytes) => 0 < bytes.size <= stream.max_size - offset
     :request(spans) => are_in_order(spans)
+    :catch_up(holes) => descend_from(message.id.minute + 1, holes)
     :not_held | :marking(_, _) | :mark(_, _) | :release(_) => true
   }
 }
@@ -117,6 +128,20 @@ pub fn spans_that_fit(id: WindowId, spans: [Span], room: Size) -> Size {
   spans.size
 }
 
+// How many of a catch-up's holes fit in a packet of this size.
+pub fn holes_that_fit(id: WindowId, holes: [Hole], room: Size) -> Size {
+  proved require descend_from(id.minute + 1, holes)
+
+  var size = frame_size(id), end = Int(id.minute) + 1
+  for count, hole in holes {
+    size += varint_size(end - 1 - hole.last) + varint_size(hole.last - hole.first)
+    if size > room { return count }
+    end = hole.first
+  }
+
+  holes.size
+}
+
 table varint_size(number: Size) -> Size {
   0..=0x7f               => 1
   0x80..=0x3fff          => 2
@@ -134,6 +159,7 @@ table kind_of(body: Body) -> u8 {
   :release(_)            => 6
   :marking(:event, _)    => 7
   :marking(:unmarked, _) => 8
+  :catch_up(_)           => 9
 }
 
 fn put_varint(edit packet: List<u8>, number: u32) {
@@ -145,6 +171,7 @@ fn put_varint(edit packet: List<u8>, number: u32) {
 
 pub fn encode(message: Message) -> List<u8> {
   proved require if message.body is :request(spans) { are_in_order(spans) }
+  proved require if message.body is :catch_up(holes) { descend_from(message.id.minute + 1, holes) }
 
   // The other end reads just what this one meant.
   claim if is_well_formed(message) { decode(result) == message }
@@ -169,6 +196,7 @@ pub fn encode(message: Message) -> List<u8> {
       packet.extend(bytes)
     }
     :request(spans) => put_spans(edit packet, spans)
+    :catch_up(holes) => put_holes(edit packet, message.id.minute, holes)
     :mark(_, time) | :marking(_, some(time)) => packet.put_le32(time)
     :release(checksum) => packet.put_le32(checksum)
     :not_held | :marking(_, none) => {}
@@ -189,6 +217,17 @@ fn put_spans(edit packet: List<u8>, spans: [Span]) {
     put_varint(edit packet, u32(span.from - end))
     put_varint(edit packet, u32(span.to - span.from))
     end = span.to
+  }
+}
+
+fn put_holes(edit packet: List<u8>, top: u32, holes: [Hole]) {
+  proved require descend_from(top + 1, holes)
+
+  var end = Int(top) + 1
+  for hole in holes {
+    put_varint(edit packet, u32(end - 1 - hole.last))
+    put_varint(edit packet, hole.last - hole.first)
+    end = hole.first
   }
 }
 
@@ -221,6 +260,7 @@ pub fn decode(packet: [u8]) -> Message fails Rejected {
     6 => :release(read_le32(edit input))
     7 => :marking(:event, read_optional_time(edit input))
     8 => :marking(:unmarked, read_optional_time(edit input))
+    9 => :catch_up(read_holes(edit input, minute))
     else => fail :damaged
   }
 
@@ -290,4 +330,16 @@ fn read_spans(edit input: cursor.Cursor) -> List<Span> fails Rejected {
   }
 
   spans
+}
+
+fn read_holes(edit input: cursor.Cursor, top: u32) -> List<Hole> fails Rejected {
+  var holes = List<Hole>(), end = Int(top) + 1
+  while not input.is_at_end() {
+    if end == 0 { fail :damaged }
+    last = end - 1 - read_up_to(edit input, end - 1)
+    end = last - read_up_to(edit input, last)
+    holes.push(Hole { first: u32(end), last: u32(last) })
+  }
+
+  holes
 }

@@ -68,6 +68,34 @@ test "a request takes as many spans as fit" (id: WindowId, edges: List<Offset>, 
   }
 }
 
+test "a catch-up's format, worked by hand" {
+  holes: List<Hole> = [Hole { first: 298, last: 300 }, Hole { first: 0, last: 290 }]
+  expect encode(Message { id: sample_id, body: :catch_up(holes) })
+    == sealed([9, 3, 0xac, 2, 0, 2, 7, 0xa2, 2])
+}
+
+test "a catch-up takes as many holes as fit" (sensor: u32, edges: List<u32>, spare: u8) {
+  var sorted = edges.sorted().reversed()
+  sorted.dedup()
+  holes =
+    List.filled_by(sorted.size / 2, i => Hole { first: sorted[2 * i + 1], last: sorted[2 * i] })
+  id = WindowId { sensor, minute: u32.max_value() }
+  room = min_room + spare % 20
+  count = holes_that_fit(id, holes, room)
+  message = Message { id, body: :catch_up(holes[..count].list()) }
+  expect encode(message).size <= room and decode(encode(message)) == message
+  if count < holes.size {
+    expect encode(Message { id, body: :catch_up(holes[..count + 1].list()) }).size > room
+  }
+}
+
+test "a catch-up with half a hole, or one that goes below minute 0, is rejected" {
+  expect decode(sealed([9, 1, 5, 0])) fails :damaged
+  expect decode(sealed([9, 1, 5, 6, 0])) fails :damaged
+  expect decode(sealed([9, 1, 5, 0, 6])) fails :damaged
+  expect decode(sealed([9, 1, 5, 0, 5, 0, 0])) fails :damaged
+}
+
 test "the least room is enough for the largest numbers" {
   id = WindowId { sensor: u32.max_value(), minute: u32.max_value() }
   expect spans_that_fit(id, [Span { from: stream.max_size / 2, to: stream.max_size }], min_room)
@@ -89,7 +117,7 @@ test "a packet that's cut short, or has a bit flipped, is rejected" {
 
 test "nonsense is rejected even if its checksum is right" {
   expect decode(sealed([])) fails :damaged
-  expect decode(sealed([9, 1, 1])) fails :damaged
+  expect decode(sealed([10, 1, 1])) fails :damaged
   expect decode(sealed([7, 1, 1, 0])) fails :damaged
   expect decode(sealed([8, 1, 1, 0, 0, 0, 0, 0])) fails :damaged
   expect decode(sealed([each(u8(4), 5), 1, 1])) fails :damaged

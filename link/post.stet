@@ -63,7 +63,7 @@ pub fn Post.receive(edit self, bytes: [u8]) -> News fails Rejected {
       :piece(_, _) => fails or result == :piece(message.id)
       :not_held => succeeds and result == :not_held(message.id)
       :marking(marking, time) => succeeds and result == :marking(message.id, marking, time)
-      :request(_) | :mark(_, _) | :release(_) => fails
+      :request(_) | :mark(_, _) | :release(_) | :catch_up(_) => fails
     }
   } else {
     fails
@@ -78,7 +78,7 @@ pub fn Post.receive(edit self, bytes: [u8]) -> News fails Rejected {
     }
     :not_held => :not_held(id)
     :marking(marking, time) => :marking(id, marking, time)
-    :request(_) | :mark(_, _) | :release(_) => fail :wrong_direction
+    :request(_) | :mark(_, _) | :release(_) | :catch_up(_) => fail :wrong_direction
   }
 }
 
@@ -190,6 +190,16 @@ pub fn Post.holes(self, sensor: u32, first: u32, last: u32) -> List<Hole> {
 
   if first <= top { holes.push(Hole { first, last: u32(top) }) }
   holes
+}
+
+// Returns a packet that asks for the rough versions of the windows in those holes, or none if there
+// are no holes. If they don't all fit in `room`, it names the latest, so make another when the link
+// falls idle.
+pub fn Post.catch_up(self, sensor: u32, first: u32, last: u32, room: Room = 255) -> List<u8>? {
+  var holes = @holes(sensor, first, last)
+  id = WindowId { sensor, minute: (try holes.first()).last }
+  holes.truncate(packet.holes_that_fit(id, holes, room))
+  packet.encode(Message { id, body: :catch_up(holes) })
 }
 
 // The header settles this, so nothing is decoded. A corrupt window counts, since sending its rough

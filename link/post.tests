@@ -38,6 +38,7 @@ test "two recordings under one id never pass for an exact trace" {
 test "a post ignores packets that are meant for a station" {
   var post = Post.new()
   expect post.receive(packet.encode(Message { id, body: :release(0) })) fails :wrong_direction
+  expect post.receive(packet.encode(Message { id, body: :catch_up([]) })) fails :wrong_direction
   expect post.receive(packet.encode(Message { id, body: :not_held })) == :not_held(id)
 }
 

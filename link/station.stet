@@ -6,7 +6,7 @@ import ../store/store { Marking, Order, Store }
 import ../window_id { WindowId }
 import ./answers { Answers }
 import ./late { Late }
-import ./packet { Body, Message, Offset, Rejected, Span }
+import ./packet { Body, Hole, Message, Offset, Rejected, Span }
 import ./requests { Requests }
 import ./rough { Rough }
 
@@ -239,7 +239,7 @@ pub fn Station.receive(edit self, bytes: [u8]) fails Rejected {
   // that's held.
   claim succeeds
     == (packet.decode(bytes) returns message and match message.body {
-      :request(_) | :mark(_, _) => true
+      :request(_) | :mark(_, _) | :catch_up(_) => true
       :release(checksum) => if (old @store).contents(message.id) is some(whole) {
         whole.le32(whole.size - 4) == checksum
       }
@@ -299,7 +299,32 @@ pub fn Station.receive(edit self, bytes: [u8]) fails Rejected {
       @answers.remove(id)
       @requests.cancel(id)
     }
+    :catch_up(holes) => @catch_up(id.sensor, holes)
     :piece(_, _) | :not_held | :marking(_, _) => fail :wrong_direction
+  }
+}
+
+// This goes through the windows that are held, since a hole may be billions of minutes long.
+fn Station.catch_up(edit self, sensor: u32, holes: [Hole]) {
+  var missed =
+    Set.of(@store.ids().filter(id => id.sensor == sensor and is_in_hole(holes, id.minute)))
+  for rough in @live { missed.swap_remove(rough.id) }
+  for id in missed {
+    if not @late.has(id) { @late.add(@stored_rough(id), @store.marking(id)) }
+  }
+}
+
+fn is_in_hole(holes: [Hole], minute: u32) -> Bool {
+  holes.get(holes.partition_point(hole => hole.first > minute)) is some(hole)
+    and minute <= hole.last
+}
+
+fn Station.stored_rough(self, id: WindowId) -> Rough {
+  size = @store.stream_size(id) else never
+  Rough {
+    id,
+    checksum: @store.read(id, size - stream.checksum_size, size).load_le32(0),
+    bytes: @store.read(id, 0, min(size, @rough_bytes)),
   }
 }
 
@@ -415,7 +440,7 @@ spec fn Station.is_true_answer(self, message: Message) -> Bool {
     :marking(marking, time) =>
       @marking(message.id) == marking and time == @store.newest_order(message.id)?.time
     :not_held => @marking(message.id) is none
-    :piece(_, _) | :request(_) | :mark(_, _) | :release(_) => false
+    :piece(_, _) | :request(_) | :mark(_, _) | :release(_) | :catch_up(_) => false
   }
 }
 
@@ -425,7 +450,7 @@ spec fn Station.is_owed(self, message: Message) -> Bool {
       and appears_at(whole, piece, from)
       and every at in from..from + piece.size { @requests.wants(message.id, at) }
     :not_held => @marking(message.id) is none
-    :marking(_, _) | :request(_) | :mark(_, _) | :release(_) => false
+    :marking(_, _) | :request(_) | :mark(_, _) | :release(_) | :catch_up(_) => false
   }
 }
 

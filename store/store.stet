@@ -101,6 +101,9 @@ pub fn Store.marking(self, id: WindowId) -> Marking? {
   if @unmarked.windows.has(id) { :unmarked } else { none }
 }
 
+// The windows that are held, in no particular order.
+pub fn Store.ids(self) -> List<WindowId> { @events.windows.keys() + @unmarked.windows.keys() }
+
 // The newest order that a window has obeyed. Returns none if there's been none, or it isn't held.
 pub fn Store.newest_order(self, id: WindowId) -> Order? {
   if @events.windows.get(id) is some(held) { return held.newest_order }

@@ -13,13 +13,14 @@ spec fn contents_of(message: Message) -> List<u8> {
   [kind_of(message.body)]
     + leb128.encoding(message.id.sensor)
     + leb128.encoding(message.id.minute)
-    + body_bytes(message.body)
+    + body_bytes(message)
 }
 
-spec fn body_bytes(body: Body) -> List<u8> {
-  match body {
+spec fn body_bytes(message: Message) -> List<u8> {
+  match message.body {
     :piece(offset, bytes) => leb128.encoding(offset) + bytes
     :request(spans) => spans_bytes(0, spans)
+    :catch_up(holes) => holes_bytes(message.id.minute + 1, holes)
     :mark(_, time) | :marking(_, some(time)) => time.le_bytes().list()
     :release(checksum) => checksum.le_bytes().list()
     :not_held | :marking(_, none) => []
@@ -48,4 +49,14 @@ pub proof fn first_spans_cover(spans: [Span], count: Int) {
   claim every at: Int {
     covers(spans[..count], at) == (covers(spans, at) and at < spans[count - 1].to)
   }
+}
+
+// The bytes of the holes that follow one whose first minute was `end`.
+spec fn holes_bytes(end: Int, holes: [Hole]) -> List<u8> {
+  claim result.is_empty() == holes.is_empty()
+
+  hole = holes.first() else return []
+  leb128.encoding(max(end - 1 - hole.last, 0))
+    + leb128.encoding(hole.last - hole.first)
+    + holes_bytes(hole.first, holes[1..])
 }
