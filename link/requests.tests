@@ -4,11 +4,14 @@ import random
 import ../codec/stream
 import ../store/store { Marking }
 import ../window_id { WindowId }
-import ./packet { Body, Message, Span }
-import ./station { Station }
+import ./packet { Body, Hole, Message, Span }
+import ./station { LiveLimit, Station }
 
 // The offsets that have been asked for and not sent.
 data Owed { id: WindowId, offsets: List<Int> = [] }
+
+// A rough version that's waiting.
+data Unsent { id: WindowId, sent: Int = 0 }
 
 // A window that the station holds, with every order that it has obeyed.
 data Held { marking: Marking, obeyed: List<(Marking, u32)> = [] }
@@ -16,11 +19,17 @@ data Held { marking: Marking, obeyed: List<(Marking, u32)> = [] }
 const rough_bytes = 30
 
 type Modeled {
-  station: Station = Station.new(3 * 128, rough_bytes),
+  station: Station,
+  live_limit: LiveLimit?,
   held: Map<WindowId, Held> = Map(),
-  rough: List<(WindowId, Int)> = [],  // These are in the order recorded, with the bytes sent.
+  live: List<Unsent> = [],  // These are in the order recorded.
+  late: List<Unsent> = [],
   unanswered: List<WindowId> = [],
   queue: List<Owed> = [],
+}
+
+fn Modeled.new(store_bytes: u16, live_limit: LiveLimit?) -> Modeled {
+  Modeled { station: Station.new(store_bytes, rough_bytes, live_limit), live_limit }
 }
 
 // Each takes between 64 and 128 bytes.
@@ -50,7 +59,35 @@ fn Modeled.record(edit self, id: WindowId, marking: Marking) {
   receipt = @station.record(id, samples_of(id), marking)
   @held.retain((other, _) => not receipt.evicted.has(other))
   if receipt.is_held { @held[id] = Held { marking } }
-  @rough.push((id, 0))
+  @live.push(Unsent { id })
+  if @live_limit is some(limit) and @live.size > limit { @late.push(@live.remove(0)) }
+}
+
+fn Modeled.catch_up(edit self, top: WindowId, holes: List<Hole>) {
+  @station.receive(packet.encode(Message { id: top, body: :catch_up(holes) }))
+  for hole in holes {
+    for minute in hole.first..=hole.last {
+      id = WindowId { sensor: top.sensor, minute: u32(minute) }
+      if @held.has(id) and not (@live + @late).any(rough => rough.id == id) {
+        @late.push(Unsent { id })
+      }
+    }
+  }
+}
+
+// The position of the late rough version that goes first, among the events or among the others.
+fn Modeled.first_late(self, of_events: Bool) -> Int? {
+  List
+    .filled_by(@late.size, i => i)
+    .filter(i => (@held.get(@late[i].id)?.marking == :event) == of_events)
+    .max_by(i => (@late[i].id.minute, -Int(@late[i].id.sensor), i))
+}
+
+fn Unsent.expect_next(edit self, message: Message) {
+  :piece(from, piece) = message.body else panic("a rough version is waiting")
+  expect message.id == @id and from == @sent
+  @sent += piece.size
+  expect @sent <= rough_bytes and piece == stream.encode(samples_of(@id)).bytes[from..@sent]
 }
 
 fn Modeled.order(edit self, id: WindowId, marking: Marking, time: u32) {
@@ -79,34 +116,47 @@ fn Modeled.answer(self, id: WindowId) -> Body {
 fn Modeled.release(edit self, id: WindowId) {
   @station.receive(packet.encode(Message { id, body: :release(stream.checksum(samples_of(id))) }))
   @held.swap_remove(id)
+  @late.retain(rough => rough.id != id)
   @unanswered.retain(other => other != id)
   @queue.retain(owed => owed.id != id)
 }
 
 fn Modeled.send(edit self, room: Size) {
   bytes = @station.next_packet(room) else {
-    expect @rough.is_empty() and @unanswered.is_empty() and @queue.is_empty()
+    expect @live.is_empty() and @late.is_empty() and @unanswered.is_empty() and @queue.is_empty()
     return
   }
 
   message = packet.decode(bytes)
   id = message.id
   is_held = @held.has(id)
-  if @rough.pop() is some((newest, sent)) {
-    :piece(from, piece) = message.body else panic("a rough version is waiting")
-    expect id == newest and from == sent
-    if sent + piece.size < min(size_of(id), rough_bytes) { @rough.push((id, sent + piece.size)) }
+  if edit @live.last() is some(newest) {
+    newest.expect_next(message)
   } else if not @unanswered.is_empty() {
     expect id == @unanswered.remove(0) and message.body == @answer(id)
     return
-  } else {
-    expect @queue.first()?.id == id
+  } else if @first_late(of_events: true) is some(i) {
+    @late[i].expect_next(message)
+  } else if not @queue.is_empty() {
+    expect @queue[0].id == id
     if is_held {
-      expect message.body is :piece(from, _) and @queue[0].offsets.first() == from
+      :piece(from, piece) = message.body else panic("detail is waiting")
+      expect @queue[0].offsets.first() == from
+      for edit rough in @late {
+        if rough.id == id and from <= rough.sent < from + piece.size {
+          rough.sent = from + piece.size
+        }
+      }
     } else {
       expect message.body is :not_held
     }
+  } else {
+    i = @first_late(of_events: false) else panic("nothing is waiting")
+    @late[i].expect_next(message)
   }
+
+  @live.retain(rough => rough.sent < rough_bytes)
+  @late.retain(rough => rough.sent < rough_bytes)
 
   // A station only knows where a stream ends if it holds it.
   end = if is_held { size_of(id) } else { stream.max_size }
@@ -120,7 +170,7 @@ fn Modeled.send(edit self, room: Size) {
 }
 
 test "each packet is the newest rough version, or else what has been owed longest" (seed: u16) {
-  var rng = random.new(seed), modeled = Modeled {}, now = 0
+  var rng = random.new(seed), modeled = Modeled.new(3 * 128, none), now = 0
   for _ in 0..300 {
     // It may have been evicted, or be yet to come.
     id = WindowId { sensor: 1, minute: u32(max(now - 4, 0) + rng.below(6)) }
@@ -146,5 +196,39 @@ test "each packet is the newest rough version, or else what has been owed longes
       }
       else => modeled.send(packet.min_room + rng.below(20))
     }
+  }
+}
+
+// There are few ids, so they come in any order and are reused, and the link is often down.
+test "late rough versions and catch-ups keep to their place in the order" (seed: u16) {
+  var rng = random.new(seed)
+  var modeled = Modeled.new(5 * 128, each(none, some(1), some(3)))
+  var is_down = true
+  for _ in 0..400 {
+    id = WindowId { sensor: u32(rng.below(2)), minute: u32(rng.below(6)) }
+    marking: Marking = if rng.chance(0.5) { :event } else { :unmarked }
+    match rng.below(24) {
+      0..=2 => if not modeled.held.has(id) { modeled.record(id, marking) }
+      3 => modeled.order(id, marking, u32(rng.below(3)))
+      4 => modeled.mark(id, marking)
+      5 => modeled.release(id)
+      6 | 7 => {
+        from = rng.below(2) * rng.below(30)
+        modeled.ask(id, [Span { from, to: from + 1 + rng.below(34) }])
+      }
+      8 => {
+        var holes: List<Hole> = [Hole { first: id.minute, last: id.minute + u32(rng.below(3)) }]
+        if id.minute >= 2 {
+          holes.push(Hole { first: 0, last: u32(rng.below(id.minute - 1)) })
+        }
+
+        modeled.catch_up(WindowId { ..id, minute: 9 }, holes)
+      }
+      9 => is_down = rng.chance(0.3)
+      else => if not is_down { modeled.send(packet.min_room + rng.below(20)) }
+    }
+
+    expect modeled.station.backlog() == modeled.live.size + modeled.late.size
+    expect modeled.station.late_backlog() == modeled.late.size
   }
 }

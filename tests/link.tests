@@ -215,3 +215,22 @@ test "one request makes a long window exact" {
   while station.next_packet(255) is some(packet) { _ = post.receive(packet) }
   expect post.trace(id) == :exact(samples) and post.request(id) is none
 }
+
+test "whatever the link does, catching up again draws every held window" (seed: u16) {
+  var world = World.new(seed, 3000, 0.15)
+  world.station = Station.new(3000, rough_bytes, live_limit: each(none, some(1)))
+  world.run(seed)
+  for _ in 0..40 {
+    for sensor in [u32(0), 1, 2] {
+      if world.post.catch_up(sensor, 0, u32.max_value()) is some(catch_up) {
+        world.up.send(catch_up)
+      }
+    }
+
+    world.turn(10_000)
+  }
+
+  for id, _ in world.recorded {
+    expect world.station.marking(id) is none or world.post.trace(id) is not none
+  }
+}
