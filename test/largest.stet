@@ -1,5 +1,5 @@
 // Sends the largest window, full of 32-bit noise, from end to end, churns a large store, and
-// catches up after a long outage.
+// catches up after long outages.
 import random
 import tremor { News, Post, Station, WindowId }
 
@@ -71,8 +71,74 @@ fn catch_up() {
   Console.print("{answers.size} windows' orders were answered")
 }
 
+const month = 43_200
+
+// Records a month of four sensors, with one event. Returns the other windows, in the order that
+// late ones go.
+fn record_month(edit station: Station, event: WindowId) -> List<WindowId> {
+  ids = List.filled_by(4 * month, i => WindowId { sensor: u32(1 + i % 4), minute: u32(i / 4) })
+  for id in ids {
+    _ = station.record(id, [0, 1000], if id == event { :event } else { :unmarked })
+  }
+
+  ids.filter(id => id != event).sorted_by(id => -Int(id.minute))
+}
+
+fn deliver(edit station: Station, edit post: Post) -> List<WindowId> {
+  var ids = List<WindowId>()
+  while station.next_packet(255) is some(packet) {
+    :piece(id) = post.receive(packet) else fail Failed { what: "a packet isn't a piece" }
+    ids.push(id)
+  }
+
+  ids
+}
+
+fn send_month_late() {
+  start = Clock.monotonic()
+  var station = Station.new(16 << 20, 240, live_limit: 4), post = Post.new()
+  event = WindowId { sensor: 2, minute: 30 }
+  others = record_month(edit station, event)
+  if station.backlog() != 172_800 or station.late_backlog() != 172_796 {
+    fail Failed { what: "the backlog is wrong" }
+  }
+
+  if deliver(edit station, edit post) != others[..4].reversed() + [event] + others[4..] {
+    fail Failed { what: "the late month came in the wrong order" }
+  }
+
+  elapsed = Clock.monotonic() - start
+  if elapsed >= 10s { fail Failed { what: "the late month took {elapsed}" } }
+  Console.print("a month was sent late in {elapsed.ms()} ms")
+}
+
+// The link loses every other minute, and each sensor's catch-up names all 21,600 of its holes.
+fn fill_month_of_holes() {
+  var station = Station.new(16 << 20, 240), post = Post.new(), nowhere = Post.new()
+  event = WindowId { sensor: 2, minute: 30 }
+  others = record_month(edit station, event)
+  while station.next_packet(255) is some(packet) {
+    if nowhere.receive(packet) is :piece(id) and id.minute % 2 == 1 { _ = post.receive(packet) }
+  }
+
+  start = Clock.monotonic()
+  for sensor in [u32(1), 2, 3, 4] {
+    packet = post.catch_up(sensor, 0, month - 1, room: 1 << 20)
+    station.receive(packet else fail Failed { what: "there are no holes" })
+  }
+
+  elapsed = Clock.monotonic() - start
+  if deliver(edit station, edit post) != [event] + others.filter(id => id.minute % 2 == 0) {
+    fail Failed { what: "the catch-ups brought the wrong windows" }
+  }
+
+  Console.print("four catch-ups for a month took {elapsed.ms()} ms")
+}
+
 fn main() {
   send_largest_window()
   churn_store()
   catch_up()
+  send_month_late()
+  fill_month_of_holes()
 }
