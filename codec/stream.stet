@@ -194,6 +194,7 @@ pub fn full_size(prefix: [u8]) -> Size? fails Corrupt {
 pub fn decode(prefix: [u8]) -> Trace? fails Corrupt {
   claim never panics
   claim terminates
+  claim (succeeds and result is none) == (full_size(prefix) returns none)
 
   // A trace is only called exact if it has the checksum that the stream ends with.
   claim if succeeds and result is some(:exact(samples)) {

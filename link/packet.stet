@@ -27,6 +27,9 @@ pub const min_room = 23
 // The most that one span adds to a request.
 pub const max_span_size = 8
 
+// The most that one hole adds to a catch-up.
+pub const max_hole_size = 10
+
 const checksum_size = 4
 
 pub type Offset = Int where 0 <= it <= stream.max_size
@@ -50,6 +53,10 @@ pub spec fn descend_from(end: Int, holes: [Hole]) -> Bool {
   (every hole in holes { hole.last < end }) and every j in 0..holes.size {
     every i in 0..j { holes[j].last < holes[i].first }
   }
+}
+
+pub spec fn has_minute(holes: [Hole], minute: Int) -> Bool {
+  any hole in holes { hole.first <= minute <= hole.last }
 }
 
 pub data Message { id: WindowId, body: Body }
@@ -131,9 +138,19 @@ pub fn spans_that_fit(id: WindowId, spans: [Span], room: Size) -> Size {
 // How many of a catch-up's holes fit in a packet of this size.
 pub fn holes_that_fit(id: WindowId, holes: [Hole], room: Size) -> Size {
   proved require descend_from(id.minute + 1, holes)
+  claim result <= holes.size
+  claim if room >= min_room and holes.first()?.last == id.minute { result > 0 }
+  claim result == 0 or frame_size(id) + holes_bytes(id.minute + 1, holes[..result]).size <= room
+  claim result == holes.size
+    or frame_size(id) + holes_bytes(id.minute + 1, holes[..result]).size > room - max_hole_size
 
   var size = frame_size(id), end = Int(id.minute) + 1
   for count, hole in holes {
+    invariant end == if count == 0 { id.minute + 1 } else { holes[count - 1].first }
+    invariant size == frame_size(id) + holes_bytes(id.minute + 1, holes[..count]).size
+    invariant count == 0 or size <= room
+
+    proof one_more_hole(id.minute + 1, holes[..count], hole)
     size += varint_size(end - 1 - hole.last) + varint_size(hole.last - hole.first)
     if size > room { return count }
     end = hole.first
@@ -184,6 +201,10 @@ pub fn encode(message: Message) -> List<u8> {
     result.size == frame_size(message.id) + spans_bytes(0, spans).size
   }
 
+  claim if message.body is :catch_up(holes) {
+    result.size == frame_size(message.id) + holes_bytes(message.id.minute + 1, holes).size
+  }
+
   claim if message.body is :not_held { result.size == frame_size(message.id) }
   claim if message.body is :mark(_, _) | :marking(_, _) { result.size <= min_room }
 
@@ -222,9 +243,13 @@ fn put_spans(edit packet: List<u8>, spans: [Span]) {
 
 fn put_holes(edit packet: List<u8>, top: u32, holes: [Hole]) {
   proved require descend_from(top + 1, holes)
+  claim packet == old packet + holes_bytes(top + 1, holes)
 
   var end = Int(top) + 1
-  for hole in holes {
+  for i, hole in holes {
+    invariant end == if i == 0 { top + 1 } else { holes[i - 1].first }
+    invariant packet + holes_bytes(end, holes[i..]) == old packet + holes_bytes(top + 1, holes)
+
     put_varint(edit packet, u32(end - 1 - hole.last))
     put_varint(edit packet, hole.last - hole.first)
     end = hole.first
@@ -333,8 +358,23 @@ fn read_spans(edit input: cursor.Cursor) -> List<Span> fails Rejected {
 }
 
 fn read_holes(edit input: cursor.Cursor, top: u32) -> List<Hole> fails Rejected {
+  claim if succeeds { descend_from(top + 1, result) and input.rest.is_empty() }
+  claim every sent: List<Hole> {
+    if descend_from(top + 1, sent) and old input.rest == holes_bytes(top + 1, sent) {
+      succeeds and result == sent
+    }
+  }
+
   var holes = List<Hole>(), end = Int(top) + 1
   while not input.is_at_end() {
+    invariant descend_from(top + 1, holes)
+    invariant end == if holes.last() is some(hole) { Int(hole.first) } else { top + 1 }
+    invariant every sent: List<Hole> {
+      if descend_from(top + 1, sent) and old input.rest == holes_bytes(top + 1, sent) {
+        holes.is_prefix_of(sent) and input.rest == holes_bytes(end, sent[holes.size..])
+      }
+    }
+
     if end == 0 { fail :damaged }
     last = end - 1 - read_up_to(edit input, end - 1)
     end = last - read_up_to(edit input, last)

@@ -178,12 +178,29 @@ pub fn Post.exact_bytes(self, id: WindowId) -> Size? fails Corrupt {
 // The runs of a sensor's minutes that have no trace, from `first` to `last` with both included. The
 // latest comes first.
 pub fn Post.holes(self, sensor: u32, first: u32, last: u32) -> List<Hole> {
+  claim every minute: u32 {
+    packet.has_minute(result, minute)
+      == (first <= minute <= last and not @has_trace(WindowId { sensor, minute }))
+  }
+
+  // No run is cut in two.
+  claim packet.descend_from(last + 1, result)
+  claim every i in 1..result.size { result[i].last + 1 < result[i - 1].first }
+
   var drawn = @windows.keys()
   drawn.retain(id => id.sensor == sensor and first <= id.minute <= last and @has_trace(id))
   drawn.sort_by(id => id.minute)
 
   var holes = List<Hole>(), top = Int(last)
-  for id in reverse drawn {
+  for i, id in reverse drawn {
+    invariant top == if i == drawn.size { Int(last) } else { Int(drawn[i].minute) - 1 }
+    invariant packet.descend_from(last + 1, holes) and every hole in holes { hole.first > top + 1 }
+    invariant every j in 1..holes.size { holes[j].last + 1 < holes[j - 1].first }
+    invariant every minute: u32 {
+      packet.has_minute(holes, minute)
+        == (top < minute <= last and not drawn.has(WindowId { sensor, minute }))
+    }
+
     if id.minute < top { holes.push(Hole { first: id.minute + 1, last: u32(top) }) }
     top = Int(id.minute) - 1
   }
@@ -196,6 +213,21 @@ pub fn Post.holes(self, sensor: u32, first: u32, last: u32) -> List<Hole> {
 // are no holes. If they don't all fit in `room`, it names the latest, so make another when the link
 // falls idle.
 pub fn Post.catch_up(self, sensor: u32, first: u32, last: u32, room: Room = 255) -> List<u8>? {
+  claim never panics
+  claim (result is none) == @holes(sensor, first, last).is_empty()
+
+  // It names the latest holes, each whole, and only a full packet leaves any out.
+  claim if result is some(bytes) {
+    all = @holes(sensor, first, last)
+    message = packet.decode(bytes)
+    message.id.sensor == sensor
+      and message.body is :catch_up(named)
+      and not named.is_empty()
+      and named.is_prefix_of(all)
+      and bytes.size <= room
+      and (named.size == all.size or bytes.size > room - packet.max_hole_size)
+  }
+
   var holes = @holes(sensor, first, last)
   id = WindowId { sensor, minute: (try holes.first()).last }
   holes.truncate(packet.holes_that_fit(id, holes, room))
@@ -205,6 +237,8 @@ pub fn Post.catch_up(self, sensor: u32, first: u32, last: u32, room: Room = 255)
 // The header settles this, so nothing is decoded. A corrupt window counts, since sending its rough
 // version again wouldn't mend it.
 fn Post.has_trace(self, id: WindowId) -> Bool {
+  claim result == not (@trace(id) returns none)
+
   (@exact_bytes(id) catch _ { return true }) is not none
 }
 

@@ -60,3 +60,11 @@ spec fn holes_bytes(end: Int, holes: [Hole]) -> List<u8> {
     + leb128.encoding(hole.last - hole.first)
     + holes_bytes(hole.first, holes[1..])
 }
+
+proof fn one_more_hole(end: Int, holes: [Hole], next: Hole) {
+  claim holes_bytes(end, holes + [next])
+    == holes_bytes(end, holes)
+      + holes_bytes(if holes.last() is some(hole) { Int(hole.first) } else { end }, [next])
+
+  if holes.first() is some(hole) { one_more_hole(hole.first, holes[1..], next) }
+}
