@@ -3,7 +3,7 @@
 import ./codec/lifting
 import ./codec/stream
 import ./link/packet
-import ./link/post { Post }
+import ./link/post { Post, Room }
 import ./link/station { Station }
 import ./store/store { Marking }
 import ./window_id { WindowId }
@@ -135,4 +135,40 @@ pub fn ignore_late_order(
   before = station.marking(id)
   station.receive(post.mark(id, late_marking, late_time))
   station.marking(id) == before
+}
+
+// A catch-up only brings windows that the post had no trace of when it made it, and brings each
+// that's held in the latest hole. The station may be in any state, so it may come long afterward.
+pub fn catch_up_on_holes(
+  edit station: Station,
+  post: Post,
+  sensor: u32,
+  first: u32,
+  last: u32,
+  room: Room,
+) {
+  claim succeeds
+  claim every id: WindowId {
+    if station.is_waiting(id) and not (old station).is_waiting(id) {
+      id.sensor == sensor and first <= id.minute <= last and post.trace(id) returns none
+    }
+  }
+
+  claim every id: WindowId {
+    if post.holes(sensor, first, last).first() is some(hole)
+        and id.sensor == sensor
+        and hole.first <= id.minute <= hole.last
+        and (old station).marking(id) is not none {
+      station.is_waiting(id)
+    }
+  }
+
+  bytes = post.catch_up(sensor, first, last, room) else return
+  prove packet.decode(bytes).body is :catch_up(named) and every minute: u32 {
+    if packet.has_minute(named, minute) {
+      packet.has_minute(post.holes(sensor, first, last), minute)
+    }
+  }
+
+  station.receive(bytes)
 }

@@ -8,7 +8,7 @@ import ./answers { Answers }
 import ./late { Late }
 import ./packet { Body, Hole, Message, Offset, Rejected, Span }
 import ./requests { Requests }
-import ./rough { Rough }
+import ./rough { Rough, after_detail, after_sending }
 
 // A rough version has to have at least a stream's header, or the post could draw nothing.
 pub type RoughSize = Int where it >= stream.max_header_size
@@ -24,11 +24,24 @@ pub type Station {
   answers: Answers = Answers.new(),
   requests: Requests = Requests.new(),
 }
+  // A late rough version is in line with the events just while its window is held as one.
+  claim every id: WindowId {
+    @late.has_event(id) == (@late.has(id) and @store.marking(id) == :event)
+  }
+
+  // Each window that's held can give a rough version again.
+  claim every id: WindowId {
+    if @store.contents(id) is some(whole) { stream.checksum_size <= whole.size <= stream.max_size }
+  }
+
   claim every pub method { @store.size() == (old @store).size() }
   claim every pub method except [receive] { store.spares_events(old @store, @store) }
   claim every pub method except [receive] { store.keeps_orders(old @store, @store) }
   claim every pub method except [record, mark, receive] { identical(@store, old @store) }
   claim every pub method except [record, next_packet] { identical(@live, old @live) }
+  claim every pub method except [record, receive, next_packet] {
+    every id: WindowId { @late.versions(id) == (old @late).versions(id) }
+  }
   claim every pub method except [receive, next_packet] { identical(@answers, old @answers) }
   claim every pub method except [receive, next_packet] { identical(@requests, old @requests) }
   claim every pub method {
@@ -38,7 +51,9 @@ pub type Station {
         or @store.priority(id) == (old @store).priority(id)
     }
   }
-  claim every pub method { @rough_bytes == old @rough_bytes }
+  claim every pub method {
+    @rough_bytes == old @rough_bytes and @live_limit == old @live_limit
+  }
   claim every pub method { store.keeps_contents(old @store, @store) }
   claim every pub method except [record] {
     every id: WindowId {
@@ -52,6 +67,7 @@ pub type Station {
 pub spec fn Station.agrees_with(self, id: WindowId, whole: [u8]) -> Bool {
   (@store.contents(id) is none or @store.contents(id) == some(whole))
     and every rough in @live.items() { rough.id != id or rough.bytes.is_prefix_of(whole) }
+    and every rough in @late.versions(id) { rough.bytes.is_prefix_of(whole) }
 }
 
 // What became of a window that was recorded.
@@ -84,6 +100,7 @@ pub fn Station.new(
   claim store_bytes - 64 < result.store.size() <= store_bytes
   claim result.free_bytes() == result.store.size() and result.rough_bytes == rough_bytes
   claim result.backlog() == 0 and every id: WindowId { result.marking(id) is none }
+  claim result.live_limit == live_limit and every id: WindowId { not result.late.has(id) }
   claim result.answers.waiting().is_empty()
   claim every id: WindowId {
     every at: Int { not result.requests.wants(id, at) }
@@ -102,7 +119,8 @@ pub fn Station.record(
   claim fails == (samples.size > stream.max_samples or (old self).marking(id) is not none)
   claim if fails { identical(self, old self) }
 
-  // The start of its stream joins the front of the queue, and those behind it are left alone.
+  // The start of its stream joins the front of the queue, and those behind it are left alone,
+  // except that the earliest becomes late if there are too many.
   claim if succeeds {
     rough = Rough {
       id,
@@ -110,7 +128,14 @@ pub fn Station.record(
       bytes: stream.encode(samples).bytes.first_items(@rough_bytes).list(),
     }
 
-    @live.items() == [rough] + (old @live).items()
+    queue = [rough] + (old @live).items()
+    is_over = @live_limit is some(limit) and queue.size > limit
+    earliest = queue[queue.size - 1]
+    @live.items() == queue[..queue.size - Int(is_over)] and every other: WindowId {
+      @late.versions(other)
+        == (old @late).versions(other)
+          + if is_over and other == earliest.id { [earliest] } else { [] }
+    }
   }
 
   claim if succeeds {
@@ -167,7 +192,16 @@ pub fn Station.record(
 
   // The rough version is held too, since the detail would be useless if the link lost that.
   admission = @store.hold(id, encoded.bytes, encoded.peak, marking)
-  for gone in admission.evicted { @late.mark(gone, none) }
+  for i, gone in admission.evicted {
+    invariant every other: WindowId {
+      @late.versions(other) == (old @late).versions(other)
+        and @late.has_event(other)
+          == ((old @late).has_event(other) and not admission.evicted[..i].has(other))
+    }
+
+    @late.mark(gone, none)
+  }
+
   @late.mark(id, @store.marking(id))  // An earlier recording may have had this id.
 
   if @live_limit is some(limit) and @live.size > limit and @live.pop_back() is some(earliest) {
@@ -206,10 +240,10 @@ pub fn Station.free_bytes(self) -> Size { @store.free_bytes() }
 
 // How many rough versions are waiting, live or late. If this keeps growing, the link has too little
 // room for them.
-pub fn Station.backlog(self) -> Size { @live.size + @late.size }
+pub fn Station.backlog(self) -> Size { @live.size + @late.size() }
 
 // How many of the waiting rough versions are late.
-pub fn Station.late_backlog(self) -> Size { @late.size }
+pub fn Station.late_backlog(self) -> Size { @late.size() }
 
 // Takes a packet from the post.
 pub fn Station.receive(edit self, bytes: [u8]) fails Rejected {
@@ -282,6 +316,22 @@ pub fn Station.receive(edit self, bytes: [u8]) fails Rejected {
     }
   }
 
+  // A catch-up queues the whole rough version of each window that it names, if that's held and
+  // isn't waiting. Only a release takes any away, and only those of the recording that it names.
+  claim if succeeds {
+    message = packet.decode(bytes)
+    every id: WindowId {
+      before = (old @late).versions(id)
+      match message.body {
+        :catch_up(holes) if (old self).is_missed(id, message.id.sensor, holes) =>
+          @has_whole_rough(id)
+        :release(checksum) if id == message.id =>
+          @late.versions(id) == before.filter(rough => rough.checksum != checksum)
+        else => @late.versions(id) == before
+      }
+    }
+  }
+
   message = packet.decode(bytes)
   id = message.id
   match message.body {
@@ -304,22 +354,84 @@ pub fn Station.receive(edit self, bytes: [u8]) fails Rejected {
   }
 }
 
+pub spec fn Station.is_waiting(self, id: WindowId) -> Bool {
+  @late.has(id) or any rough in @live.items() { rough.id == id }
+}
+
+spec fn Station.is_missed(self, id: WindowId, sensor: u32, holes: [Hole]) -> Bool {
+  id.sensor == sensor
+    and packet.has_minute(holes, id.minute)
+    and @marking(id) is not none
+    and not @is_waiting(id)
+}
+
+spec fn Station.has_whole_rough(self, id: WindowId) -> Bool {
+  @late.versions(id) is [rough] and @is_whole_rough(rough)
+}
+
+spec fn Station.is_whole_rough(self, rough: Rough) -> Bool {
+  @store.contents(rough.id) is some(whole)
+    and rough.sent == 0
+    and rough.bytes == whole[..min(whole.size, @rough_bytes)]
+    and whole.le32(whole.size - 4) == rough.checksum
+}
+
 // This goes through the windows that are held, since a hole may be billions of minutes long.
 fn Station.catch_up(edit self, sensor: u32, holes: [Hole]) {
+  proved require packet.descend_from(1 << 32, holes)
+  claim identical(self, Station { ..old self, late: @late })
+  claim every id: WindowId {
+    if (old self).is_missed(id, sensor, holes) {
+      @has_whole_rough(id)
+    } else {
+      @late.versions(id) == (old @late).versions(id)
+    }
+  }
+
   var missed =
     Set.of(@store.ids().filter(id => id.sensor == sensor and is_in_hole(holes, id.minute)))
-  for rough in @live { missed.swap_remove(rough.id) }
+  spec named = missed
+  prove every id: WindowId {
+    named.has(id)
+      == (id.sensor == sensor and packet.has_minute(holes, id.minute) and @marking(id) is not none)
+  }
+
+  for i, rough in @live {
+    invariant every id: WindowId {
+      missed.has(id) == (named.has(id) and every j in 0..i { @live[j].id != id })
+    }
+
+    missed.swap_remove(rough.id)
+  }
+
+  prove every id: WindowId {
+    @is_missed(id, sensor, holes) == (missed.has(id) and not @late.has(id))
+  }
+
   for id in missed {
+    invariant every other: WindowId {
+      if missed.has(other) and not _rest.has(other) and not (old @late).has(other) {
+        @has_whole_rough(other)
+      } else {
+        @late.versions(other) == (old @late).versions(other)
+      }
+    }
+
     if not @late.has(id) { @late.add(@stored_rough(id), @store.marking(id)) }
   }
 }
 
 fn is_in_hole(holes: [Hole], minute: u32) -> Bool {
+  claim if packet.descend_from(1 << 32, holes) { result == packet.has_minute(holes, minute) }
+
   holes.get(holes.partition_point(hole => hole.first > minute)) is some(hole)
     and minute <= hole.last
 }
 
 fn Station.stored_rough(self, id: WindowId) -> Rough {
+  proved require @marking(id) is not none
+  claim result.id == id and @is_whole_rough(result)
+
   size = @store.stream_size(id) else never
   Rough {
     id,
@@ -340,14 +452,9 @@ pub fn Station.next_packet(edit self, room: Size) -> List<u8>? {
   claim never panics
   claim if result is some(bytes) { bytes.size <= room and packet.decode(bytes) succeeds }
 
-  // While a rough version is waiting, nothing is sent but the next bytes of the newest.
+  // While a live rough version is waiting, nothing is sent but the next bytes of the newest.
   claim if (old @live).first() is some(rough) and result is some(bytes) {
-    message = packet.decode(bytes)
-    message.id == rough.id
-      and message.body is :piece(from, piece)
-      and from == rough.sent
-      and 0 < piece.size <= rough.bytes.size - from
-      and piece == rough.bytes[from..from + piece.size]
+    rough.goes_on_in(packet.decode(bytes))
   }
 
   // It stays in line until its last byte has gone, and those behind it are left alone.
@@ -387,11 +494,34 @@ pub fn Station.next_packet(edit self, room: Size) -> List<u8>? {
     @marking(packet.decode(bytes).id) == :event
   }
 
-  // Otherwise a piece has only bytes that were asked for, as the store was given them.
+  // Otherwise an event's late rough version goes. Then a piece has only bytes that were asked for,
+  // as the store was given them, and another late one only goes once no request has anything to
+  // get.
   claim if (old @live).is_empty()
       and (old @answers).waiting().is_empty()
       and result is some(bytes) {
-    (old self).is_owed(packet.decode(bytes))
+    message = packet.decode(bytes)
+    if any id: WindowId { (old @late).has(id) and @marking(id) == :event } {
+      @marking(message.id) == :event and sends_late(old @late, @late, message)
+    } else {
+      ((old self).is_owed(message) and sends_detail(old @late, @late, message))
+        or ((old self).owes_no_detail() and sends_late(old @late, @late, message))
+    }
+  } else {
+    identical(@late, old @late)
+  }
+
+  // However long the outage was, only the present, answers and other events keep a quake waiting.
+  claim every id: WindowId {
+    if (old self).is_waiting(id) and @marking(id) == :event and result is some(bytes) {
+      message = packet.decode(bytes)
+      if message.body is :piece(_, _) {
+        ((old @live).first() is some(rough) and rough.goes_on_in(message))
+          or (@marking(message.id) == :event
+            and (old @late).versions(message.id).last() is some(rough)
+            and rough.goes_on_in(message))
+      }
+    }
   }
 
   // A byte that was asked for stays owed until it's sent, as long as the store has it.
@@ -418,7 +548,9 @@ pub fn Station.next_packet(edit self, room: Size) -> List<u8>? {
 
   // Given room, the station only falls silent when it owes nothing.
   claim if result is none and room >= packet.min_room {
-    @answers.waiting().is_empty() and @requests.first() is none
+    @answers.waiting().is_empty()
+      and @requests.first() is none
+      and every id: WindowId { not @is_waiting(id) }
   }
 
   message = if not @live.is_empty() {
@@ -454,6 +586,31 @@ spec fn Station.is_owed(self, message: Message) -> Bool {
   }
 }
 
+// All that's wanted is past the end of a stream that's held.
+spec fn Station.owes_no_detail(self) -> Bool {
+  every id: WindowId {
+    every at: Int {
+      if @requests.wants(id, at) { @store.stream_size(id) is some(size) and at >= size }
+    }
+  }
+}
+
+// The message has the next bytes of the first in line, which stays until its last byte has gone.
+spec fn sends_late(before: Late, after: Late, message: Message) -> Bool {
+  before.first() is some(rough)
+    and rough.goes_on_in(message)
+    and message.body is :piece(from, piece)
+    and after.versions(rough.id) == after_sending(before.versions(rough.id), from + piece.size)
+    and late.keeps_others(before, after, rough.id)
+}
+
+// Late rough versions skip what the message carries for them, and nothing else.
+spec fn sends_detail(before: Late, after: Late, message: Message) -> Bool {
+  :piece(from, piece) = message.body else return identical(after, before)
+  after.versions(message.id) == after_detail(before.versions(message.id), from, piece)
+    and late.keeps_others(before, after, message.id)
+}
+
 fn Station.next_live(edit self, room: Size) -> Message? {
   edit rough = try @live.first()
   (id, from) = (rough.id, rough.sent)
@@ -467,6 +624,12 @@ fn Station.next_live(edit self, room: Size) -> Message? {
 }
 
 fn Station.next_late(edit self, room: Size) -> Message? {
+  claim if result is some(message) {
+    sends_late(old @late, @late, message)
+  } else {
+    identical(self, old self)
+  }
+
   rough = try @late.first()
   (id, from) = (rough.id, rough.sent)
   to = try piece_end(id, from, rough.bytes.size, room)
@@ -489,15 +652,23 @@ fn Station.next_answer(edit self, id: WindowId, room: Size) -> Message? {
 }
 
 fn Station.next_refinement(edit self, room: Size) -> Message? {
+  claim if result is some(message) {
+    (old self).is_owed(message) and sends_detail(old @late, @late, message)
+  } else {
+    identical(@late, old @late)
+      and if @requests.size() == 0 { (old self).owes_no_detail() } else { room < packet.min_room }
+  }
+
   while @requests.first() is some((id, span)) {
     decreases @requests.size()
+    invariant identical(@late, old @late)
     invariant every other: WindowId {
       every at: Int {
         is_owed = (old @requests).wants(other, at)
         if @requests.wants(other, at) {
           is_owed
         } else {
-          not is_owed or at >= (@store.stream_size(other) else 0)
+          not is_owed or (@store.stream_size(other) is some(end) and at >= end)
         }
       }
     }

@@ -102,7 +102,11 @@ pub fn Store.marking(self, id: WindowId) -> Marking? {
 }
 
 // The windows that are held, in no particular order.
-pub fn Store.ids(self) -> List<WindowId> { @events.windows.keys() + @unmarked.windows.keys() }
+pub fn Store.ids(self) -> List<WindowId> {
+  claim every id: WindowId { result.has(id) == (@marking(id) is not none) }
+
+  @events.windows.keys() + @unmarked.windows.keys()
+}
 
 // The newest order that a window has obeyed. Returns none if there's been none, or it isn't held.
 pub fn Store.newest_order(self, id: WindowId) -> Order? {
