@@ -247,7 +247,6 @@ fn put_holes(edit packet: List<u8>, top: u32, holes: [Hole]) {
 
   var end = Int(top) + 1
   for i, hole in holes {
-    invariant end == if i == 0 { top + 1 } else { holes[i - 1].first }
     invariant packet + holes_bytes(end, holes[i..]) == old packet + holes_bytes(top + 1, holes)
 
     put_varint(edit packet, u32(end - 1 - hole.last))
@@ -367,7 +366,6 @@ fn read_holes(edit input: cursor.Cursor, top: u32) -> List<Hole> fails Rejected 
 
   var holes = List<Hole>(), end = Int(top) + 1
   while not input.is_at_end() {
-    invariant descend_from(top + 1, holes)
     invariant end == if holes.last() is some(hole) { Int(hole.first) } else { top + 1 }
     invariant every sent: List<Hole> {
       if descend_from(top + 1, sent) and old input.rest == holes_bytes(top + 1, sent) {

@@ -195,7 +195,6 @@ pub fn Post.holes(self, sensor: u32, first: u32, last: u32) -> List<Hole> {
   for i, id in reverse drawn {
     invariant top == if i == drawn.size { Int(last) } else { Int(drawn[i].minute) - 1 }
     invariant packet.descend_from(last + 1, holes) and every hole in holes { hole.first > top + 1 }
-    invariant every j in 1..holes.size { holes[j].last + 1 < holes[j - 1].first }
     invariant every minute: u32 {
       packet.has_minute(holes, minute)
         == (top < minute <= last and not drawn.has(WindowId { sensor, minute }))
