@@ -52,12 +52,12 @@ fn main() {
 
 | At the station | What it does |
 |-|-|
-| `Station.new(store_bytes, rough_bytes)` | Allocates the store. One station can serve all the sensors that share a radio. |
+| `Station.new(store_bytes, rough_bytes, live_limit = none)` | Allocates the store. One station can serve all the sensors that share a radio. |
 | `record(id, samples, marking = :unmarked)` | Queues the rough version and holds the detail. The receipt says if it was held, and what was evicted. |
-| `next_packet(room)` | Returns the next packet, if one fits: rough versions first, from the newest back, then answers to orders, and then detail. Call it whenever the radio can send. |
-| `receive(packet)` | Takes a request, an order or a release from the post. It refuses a release of a different recording with the same id. |
+| `next_packet(room)` | Returns the next packet, if it fits, in the order that's given under "After an outage". Call it whenever the radio can send. |
+| `receive(packet)` | Takes a request, an order, a release or a catch-up from the post. It refuses a release of a different recording with the same id. |
 | `mark(id, marking)`, `marking(id)` | Sets or reads whether a held window is an `:event` or `:unmarked`. |
-| `backlog()`, `free_bytes()` | The rough versions that are waiting, and the store's free room. |
+| `backlog()`, `late_backlog()`, `free_bytes()` | The rough versions that are waiting, how many of those are late, and the store's free room. |
 
 | At the post | What it does |
 |-|-|
@@ -65,6 +65,8 @@ fn main() {
 | `trace(id)` | Decodes what has arrived, as `:rough(samples)` or `:exact(samples)`. |
 | `request(id, up_to, room)` | Returns a packet that asks for what's missing, or just what's missing of the first `up_to` bytes. |
 | `exact_bytes(id)` | How many bytes the whole window takes. |
+| `holes(sensor, first, last)` | Lists the runs of minutes that have no trace, latest first. The range and each `Hole` include their `first` and `last`. |
+| `catch_up(sensor, first, last, room)` | Returns a packet that asks for the rough versions in those holes, or in the latest that fit. |
 | `mark(id, marking, time)` | Returns an order, which is a packet that marks or unmarks the window. The time is any `u32`, such as seconds since 1970. |
 | `release(id)` | Returns a packet that frees the window's room at the station, once it's exact here. |
 | `forget(id)` | Drops the window from the post's memory. |
@@ -79,9 +81,39 @@ Take care with these.
 - Observers need one clock. An order from a clock that's ahead shuts out the others' for that window until they catch up.
 - The station's own marks have no time. So an unmark that first arrives after the station's own mark takes it off, even if it was sent before.
 - An order or its answer can be lost, so send the same order again if no answer comes. The post passes on a late or repeated answer like any other, so check both its marking and its time.
-- Only the store's size is fixed. Rough versions, answers and requests wait outside it, with no limit. The newest rough version goes first, so the older ones only move when the link has room to spare.
+- Only the store's size is fixed. Rough versions, answers and requests wait outside it, with no limit. The newest rough versions go first, so the older ones only move when the link has room to spare.
 - Choose ids that don't repeat after a restart, such as minutes since 1970.
 
+## After an outage
+The station sends in this order, and if the next packet doesn't fit, nothing goes in its place.
+1. Live rough versions, from the last that was recorded back.
+2. Answers to orders.
+3. Late rough versions of events.
+4. Requested detail.
+5. The other late rough versions.
+
+Within 3 and 5, the highest minute goes first, and then the lowest sensor.
+
+**If the radio couldn't send,** a live limit keeps the backlog out of the way, as in `Station.new(1 << 20, 240, live_limit: 8)`. A rough version starts out live. When a recording leaves more live ones waiting than the limit, the earliest becomes late, for good. With no limit they all stay live, and old calm minutes hold up everything else. To bring a late minute forward, mark it or request it.
+
+Make the limit at least the number of windows that are recorded between two turns of the radio, or some of the present will wait behind detail even on a sound link. That's usually the number of sensors, and two or three times as many rides out a short fade. Don't go much higher, since a quake waits for all the live ones. Four sensors take about 1,000 bytes of a link with 1,200 a minute, so there each further live one adds over a minute.
+
+**If the radio sent but nothing arrived,** the station doesn't know. Send it a catch-up for each sensor, and it queues the rough versions that it holds in those holes as late, with or without a live limit.
+
+```stet
+// Call this once the link is back, and again when it falls idle.
+fn ask_for_holes(edit station: Station, post: Post, sensors: [u32], first: u32, last: u32) {
+  for sensor in sensors {
+    if post.catch_up(sensor, first, last, room: 255) is some(packet) { station.receive(packet) }
+  }
+}
+```
+
+**Some holes never fill.** A minute that was evicted, released, never held or never recorded gets no reply, so don't wait for `catch_up` to return none. Requesting such a minute brings `:not_held`. If there are enough of these holes to fill a catch-up, it never names the earlier ones. So when one brings nothing, go on with `last` set to the end of an earlier hole that `holes` lists. A forgotten window is a hole too, so keep those out of the range unless you want them again.
+
+Listing holes, making a catch-up and taking one each go through the windows at that end once, however long the range is. With 172,800 windows, a catch-up took about 15 ms at the two ends together.
+
+## The demo
 demo/main.stet plays out twenty minutes on a volcano, over a link of 160 bits a second. Run it with `stet run demo/main.stet`. On its made-up motion, at 100 samples a second:
 
 | A minute of 24,000 raw bytes | Bands | Exact | Signal to error at 240 bytes |
@@ -106,29 +138,34 @@ It hasn't been tried on real recordings. bench/main.stet times a day of one sens
 - A window that stays keeps its bytes, and the memory that holds them never grows past the size that it was given. The store's index is extra.
 - `Post.release` gives a packet if the trace is exact, and never otherwise. That packet frees a held window just if its samples have the same checksum as that trace, however late it comes, and even if the id has been used again. The law is `release_window`.
 
-**The link.** These are about the bytes that `next_packet` and `request` return, as the other end reads them.
-- Every recorded window's rough version joins the queue, and none leaves it before its last byte has gone. While any is waiting, nothing is sent but the next bytes of the one that was recorded last, and they are sent if there are 23 bytes of room.
+**The link.** These are about the bytes that `next_packet`, `request` and `catch_up` return, as the other end reads them.
+- Every recorded window's rough version starts out live, and only becomes late as the earliest of more than the limit. While any is live, nothing is sent but the next bytes of the one that was recorded last, and they are sent if there are 23 bytes of room.
+- While an event's rough version waits, no detail is sent, and no late rough version of a window that isn't held as an event. Those others also wait until no request has anything to get. Late ones go by the highest minute, and then the lowest sensor.
+- No rough version stops waiting before its last byte has gone, unless it's late and a release has its id and checksum. A late one only skips bytes that a piece of detail has just carried.
 - Detail is only sent if it was asked for, and once for each request. What's asked for stays owed until it's sent, unless the store doesn't have it, or a new request or a release replaces it. Given 23 bytes of room, the station only falls silent when it owes nothing.
-- Every order is owed an answer until that's sent, or a release of its window is accepted. Orders for one window share one. Answers go after all rough versions and ahead of all detail, in the order that they became owed.
+- Every order is owed an answer until that's sent, or a release of its window is accepted. Orders for one window share one. Answers go after live rough versions and ahead of everything else, in the order that they became owed.
 - An answer has the window's marking as it's sent, and the time of the newest order obeyed, or is `:not_held` if the window isn't held. No packet calls a window an event unless the station holds it as one, and the post's caller gets just what the packet says.
 - The post asks for everything that it lacks, up to `up_to`, and for no byte that it has. A request only leaves out gaps if it's within 8 bytes of filling its room, and then it has the earliest, each of them whole.
 - `exact_bytes` gives the receipt's size or none, and gives the size once a window's first 12 bytes have come, or all of a shorter one. Like the rule above, this supposes that the id isn't used twice, and that damaged packets are caught.
-- No packet from the station, and no request, is larger than the room that it was offered. An order or an answer takes at most 23 bytes.
+- The holes are just the minutes in the range for which `trace` gives none, in whole runs and latest first. There's a catch-up just if there's a hole. It names the latest, each whole, and only leaves any out if it's within 10 bytes of filling its room.
+- A catch-up queues the whole rough version of each window that it names, if that's held and none is waiting under its id. It queues nothing else, and changes no mark, request or answer. So it only brings windows that were holes when it was made. The law is `catch_up_on_holes`.
+- No packet from the station, and no request or catch-up, is larger than the room that it was offered. An order or an answer takes at most 23 bytes.
 
 **Crashes and hangs.**
-- No packet, even a forged one, makes either end panic: not in `receive`, and not later in `next_packet`, `trace`, `request` or `release`. That leaves out running out of memory, and the limit of 2^48 entries in the store's index.
+- No packet, even a forged one, makes either end panic: not in `receive`, and not later in `next_packet`, `trace`, `request`, `catch_up` or `release`. That leaves out running out of memory, and the limit of 2^48 entries in a sorted index, such as the store's.
 - Every index and sum in the package is safe, and every loop ends.
-- `stet add` still mentions two calls of `panic` and two loops. One panic is the check on size below, and the other is in the demo's made-up motion, which the tests import. The loops are proved to end by claims, which `stet add` doesn't run.
+- `stet add` still mentions three calls of `panic` and two loops. Two panics are the checks in `record` below, and the other is in the demo's made-up motion, which the tests import. The loops are proved to end by claims, which `stet add` doesn't run.
 
 ## What's checked at run time
 - A trace is only called exact if it matches the CRC-32C of the samples that were recorded. Otherwise `trace` fails with `Corrupt`.
 - A packet is only accepted if it matches its own CRC-32C. Like any checksum, these two miss about one random corruption in four billion.
-- `record` panics if a window's stream takes more than 16 MiB. The largest window, full of noise, takes about 4 MiB. No packet leads there.
+- `record` panics if a window's stream takes more than 16 MiB. The largest window, full of noise, takes about 4 MiB. It also panics if 2^48 late rough versions are waiting under reused ids. No packet leads to either.
 
 ## What's only tested
 - A whole stream decodes to its samples exactly: on generated windows, at the ends of the 32-bit range, and at the largest size. The format is pinned by three windows.
 - On the demo's motion, the start of a stream is a fair likeness of its window, and twice as much is a better one. Plain noise has no short likeness, and for motion of just one or two counts, rounding can make a rough trace worse than a flat line.
 - The chosen basis is the cheapest. It's compared with every pruning of short windows, each really written out, and for whole minutes with a plain search of all eight splits.
 - Eviction stops as soon as the new window fits. Small, quiet windows still go first, even if the larger one that follows would have made room by itself. The store is compared with a plain list.
-- Requests are answered in the order that they came, and one for a window that isn't held is answered with `:not_held`. The station is compared with plain queues, a packet at a time.
-- Over a link that loses, damages, repeats and delays packets, asking again makes every held window exact, and marking until it's confirmed leaves it an event.
+- Requests are answered in the order that they came, and one for a window that isn't held is answered with `:not_held`. The station is compared with plain queues, a packet at a time, and so are its two backlogs.
+- The work doesn't depend on a range's length, and a month's outage of four sensors is recorded and sent in under 10 seconds. It took 0.25 s.
+- Over a link that loses, damages, repeats and delays packets, asking again makes every held window exact, catching up again gives each a trace, and marking until it's confirmed leaves it an event.
