@@ -1,7 +1,7 @@
 # Notes
 
 ## Open questions
-- Should a release cancel the late rough version of another recording with the same id? The ticket says that an accepted release cancels a late rough version, and any release is accepted if its window isn't held. But rule 8 says that a release only frees what the post has. For now rule 8 wins, and a release only cancels those of the recording that it names.
+- Should an old event go before a recent unmarked window? The ticket says that old windows are evicted before recent ones, and doesn't mention events. But rule 3 and SPEC.md say that no event is evicted while an unmarked window remains. For now rule 3 wins, so being recent only counts among windows with the same marking.
 
 ## Rules that must always hold
 1. Once all of a window's detail has arrived, I get back exactly the samples that the sensor measured.
@@ -18,13 +18,19 @@
 12. The post asks for everything that it lacks.
 13. An event's waiting rough version never waits behind detail, or behind the late rough version of a window that isn't an event.
 14. A catch-up only brings rough versions of windows that were holes when it was made.
+15. A release only cancels the late rough version of the recording that it names.
+16. A recent window is never evicted while an old one could go instead. By rule 3, an event can't go instead of an unmarked window.
+17. No new window is turned away because others are recent.
 
 ## Other rules
 - The cheapest form is the one with the fewest bits for the whole window, rough version and remainders together.
 - Callers mark events, at the station or from the post. The package detects none.
-- Unmarked windows are evicted first, and among them those with the least motion. So a store that stays full collects loud minutes, and a calm minute may be gone a minute later.
-- A window's loudness is its furthest sample from its mean, rounded to a power of two. Among those that tie, the earliest minute is evicted first. Events are evicted in the same order, and only for another event.
-- A new unmarked window is held even if it's quieter than those that it evicts. If only events' room would do, it isn't held, and evicts nothing.
+- A station has a recent count, which is 0 unless it's given. A window is recent during that many of the station's next recordings, whatever their sensors and minutes, and then it's old.
+- A recording counts even if its window isn't held, or is later evicted or released. One that's refused doesn't.
+- Nothing makes a window recent again, and a mark, an order or a request doesn't change when it becomes old. If its id is reused, the new recording starts afresh.
+- Old unmarked windows are evicted first, and then recent unmarked ones, old events and recent events. Within each of those, the ones with the least motion go first. So a store that stays full collects loud minutes, and a calm minute may go as soon as it's old, or sooner if the recent ones don't all fit.
+- A window's loudness is its furthest sample from its mean, rounded to a power of two. Among those that tie, the earliest minute is evicted first. Events are only evicted for another event.
+- A new unmarked window is held even if it's quieter than those that it evicts, or they're recent. If only events' room would do, it isn't held, and evicts nothing.
 - A request doesn't protect its window from eviction. A mark does.
 - The store holds a window's rough bytes along with its remainder, so that a lost rough version can be sent again.
 - The store's size counts windows' bytes, in pages of 64. Its index is extra: 4 bytes a page, and an entry for each window.
