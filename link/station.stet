@@ -162,13 +162,13 @@ pub fn Station.record(
       and (not result.is_held or @store.priority(id) == (encoded.peak.bit_width(), id.minute))
   }
 
-  // None goes unless its room is needed, and then the quietest go first, and the oldest of those.
+  // None goes unless its room is needed, and then they go in order.
   claim if succeeds and result.exact_bytes <= (old self).free_bytes() { result.evicted.is_empty() }
   claim if succeeds {
     every gone in result.evicted {
       every kept: WindowId {
         if kept != id and @marking(kept) == (old self).marking(gone) {
-          (old @store).priority(gone) <= (old @store).priority(kept)
+          (old @store).may_go_before(gone, kept)
         }
       }
     }

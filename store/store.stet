@@ -15,7 +15,19 @@ pub fn Order.is_newer_than(self, other: Order) -> Bool {
 
 pub data Admission { is_held: Bool, evicted: List<WindowId> }
 
-pub type Store { pages: Pages, unmarked: Tier, events: Tier }
+// How many of the next recordings a window is recent for.
+pub type RecentCount = Int where it >= 0
+
+// Recordings are numbered from 1, in the order that they're offered to the store.
+type Serial = Int where it >= 0
+
+pub type Store {
+  pages: Pages,
+  unmarked: Tier,
+  events: Tier,
+  pub readonly recent_count: RecentCount,
+  last_serial: Serial = 0,
+}
   claim every id: WindowId { not (@events.windows.has(id) and @unmarked.windows.has(id)) }
 
   // Each window has pages of its own, and every other page is free.
@@ -64,7 +76,23 @@ pub spec fn Store.contents(self, id: WindowId) -> List<u8>? {
   if @find(id) is some(run) { some(run.contents) } else { none }
 }
 
-// Loudness and then age, which put the windows that have one marking in the order that they go.
+// How many recordings there have been since a window's own. Returns none if it isn't held.
+pub spec fn Store.age(self, id: WindowId) -> Int? {
+  held = try (@events.windows.get(id) else @unmarked.windows.get(id))
+  @last_serial - held.serial
+}
+
+// Whether a window is held, and will be recent during the next recording.
+pub spec fn Store.is_recent(self, id: WindowId) -> Bool {
+  @age(id) is some(age) and age < @recent_count
+}
+
+// Among windows with one marking, the old go before the recent, and then priority decides.
+pub spec fn Store.may_go_before(self, a: WindowId, b: WindowId) -> Bool {
+  if @is_recent(a) == @is_recent(b) { @priority(a) <= @priority(b) } else { @is_recent(b) }
+}
+
+// Loudness and then minute.
 pub spec fn Store.priority(self, id: WindowId) -> (Int, u32) {
   (@events.windows.get(id)?.loudness else @unmarked.windows.get(id)?.loudness else 0, id.minute)
 }
@@ -83,11 +111,11 @@ pub spec fn Store.would_obey(self, id: WindowId, order: Order) -> Bool {
     }
 }
 
-pub fn Store.new(capacity: Capacity) -> Store {
+pub fn Store.new(capacity: Capacity, recent_count: RecentCount = 0) -> Store {
   claim result.size() <= capacity
   claim every id: WindowId { result.marking(id) is none }
 
-  Store { pages: Pages.new(capacity), unmarked: Tier {}, events: Tier {} }
+  Store { pages: Pages.new(capacity), unmarked: Tier {}, events: Tier {}, recent_count }
 }
 
 // How many bytes there are, in use or not.
@@ -114,7 +142,8 @@ pub fn Store.newest_order(self, id: WindowId) -> Order? {
   @unmarked.windows.get(id)?.newest_order
 }
 
-// Evicts windows until a new one fits. If it never would, it evicts none.
+// Evicts windows until a new one fits. If it never would, it evicts none. Either way, the others
+// are then one recording older.
 pub fn Store.hold(
   edit self,
   id: WindowId,
@@ -126,13 +155,18 @@ pub fn Store.hold(
   claim @marking(id) == if result.is_held { some(marking) } else { none }
   claim if result.is_held { @contents(id) == some(stream) }
   claim @newest_order(id) is none
-  claim if not result.is_held { result.evicted.is_empty() and identical(self, old self) }
+  claim if not result.is_held { result.evicted.is_empty() and identical(@pages, old @pages) }
 
   // An event is only turned away if it's larger than the whole store.
   claim if marking == :event { result.is_held == (stream.size.round_up(64) <= @size()) }
 
   // A window that isn't an event never costs one its place, and is held if it fits beside them.
-  claim if marking == :unmarked { identical(@events, old @events) }
+  claim if marking == :unmarked {
+    every other: WindowId {
+      (@marking(other) == :event) == ((old self).marking(other) == :event)
+    }
+  }
+
   claim result.is_held == (old self).has_room_for(stream.size, marking)
 
   // The windows that go are just those that are reported, and the rest keep their marks.
@@ -142,12 +176,12 @@ pub fn Store.hold(
       or @marking(other) == if result.evicted.has(other) { none } else { (old self).marking(other) }
   }
 
-  // None goes unless its room is needed, and then the quietest go first, and the oldest of those.
+  // None goes unless its room is needed, and then they go in order.
   claim if stream.size <= (old self).free_bytes() { result.evicted.is_empty() }
   claim every gone in result.evicted {
     every kept: WindowId {
       if kept != id and @marking(kept) == (old self).marking(gone) {
-        (old self).priority(gone) <= (old self).priority(kept)
+        (old self).may_go_before(gone, kept)
       }
     }
   }
@@ -160,6 +194,7 @@ pub fn Store.hold(
   needed = pages.pages_for(stream.size)
   protected = if marking == :event { 0 } else { @events.page_count }
   if needed > @size() / pages.page_size - protected {
+    @count_recording()
     return Admission { is_held: false, evicted: [] }
   }
 
@@ -167,9 +202,25 @@ pub fn Store.hold(
   @unmarked.make_room(needed, edit @pages, edit evicted)
   if marking == :event { @events.make_room(needed, edit @pages, edit evicted) }
 
+  // This comes after the evictions, since a window is still recent during its last recording.
+  @count_recording()
+
   edit tier = if marking == :event { @events } else { @unmarked }
-  tier.add(id, Held { run: @pages.put(stream), loudness: peak.bit_width() })
+  tier.add(id, Held {
+    run: @pages.put(stream),
+    loudness: peak.bit_width(),
+    serial: @last_serial,
+    is_recent: @recent_count > 0,
+  })
+
   Admission { is_held: true, evicted }
+}
+
+// At most one window becomes old each time, so the work doesn't depend on the recent count.
+fn Store.count_recording(edit self) {
+  @last_serial += 1
+  @unmarked.make_old(@last_serial - @recent_count)
+  @events.make_old(@last_serial - @recent_count)
 }
 
 // Returns false if the window isn't held.
@@ -239,12 +290,13 @@ fn Store.find(self, id: WindowId) -> Run? {
 // noise tie, and go by age, which leaves observers the recent ones.
 //
 // The newest order is kept whole, since the station's own program may have changed the marking.
-data Held { run: Run, loudness: Int, newest_order: Order? = none }
+data Held { run: Run, loudness: Int, serial: Serial, is_recent: Bool, newest_order: Order? = none }
 
 // The windows that have one marking.
 type Tier {
   windows: Map<WindowId, Held> = Map(),
   eviction_order: SortedMap<Rank, ()> = SortedMap.new(),
+  recent: Map<Int, WindowId> = Map(),  // The recent windows, by serial.
   page_count: Size = 0,
 }
   claim @page_count == @windows.values().sum(held => pages.pages_for(held.run.size))
@@ -256,7 +308,7 @@ type Tier {
   claim @eviction_order.is_valid()
   claim every id, held in @windows { @eviction_order.has(rank(id, held)) }
   claim every entry in @eviction_order.entries() {
-    @windows.get(entry.key.id())?.loudness == entry.key.loudness
+    @windows.get(entry.key.id()) is some(held) and rank(entry.key.id(), held) == entry.key
   }
 
 spec fn Tier.is_in(self, memory: Pages) -> Bool {
@@ -269,12 +321,12 @@ spec fn Tier.is_apart_from(self, run: Run) -> Bool {
   }
 }
 
-data Rank { loudness: Int, minute: u32, sensor: u32 }
+data Rank { is_recent: Bool, loudness: Int, minute: u32, sensor: u32 }
 
 Rank is Ordered
 
 fn rank(id: WindowId, held: Held) -> Rank {
-  Rank { loudness: held.loudness, minute: id.minute, sensor: id.sensor }
+  Rank { is_recent: held.is_recent, loudness: held.loudness, minute: id.minute, sensor: id.sensor }
 }
 
 fn Rank.id(self) -> WindowId { WindowId { sensor: @sensor, minute: @minute } }
@@ -291,6 +343,7 @@ fn Tier.add(edit self, id: WindowId, held: Held) {
 
   @windows[id] = held
   _ = @eviction_order.put(rank(id, held), ())
+  if held.is_recent { @recent[held.serial] = id }
   @page_count += pages.pages_for(held.run.size)
 }
 
@@ -309,11 +362,19 @@ fn Tier.remove(edit self, id: WindowId) -> Held? {
 
   held = try @windows.swap_remove(id)
   _ = @eviction_order.remove(rank(id, held))
+  if held.is_recent { _ = @recent.swap_remove(held.serial) }
   @page_count -= pages.pages_for(held.run.size)
   held
 }
 
-// Evicts the quietest windows until enough pages are free, or none is left.
+// Does nothing if no recent window here has this serial.
+fn Tier.make_old(edit self, serial: Int) {
+  id = @recent.get(serial) else return
+  held = @remove(id) else never
+  @add(id, Held { ..held, is_recent: false })
+}
+
+// Evicts windows in order of rank until enough pages are free, or none is left.
 fn Tier.make_room(edit self, needed: Size, edit memory: Pages, edit evicted: List<WindowId>) {
   proved require @is_in(memory)
   claim terminates
@@ -331,7 +392,7 @@ fn Tier.make_room(edit self, needed: Size, edit memory: Pages, edit evicted: Lis
     evicted.has(id) == ((old evicted).has(id) or ((old @windows).has(id) and not @windows.has(id)))
   }
 
-  // Each window that goes is quieter than all that stay, or as quiet and older.
+  // Each window that goes ranks below all that stay.
   claim every gone, held in old @windows {
     @windows.has(gone) or every id, kept in @windows { rank(gone, held) < rank(id, kept) }
   }

@@ -33,16 +33,33 @@ test "an unmarked window that would need an event's room evicts nothing" {
   expect store.marking(at(1)) == :event and store.marking(at(2)) == :unmarked
 }
 
+test "old unmarked windows go first, then recent ones, old events and recent events" {
+  var store = Store.new(4 * 64, recent_count: 2)
+  expect store.offer(1, 1, 900, :event) == [] and store.offer(2, 1, 9000, :unmarked) == []
+  expect store.offer(3, 1, 1, :event) == [] and store.offer(4, 1, 90, :unmarked) == []
+  expect store.offer(5, 4, 50, :event) == [2, 4, 1, 3]
+}
+
+test "however large the recent count is, only windows that are held are remembered" {
+  var store = Store.new(2 * 64, recent_count: Int.max_value())
+  for minute in 0..100 { _ = store.offer(u32(minute), 1 + minute % 3, 5, :unmarked) }
+  expect store.ids() == [at(99)] and store.unmarked.recent.values() == [at(99)]
+}
+
 type Minute = u32 where it < 12
 type Step = hold(Minute, u8, u8, Marking) | mark(Minute, Marking) | release(Minute)
 
-data Modeled { minute: u32, stream: List<u8>, peak: Int, marking: Marking }
+// A window is recent for `recent_for` more recordings.
+data Modeled { minute: u32, stream: List<u8>, peak: Int, marking: Marking, recent_for: Int }
 
 fn pages_used(windows: [Modeled]) -> Int { windows.sum(window => (window.stream.size + 63) / 64) }
 
 // The rules, on a plain list. Returns the minutes that are evicted, or none for a refusal.
 fn model_hold(edit model: List<Modeled>, window: Modeled, capacity: Int) -> List<u32>? {
-  var kept = model.sorted_by(each => (each.marking == :event, each.peak.bit_width(), each.minute))
+  var kept = model.sorted_by(each => {
+    (each.marking == :event, each.recent_for > 0, each.peak.bit_width(), each.minute)
+  })
+
   var evicted = List<u32>()
   while pages_used(kept + [window]) > capacity {
     first = try kept.first()
@@ -54,16 +71,26 @@ fn model_hold(edit model: List<Modeled>, window: Modeled, capacity: Int) -> List
   evicted
 }
 
-fn compare_with_model(capacity: Size, steps: [Step]) {
-  var store = Store.new(capacity * 64), model = List<Modeled>(), rng = random.new(1)
+fn compare_with_model(capacity: Size, recent_count: RecentCount, steps: [Step]) {
+  var store = Store.new(capacity * 64, recent_count), model = List<Modeled>(), rng = random.new(1)
   for step in steps {
     match step {
       :hold(minute, size, peak, marking) => if store.marking(at(minute)) is none {
-        window = Modeled { minute, stream: rng.bytes(size), peak, marking }
+        window = Modeled {
+          minute,
+          stream: rng.bytes(size),
+          peak,
+          marking,
+          recent_for: recent_count,
+        }
+
         admission = store.hold(at(minute), window.stream, peak, marking)
         evicted = model_hold(edit model, window, capacity)
         expect admission.is_held == (evicted is not none)
         expect admission.evicted.map(id => id.minute) == (evicted else [])
+        for edit other in model {
+          if other.minute != minute and other.recent_for > 0 { other.recent_for -= 1 }
+        }
       }
       :mark(minute, marking) => {
         expect store.mark(at(minute), marking) == model.any(each => each.minute == minute)
@@ -91,7 +118,7 @@ fn compare_with_model(capacity: Size, steps: [Step]) {
 }
 
 test "the store agrees with a plain list" (capacity: u8, steps: List<Step>) {
-  compare_with_model(capacity % 10, steps)
+  compare_with_model(capacity % 10, each(0, 1, 3), steps)
 }
 
 // Generated lists are short, and seldom keep a store full.
@@ -107,5 +134,5 @@ test "it agrees through a long run with little room" (seed: u16) {
     }
   })
 
-  compare_with_model(9, steps)
+  compare_with_model(9, each(0, 1, 2, 5, Int.max_value()), steps)
 }
