@@ -34,8 +34,9 @@ pub type Capacity = pages.Capacity
 pub type RoughSize = station.RoughSize
 pub type Room = post.Room
 
-// The range of a station's limit on live rough versions.
+// The ranges of a station's limit on live rough versions, and of its recent count.
 pub type LiveLimit = station.LiveLimit
+pub type RecentCount = store.RecentCount
 
 // The failures.
 pub type Unrecorded = station.Unrecorded

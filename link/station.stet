@@ -2,7 +2,7 @@
 import sorted
 import ../codec/stream
 import ../store/pages { Capacity }
-import ../store/store { Marking, Order, Store }
+import ../store/store { Marking, Order, RecentCount, Store }
 import ../window_id { WindowId }
 import ./answers { Answers }
 import ./late { Late }
@@ -92,10 +92,14 @@ pub Unrecorded is Shown {
 // The store's memory is all allocated here. Each window's rough version has `rough_bytes`, or less
 // if that's enough to make it exact. With a `live_limit`, only that many of the newest go ahead of
 // everything else, and any others that are waiting become late.
+//
+// A window is recent during the next `recent_count` recordings, and old after that. Among windows
+// with the same marking, the old are evicted before the recent, however loud they are.
 pub fn Station.new(
   store_bytes: Capacity,
   rough_bytes: RoughSize,
   live_limit: LiveLimit? = none,
+  recent_count: RecentCount = 0,
 ) -> Station {
   claim store_bytes - 64 < result.store.size() <= store_bytes
   claim result.free_bytes() == result.store.size() and result.rough_bytes == rough_bytes
@@ -106,7 +110,7 @@ pub fn Station.new(
     every at: Int { not result.requests.wants(id, at) }
   }
 
-  Station { rough_bytes, live_limit, store: Store.new(store_bytes) }
+  Station { rough_bytes, live_limit, store: Store.new(store_bytes, recent_count) }
 }
 
 // Queues a window's rough version, and holds its detail if the store can.
