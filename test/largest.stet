@@ -1,4 +1,4 @@
-// Sends the largest window, full of 32-bit noise, from end to end, churns a large store, and
+// Sends the largest window, full of 32-bit noise, from end to end, churns large stores, and
 // catches up after long outages.
 import random
 import tremor { News, Post, Station, WindowId }
@@ -46,6 +46,27 @@ fn churn_store() {
   }
 
   Console.print("{evicted} windows were evicted")
+}
+
+// Fills a store with 20,000 loud minutes, and follows them with 152,800 calm ones.
+fn keep_recent(recent_count: tremor.RecentCount, kept: fn(Int) -> Bool) {
+  start = Clock.monotonic()
+  var station = Station.new(1_280_000, 240, recent_count: recent_count)
+  ids = List.filled_by(172_800, minute => WindowId { sensor: 1, minute: u32(minute) })
+  for id in ids {
+    _ = station.record(id, [0, if id.minute < 20_000 { 1000 } else { 10 }])
+  }
+
+  if ids.any(id => (station.marking(id) is not none) != kept(id.minute)) {
+    fail Failed { what: "a recent count of {recent_count} kept the wrong windows" }
+  }
+
+  elapsed = Clock.monotonic() - start
+  if elapsed >= 10s {
+    fail Failed { what: "a recent count of {recent_count} took {elapsed}" }
+  }
+
+  Console.print("a recent count of {recent_count} took {elapsed.ms()} ms")
 }
 
 // Every minute of the outage is marked twice, and half of them have been evicted by then.
@@ -138,6 +159,8 @@ fn fill_month_of_holes() {
 fn main() {
   send_largest_window()
   churn_store()
+  keep_recent(10_000, minute => minute is 10_001..=19_999 | 162_799..=172_799)
+  keep_recent(Int.max_value(), minute => minute is 1..=19_999 | 172_799)
   catch_up()
   send_month_late()
   fill_month_of_holes()
