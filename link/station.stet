@@ -37,6 +37,8 @@ pub type Station {
   claim every pub method { @store.size() == (old @store).size() }
   claim every pub method except [receive] { store.spares_events(old @store, @store) }
   claim every pub method except [receive] { store.keeps_orders(old @store, @store) }
+  claim every pub method except [record] { store.keeps_ages(old @store, @store) }
+  claim every pub method { @store.recent_count == old @store.recent_count }
   claim every pub method except [record, mark, receive] { identical(@store, old @store) }
   claim every pub method except [record, next_packet] { identical(@live, old @live) }
   claim every pub method except [record, receive, next_packet] {
@@ -105,6 +107,7 @@ pub fn Station.new(
   claim result.free_bytes() == result.store.size() and result.rough_bytes == rough_bytes
   claim result.backlog() == 0 and every id: WindowId { result.marking(id) is none }
   claim result.live_limit == live_limit and every id: WindowId { not result.late.has(id) }
+  claim result.store.recent_count == recent_count
   claim result.answers.waiting().is_empty()
   claim every id: WindowId {
     every at: Int { not result.requests.wants(id, at) }
@@ -175,6 +178,27 @@ pub fn Station.record(
           (old @store).may_go_before(gone, kept)
         }
       }
+    }
+  }
+
+  // A recent window only goes once every old one has, apart from the events that have to outlast
+  // it.
+  claim if succeeds {
+    every gone in result.evicted {
+      every kept: WindowId {
+        if (old @store).is_recent(gone) and kept != id and @marking(kept) is not none {
+          (old @store).is_recent(kept)
+            or ((old self).marking(gone) == :unmarked and @marking(kept) == :event)
+        }
+      }
+    }
+  }
+
+  // The new window starts afresh, and the others age even if it isn't held.
+  claim if succeeds and result.is_held { @store.age(id) == 0 }
+  claim every other: WindowId {
+    if succeeds and other != id and @store.age(other) is some(age) {
+      (old @store).age(other) == age - 1
     }
   }
 

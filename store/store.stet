@@ -18,15 +18,12 @@ pub data Admission { is_held: Bool, evicted: List<WindowId> }
 // How many of the next recordings a window is recent for.
 pub type RecentCount = Int where it >= 0
 
-// Recordings are numbered from 1, in the order that they're offered to the store.
-type Serial = Int where it >= 0
-
 pub type Store {
   pages: Pages,
   unmarked: Tier,
   events: Tier,
   pub readonly recent_count: RecentCount,
-  last_serial: Serial = 0,
+  last_serial: Size = 0,  // Each recording gets the next serial number, held or not.
 }
   claim every id: WindowId { not (@events.windows.has(id) and @unmarked.windows.has(id)) }
 
@@ -39,7 +36,16 @@ pub type Store {
   }
   claim (@pages.free + @events.page_count + @unmarked.page_count) * pages.page_size == @pages.size()
 
+  // A window is ranked as recent just until its count of recordings has passed.
+  claim @events.is_up_to_date(@last_serial, @recent_count)
+  claim @unmarked.is_up_to_date(@last_serial, @recent_count)
+  claim every serial: Int {
+    not (@events.recent.has(serial) and @unmarked.recent.has(serial))
+  }
+
   claim every pub method { keeps_contents(old self, self) }
+  claim every pub method except [hold] { keeps_ages(old self, self) }
+  claim every pub method { @recent_count == old @recent_count }
   claim every pub method except [obey] { keeps_orders(old self, self) }
   claim every pub method { @size() == (old self).size() }
   claim every pub method except [release] { spares_events(old self, self) }
@@ -69,6 +75,11 @@ pub spec fn keeps_orders(before: Store, after: Store) -> Bool {
       or after.marking(id) is none
       or before.newest_order(id) == after.newest_order(id)
   }
+}
+
+// A window that stays is no older or younger than it was.
+pub spec fn keeps_ages(before: Store, after: Store) -> Bool {
+  every id: WindowId { after.marking(id) is none or after.age(id) == before.age(id) }
 }
 
 // The stream that `hold` was given, which is what `read` reads from.
@@ -112,7 +123,7 @@ pub spec fn Store.would_obey(self, id: WindowId, order: Order) -> Bool {
 }
 
 pub fn Store.new(capacity: Capacity, recent_count: RecentCount = 0) -> Store {
-  claim result.size() <= capacity
+  claim result.size() <= capacity and result.recent_count == recent_count
   claim every id: WindowId { result.marking(id) is none }
 
   Store { pages: Pages.new(capacity), unmarked: Tier {}, events: Tier {}, recent_count }
@@ -191,6 +202,12 @@ pub fn Store.hold(
     other == id or @marking(other) is none or @priority(other) == (old self).priority(other)
   }
 
+  // The new window starts afresh, and the others age even if it isn't held.
+  claim if result.is_held { @age(id) == 0 }
+  claim every other: WindowId {
+    if other != id and @age(other) is some(age) { (old self).age(other) == age - 1 }
+  }
+
   needed = pages.pages_for(stream.size)
   protected = if marking == :event { 0 } else { @events.page_count }
   if needed > @size() / pages.page_size - protected {
@@ -218,6 +235,10 @@ pub fn Store.hold(
 
 // At most one window becomes old each time, so the work doesn't depend on the recent count.
 fn Store.count_recording(edit self) {
+  claim identical(@pages, old @pages) and @recent_count == old @recent_count
+  claim @last_serial == old @last_serial + 1
+  claim @unmarked.has_same_windows(old @unmarked) and @events.has_same_windows(old @events)
+
   @last_serial += 1
   @unmarked.make_old(@last_serial - @recent_count)
   @events.make_old(@last_serial - @recent_count)
@@ -290,7 +311,7 @@ fn Store.find(self, id: WindowId) -> Run? {
 // noise tie, and go by age, which leaves observers the recent ones.
 //
 // The newest order is kept whole, since the station's own program may have changed the marking.
-data Held { run: Run, loudness: Int, serial: Serial, is_recent: Bool, newest_order: Order? = none }
+data Held { run: Run, loudness: Int, serial: Size, is_recent: Bool, newest_order: Order? = none }
 
 // The windows that have one marking.
 type Tier {
@@ -310,6 +331,28 @@ type Tier {
   claim every entry in @eviction_order.entries() {
     @windows.get(entry.key.id()) is some(held) and rank(entry.key.id(), held) == entry.key
   }
+
+  // Each recent window can be found by its serial, and nothing else can.
+  claim every id, held in @windows { not held.is_recent or @recent.get(held.serial) == id }
+  claim every serial, id in @recent {
+    @windows.get(id) is some(held) and held.is_recent and held.serial == serial
+  }
+
+spec fn Tier.is_up_to_date(self, last_serial: Int, recent_count: Int) -> Bool {
+  every _, held in @windows {
+    held.serial <= last_serial and held.is_recent == (last_serial - held.serial < recent_count)
+  }
+}
+
+// They differ at most in which windows are recent.
+spec fn Tier.has_same_windows(self, other: Tier) -> Bool {
+  @page_count == other.page_count and every id: WindowId {
+    @windows.has(id) == other.windows.has(id)
+      and if @windows.get(id) is some(held) and other.windows.get(id) is some(twin) {
+        identical(held, Held { ..twin, is_recent: held.is_recent })
+      }
+  }
+}
 
 spec fn Tier.is_in(self, memory: Pages) -> Bool {
   every _, held in @windows { memory.holds(held.run) }
@@ -333,6 +376,7 @@ fn Rank.id(self) -> WindowId { WindowId { sensor: @sensor, minute: @minute } }
 
 fn Tier.add(edit self, id: WindowId, held: Held) {
   proved require not @windows.has(id) and @is_apart_from(held.run)
+  proved require not (held.is_recent and @recent.has(held.serial))
   proved require @page_count + pages.pages_for(held.run.size) < 1 << 32
   claim identical(@windows.get(id), some(held))
   claim every other: WindowId {
@@ -369,6 +413,12 @@ fn Tier.remove(edit self, id: WindowId) -> Held? {
 
 // Does nothing if no recent window here has this serial.
 fn Tier.make_old(edit self, serial: Int) {
+  proved require @page_count < 1 << 32
+  claim @has_same_windows(old self)
+  claim every id, held in @windows {
+    held.is_recent == ((old @windows).get(id)?.is_recent == true and held.serial != serial)
+  }
+
   id = @recent.get(serial) else return
   held = @remove(id) else never
   @add(id, Held { ..held, is_recent: false })
