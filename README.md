@@ -52,7 +52,7 @@ fn main() {
 
 | At the station | What it does |
 |-|-|
-| `Station.new(store_bytes, rough_bytes, live_limit = none)` | Allocates the store. One station can serve all the sensors that share a radio. |
+| `Station.new(store_bytes, rough_bytes, live_limit = none, recent_count = 0)` | Allocates the store. One station can serve all the sensors that share a radio. |
 | `record(id, samples, marking = :unmarked)` | Queues the rough version and holds the detail. The receipt says if it was held, and what was evicted. |
 | `next_packet(room)` | Returns the next packet, if it fits, in the order that's given under "After an outage". Call it whenever the radio can send. |
 | `receive(packet)` | Takes a request, an order, a release or a catch-up from the post. It refuses a release of a different recording with the same id. |
@@ -83,6 +83,21 @@ Take care with these.
 - An order or its answer can be lost, so send the same order again if no answer comes. The post passes on a late or repeated answer like any other, so check both its marking and its time.
 - Only the store's size is fixed. Rough versions, answers and requests wait outside it, with no limit. The newest rough versions go first, so the older ones only move when the link has room to spare.
 - Choose ids that don't repeat after a restart, such as minutes since 1970.
+
+## Keeping the last hour
+The quietest windows are evicted first, so a store that stays full collects loud minutes, and a calm one may be gone before anyone can ask for it. A recent count prevents that, as in `Station.new(1 << 21, 240, recent_count: 240)`. A window is recent during that many of the station's next recordings, and old after that. Every recording counts, held or not, unless `record` fails.
+
+When room is needed, windows go in this order until the new one fits.
+1. Old unmarked windows.
+2. Recent unmarked windows.
+3. Old events, but only for another event.
+4. Recent events, likewise.
+
+Within each, the quietest go first, and then the earliest minute. The count never turns a new window away, and an old event still outlasts a recent unmarked window.
+
+**To choose the count,** multiply the number of sensors by the minutes that observers need to notice something and ask for it. An hour of four sensors is 240. Add the time that the detail takes to send, since a request doesn't protect its window, and any outage that a catch-up should make good.
+
+The store needs room for one more window than the count, beside its events. At the demo's 5,700 bytes for a minute of tremor, a count of 240 takes about 1.4 MB, and what's left keeps the loudest old minutes. If the recent windows don't all fit, they push out the old unmarked ones, however loud, and a calm minute may again go at once. So mark what has to stay. A large count doesn't slow recording down.
 
 ## After an outage
 The station sends in this order, and if the next packet doesn't fit, nothing goes in its place.
@@ -134,7 +149,9 @@ It hasn't been tried on real recordings. bench/main.stet times a day of one sens
 - No event is evicted while an unmarked window remains. That goes by the station's own marks, and the orders that it has obeyed. An unmarked window never takes an event's place, and is held if it fits beside the events. An event is only turned away if it's larger than the whole store.
 - An order is obeyed just if its window is held and it's newer than the last that was obeyed, where a mark counts as newer than an unmark of the same time. So one that's older or repeated leaves the marking alone, whatever has happened in between, as long as the window has stayed held. The law is `ignore_late_order`.
 - A held window's mark only changes by a call of `mark` or an order for that window. It only leaves the store by a release of that window, or by an eviction that the receipt reports.
-- Nothing is evicted if the new window fits already. Among windows with the same marking, the quietest go first, and the oldest of those.
+- Nothing is evicted if the new window fits already. Among windows with the same marking, the old are evicted in preference to the recent, and within each the quietest, and then the earliest minute.
+- A held window is recent just until the count of recordings has followed its own, whether or not those were held. A refused recording doesn't count, and no other call or packet changes a window's age. A new recording starts afresh, even under a reused id.
+- No recent window is evicted while an old one stays, unless the recent one is unmarked and the old one is an event. Whether a new window is held doesn't depend on which are recent.
 - A window that stays keeps its bytes, and the memory that holds them never grows past the size that it was given. The store's index is extra.
 - `Post.release` gives a packet if the trace is exact, and never otherwise. That packet frees a held window just if its samples have the same checksum as that trace, however late it comes, and even if the id has been used again. The law is `release_window`.
 
@@ -153,19 +170,20 @@ It hasn't been tried on real recordings. bench/main.stet times a day of one sens
 
 **Crashes and hangs.**
 - No packet, even a forged one, makes either end panic: not in `receive`, and not later in `next_packet`, `trace`, `request`, `catch_up` or `release`. That leaves out running out of memory, and the limit of 2^48 entries in a sorted index, such as the store's.
-- Every index and sum in the package is safe, and every loop ends.
-- `stet add` still mentions three calls of `panic` and two loops. Two panics are the checks in `record` below, and the other is in the demo's made-up motion, which the tests import. The loops are proved to end by claims, which `stet add` doesn't run.
+- Every index and sum in the package is safe, apart from the count of recordings below, and every loop ends.
+- `stet add` still mentions three calls of `panic`, a guard and two loops. Two panics and the guard are the checks in `record` below, and the other panic is in the demo's made-up motion, which the tests import. The loops are proved to end by claims, which `stet add` doesn't run.
 
 ## What's checked at run time
 - A trace is only called exact if it matches the CRC-32C of the samples that were recorded. Otherwise `trace` fails with `Corrupt`.
 - A packet is only accepted if it matches its own CRC-32C. Like any checksum, these two miss about one random corruption in four billion.
-- `record` panics if a window's stream takes more than 16 MiB. The largest window, full of noise, takes about 4 MiB. It also panics if 2^48 late rough versions are waiting under reused ids. No packet leads to either.
+- `record` panics if a window's stream takes more than 16 MiB. The largest window, full of noise, takes about 4 MiB. It also panics if 2^48 late rough versions are waiting under reused ids, or after 2^56 recordings. No packet leads to any of those.
 
 ## What's only tested
 - A whole stream decodes to its samples exactly: on generated windows, at the ends of the 32-bit range, and at the largest size. The format is pinned by three windows.
 - On the demo's motion, the start of a stream is a fair likeness of its window, and twice as much is a better one. Plain noise has no short likeness, and for motion of just one or two counts, rounding can make a rough trace worse than a flat line.
 - The chosen basis is the cheapest. It's compared with every pruning of short windows, each really written out, and for whole minutes with a plain search of all eight splits.
-- Eviction stops as soon as the new window fits. Small, quiet windows still go first, even if the larger one that follows would have made room by itself. The store is compared with a plain list.
+- Eviction stops as soon as the new window fits, and the receipt lists windows in the order that they went. Small, quiet windows still go first, even if the larger one that follows would have made room by itself. The store is compared with a plain list, at several recent counts.
+- With a recent count of 10,000, or the largest, 172,800 small windows are recorded in under 10 seconds. It took 0.1 s.
 - Requests are answered in the order that they came, and one for a window that isn't held is answered with `:not_held`. The station is compared with plain queues, a packet at a time, and so are its two backlogs.
 - The work doesn't depend on a range's length, and a month's outage of four sensors is recorded and sent in under 10 seconds. It took 0.25 s.
 - Over a link that loses, damages, repeats and delays packets, asking again makes every held window exact, catching up again gives each a trace, and marking until it's confirmed leaves it an event.
