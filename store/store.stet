@@ -308,7 +308,7 @@ fn Store.find(self, id: WindowId) -> Run? {
 }
 
 // Loudness is the bit width of the peak. It's that coarse so that minutes of the same background
-// noise tie, and go by age, which leaves observers the recent ones.
+// noise tie, and go by minute, which leaves observers the latest ones.
 //
 // The newest order is kept whole, since the station's own program may have changed the marking.
 data Held { run: Run, loudness: Int, serial: Size, is_recent: Bool, newest_order: Order? = none }
