@@ -140,37 +140,41 @@ demo/main.stet plays out twenty minutes on a volcano, over a link of 160 bits a 
 It hasn't been tried on real recordings. bench/main.stet times a day of one sensor, which took about 0.55 s to record and 0.25 s to decode, on one x86-64 core.
 
 ## What's proved
+The rules about the bytes that the post has or lacks suppose that a window's id isn't used twice, and that damaged packets are caught by their checksum. A law is a proof about several calls together, and each is in proved.stet.
+
 **From the station to the post.** Each window is encoded as a stream of bytes.
-- The store, the packets and the post's assembly give that stream back unchanged, however packets are lost, repeated or delayed, and whatever else is recorded or evicted. Once the post has every byte, it decodes that very stream. This supposes that the window's id isn't used twice, and that damaged packets are caught by their checksum. The law is `follow_window`, in proved.stet.
+- The store, the packets and the post's assembly give that stream back unchanged, however packets are lost, repeated or delayed, and whatever else is recorded or evicted. Once the post has every byte, it decodes that very stream. The law is `follow_window`.
 - A merge of two frequency bands undoes their split exactly, for any numbers.
-- The proof stops there. That decoding a whole stream undoes encoding it, through the pruned tree and the bit planes, is only tested, and checked at run time.
+- It isn't proved that the whole stream decodes to the samples that were recorded. That's tested, and each exact trace is checked against their checksum at run time.
 
 **Events and the store.**
 - No event is evicted while an unmarked window remains. That goes by the station's own marks, and the orders that it has obeyed. An unmarked window never takes an event's place, and is held if it fits beside the events. An event is only turned away if it's larger than the whole store.
-- An order is obeyed just if its window is held and it's newer than the last that was obeyed, where a mark counts as newer than an unmark of the same time. So one that's older or repeated leaves the marking alone, whatever has happened in between, as long as the window has stayed held. The law is `ignore_late_order`.
+- An order is obeyed if and only if its window is held and it's newer than the last that was obeyed, where a mark counts as newer than an unmark of the same time. So one that's older or repeated leaves the marking alone, whatever has happened in between, as long as the window has stayed held. The law is `ignore_late_order`.
 - A held window's mark only changes by a call of `mark` or an order for that window. It only leaves the store by a release of that window, or by an eviction that the receipt reports.
-- Nothing is evicted if the new window fits already. Among windows with the same marking, the old are evicted in preference to the recent, and within each the quietest, and then the earliest minute.
-- A held window is recent just until the count of recordings has followed its own, whether or not those were held. A refused recording doesn't count, and no other call or packet changes a window's age. A new recording starts afresh, even under a reused id.
-- No recent window is evicted while an old one stays, unless the recent one is unmarked and the old one is an event. Whether a new window is held doesn't depend on which are recent.
+- With a recent count of n, a window is recent during the next n recordings, whether or not those are held, and old after that. A refused recording doesn't count, and nor does any other call or packet. A new recording starts afresh, even under a reused id.
+- No recent window is evicted while an old one stays, unless the recent one is unmarked and the old one is an event. No new window is turned away because others are recent.
+- Among windows with the same marking that are all old or all recent, the quietest go first, and then the earliest minute. A window's loudness is its furthest sample from its mean, rounded down to a power of two, so peaks of 512 and 1,023 tie.
+- Nothing is evicted if the new window fits already. Otherwise, it's only tested that eviction stops as soon as it fits.
 - A window that stays keeps its bytes, and the memory that holds them never grows past the size that it was given. The store's index is extra.
-- `Post.release` gives a packet if the trace is exact, and never otherwise. That packet frees a held window just if its samples have the same checksum as that trace, however late it comes, and even if the id has been used again. The law is `release_window`.
+- `Post.release` gives a packet if the trace is exact, and never otherwise. That packet frees a held window if and only if its samples have the same checksum as that trace, however late it comes, and even if the id has been used again. The law is `release_window`.
 
 **The link.** These are about the bytes that `next_packet`, `request` and `catch_up` return, as the other end reads them.
-- Every recorded window's rough version starts out live, and only becomes late as the earliest of more than the limit. While any is live, nothing is sent but the next bytes of the one that was recorded last, and they are sent if there are 23 bytes of room.
-- While an event's rough version waits, no detail is sent, and no late rough version of a window that isn't held as an event. Those others also wait until no request has anything to get. Late ones go by the highest minute, and then the lowest sensor.
+- Every recorded window's rough version starts out live, and only becomes late when more are live than the limit and it's the earliest of them. While any is live, nothing is sent but the next bytes of the one that was recorded last, and they are sent if there are 23 bytes of room.
+- The rough version of a window that's held as an event goes before any detail. Other windows' late rough versions go after both, once no requested detail is left to send. Within each group, late ones go by the highest minute, and then the lowest sensor.
 - No rough version stops waiting before its last byte has gone, unless it's late and a release has its id and checksum. A late one only skips bytes that a piece of detail has just carried.
 - Detail is only sent if it was asked for, and once for each request. What's asked for stays owed until it's sent, unless the store doesn't have it, or a new request or a release replaces it. Given 23 bytes of room, the station only falls silent when it owes nothing.
 - Every order is owed an answer until that's sent, or a release of its window is accepted. Orders for one window share one. Answers go after live rough versions and ahead of everything else, in the order that they became owed.
 - An answer has the window's marking as it's sent, and the time of the newest order obeyed, or is `:not_held` if the window isn't held. No packet calls a window an event unless the station holds it as one, and the post's caller gets just what the packet says.
-- The post asks for everything that it lacks, up to `up_to`, and for no byte that it has. A request only leaves out gaps if it's within 8 bytes of filling its room, and then it has the earliest, each of them whole.
-- `exact_bytes` gives the receipt's size or none, and gives the size once a window's first 12 bytes have come, or all of a shorter one. Like the rule above, this supposes that the id isn't used twice, and that damaged packets are caught.
-- The holes are just the minutes in the range for which `trace` gives none, in whole runs and latest first. There's a catch-up just if there's a hole. It names the latest, each whole, and only leaves any out if it's within 10 bytes of filling its room.
+- The post asks for everything that it lacks, up to `up_to`, and for no byte that it has. A request only leaves out gaps if it's within 8 bytes of filling its room, and then it names the earliest gaps, each of them whole.
+- `exact_bytes` gives the size on the window's receipt once its first 12 bytes have come, or all of a shorter one. Before then, it gives that size or none.
+- The holes are exactly the minutes in the range for which `trace` gives none, in whole runs and latest first. So a minute whose first 12 bytes have come isn't a hole, even if the rest of its rough version was lost.
+- `catch_up` gives a packet if and only if there's a hole. It names the latest holes, each whole, and only leaves any out if it's within 10 bytes of filling its room.
 - A catch-up queues the whole rough version of each window that it names, if that's held and none is waiting under its id. It queues nothing else, and changes no mark, request or answer. So it only brings windows that were holes when it was made. The law is `catch_up_on_holes`.
 - No packet from the station, and no request or catch-up, is larger than the room that it was offered. An order or an answer takes at most 23 bytes.
 
 **Crashes and hangs.**
 - No packet, even a forged one, makes either end panic: not in `receive`, and not later in `next_packet`, `trace`, `request`, `catch_up` or `release`. That leaves out running out of memory, and the limit of 2^48 entries in a sorted index, such as the store's.
-- Every index and sum in the package is safe, apart from the count of recordings below, and every loop ends.
+- Every index and sum in the package is safe, unless a station makes 2^56 recordings, and every loop ends.
 - `stet add` still mentions three calls of `panic`, a guard and two loops. Two panics and the guard are the checks in `record` below, and the other panic is in the demo's made-up motion, which the tests import. The loops are proved to end by claims, which `stet add` doesn't run.
 
 ## What's checked at run time
