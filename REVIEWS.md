@@ -26,3 +26,27 @@ Each of these follows a rule or a gap that README.md or NOTES.md names, but coul
 Both take under a millisecond a packet, on a link that needs seconds to carry one.
 - With no live limit, 172,800 rough versions waiting, and a request with `up_to: 240` for each from the earliest on, sending them took 32 s. It took 0.1 s with a live limit, without `up_to` or without the requests.
 - The largest window, full of noise, took 24 s to send with 23 bytes of room, and 0.9 s with 255.
+
+## 2027-01-07, a second review, at 7e6aa7c
+**No bug found.** The first looked mostly at eviction and exact round trips, so I looked at sending, the basis, faulty sensors and long runs.
+
+### What I tried
+All of it went through the public calls, from programs that aren't committed.
+- 3,000 random runs of 700 steps, compared with a model of sending that follows NOTES.md. They mixed live limits, rooms from 0 bytes up, partial requests, orders, releases, catch-ups, forgetting, and reused and extreme ids, with packets lost, repeated and shuffled both ways. All 285,366 packets from the station matched, and so did the backlogs and the holes.
+- 3,000 windows of up to 12,000 samples, some built backward from a known tree, compared with a separate search for the cheapest basis. Each took exactly the fewest bytes, and came back exactly.
+- 900 of the demo's minutes, refined by doubling `up_to` from 15 bytes. Every step gave a better trace. Also rough traces of mains hum, bad samples, and rates from 20 to 17,000 samples a second.
+- A year of four sensors' short windows, with marks, requests, releases and forgetting, which stayed under 14 MB. A month's outage took 75 MB with a store of 1 MiB. The largest window became exact in 5 s, in packets of 51 bytes of which 30% were lost.
+
+### For the owner to decide
+These go on from the list above. Each follows the written rules, but could hurt a user, and I saw each happen. Rough versions had 240 bytes, and where there were four sensors, the live limit was 8.
+
+10. **A slow link silences one sensor, events and all.** Four sensors were recorded in the same order each minute, with 750 bytes a minute. In ten hours, three had every trace and the first had none, not even its marked quake. With 1,000 bytes, which is 4 too few, every minute had a trace, but an order was never answered. Should an event go ahead of calm live windows?
+11. **A quake's detail waits behind every earlier request, and the post has no call to withdraw one.** With four sensors and 1,200 bytes a minute, I asked for one sensor's calm hour, and a minute later for a marked quake. The quake took 18 hours to become exact. Asking again with `up_to: 0` gives no packet, so it cancels nothing.
+12. **One bad sample makes a calm minute as loud as a quake.** Four sensors had 2 MiB and a count of 240. One read 0 once a minute, against its usual 41,000, and another's unmarked quake was evicted at minute 395. Without the fault, it was still there at minute 999. One sample of -2^23 also took a tremor's rough trace from 11 dB to below 0, which is worse than a flat line.
+13. **Marking or requesting a late minute doesn't bring it forward once it's evicted,** though README.md's advice makes no exception. Four sensors had 1 MiB and three hours with no radio, and then 1,200 bytes a minute. I marked and requested minute 10, and got `:not_held` twice. Its rough version was waiting all along, and came 15 hours later.
+14. **Holes that never fill hide a quake from catch-ups.** A held quake's rough version was lost, and 6 separate minutes after it were never recorded. With 23 bytes of room, repeating the catch-up never brought it. With 255, as in README.md's `ask_for_holes`, it takes 122 such holes. Lowering `last` works, as README.md says, but that example doesn't do it.
+15. **A second station on the same channel answers for the first one's sensors.** Both heard a mark for sensor 1, and the post got `:not_held` as well as `:marking`. A request likewise brought `:not_held` for a window that was held. README.md says that one station can serve a radio's sensors, but not that it has to.
+16. **Fast sampling can turn loud tremor into a flat rough trace.** The same tremor had a signal to error of 14 dB at 100 samples a second, 7 at 1,000 and 2 at 4,000. At 17,000, which the limit on samples allows, it was a flat line.
+
+### Slow, but not counted as a bug
+With answers to 172,800 orders waiting, releasing those windows from the last back took 42 s, against 0.9 s from the first on. That's under a millisecond a packet, and a day's worth took 0.1 s.
