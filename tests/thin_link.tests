@@ -1,0 +1,46 @@
+// Four sensors on a link with little or no room to spare, through the package's public names.
+import tremor { Marking, News, Post, Station, WindowId }
+import ../demo/volcano
+
+const sensors: List<u32> = [1, 2, 3, 4]
+
+fn at(minute: u32, sensor: u32 = 1) -> WindowId { WindowId { sensor, minute } }
+
+// It takes over 1,000 bytes, and is much quicker to record than a whole minute.
+const short_window = List.filled_by(600, i => i32(i * i * i * 7919 % 65_521))
+
+type Hillside { station: Station, post: Post = Post.new(), next_minute: u32 = 0 }
+
+fn Hillside.new(store_bytes: tremor.Capacity, recent_count: tremor.RecentCount = 0) -> Hillside {
+  Hillside { station: Station.new(store_bytes, 240, live_limit: 8, recent_count: recent_count) }
+}
+
+// Has each sensor record the next minute. The marking is the first sensor's.
+fn Hillside.record(edit self, samples: [i32], marking: Marking = :unmarked) {
+  for sensor in sensors {
+    id = at(@next_minute, sensor)
+    _ = @station.record(id, samples, if sensor == 1 { marking } else { :unmarked })
+  }
+
+  @next_minute += 1
+}
+
+// Spends a minute of the link, and returns what the post heard.
+fn Hillside.transmit(edit self, link_bytes: Size = 1200) -> List<News> {
+  var left = link_bytes, heard = List<News>()
+  while @station.next_packet(min(left, 255)) is some(packet) {
+    left -= packet.size
+    heard.push(@post.receive(packet))
+  }
+
+  heard
+}
+
+test "a link that's too slow for every sensor still brings a marked quake at once" {
+  var hillside = Hillside.new(1 << 20)
+  for minute in 0..60 {
+    hillside.record(short_window, if minute == 30 { :event } else { :unmarked })
+    heard: List<u32> = if minute == 30 { [1, 4, 3] } else { [4, 3, 2] }
+    expect hillside.transmit(750) == heard.map(sensor => News.piece(at(u32(minute), sensor)))
+  }
+}
