@@ -75,11 +75,13 @@ fn Modeled.catch_up(edit self, top: WindowId, holes: List<Hole>) {
   }
 }
 
+fn Modeled.is_event(self, id: WindowId) -> Bool { @held.get(id)?.marking == :event }
+
 // The position of the late rough version that goes first, among the events or among the others.
 fn Modeled.first_late(self, of_events: Bool) -> Int? {
   List
     .filled_by(@late.size, i => i)
-    .filter(i => (@held.get(@late[i].id)?.marking == :event) == of_events)
+    .filter(i => @is_event(@late[i].id) == of_events)
     .max_by(i => (@late[i].id.minute, -Int(@late[i].id.sensor), i))
 }
 
@@ -130,8 +132,9 @@ fn Modeled.send(edit self, room: Size) {
   message = packet.decode(bytes)
   id = message.id
   is_held = @held.has(id)
-  if edit @live.last() is some(newest) {
-    newest.expect_next(message)
+  if not @live.is_empty() {
+    i = @live.find_last_where(rough => @is_event(rough.id)) else (@live.size - 1)
+    @live[i].expect_next(message)
   } else if not @unanswered.is_empty() {
     expect id == @unanswered.remove(0) and message.body == @answer(id)
     return
@@ -169,7 +172,7 @@ fn Modeled.send(edit self, room: Size) {
   })
 }
 
-test "each packet is the newest rough version, or else what has been owed longest" (seed: u16) {
+test "each packet is the first live rough version in line, or else what's owed next" (seed: u16) {
   var rng = random.new(seed), modeled = Modeled.new(3 * 128, none), now = 0
   for _ in 0..300 {
     // It may have been evicted, or be yet to come.

@@ -485,6 +485,13 @@ pub fn Station.next_packet(edit self, room: Size) -> List<u8>? {
     rough.goes_on_in(packet.decode(bytes))
   }
 
+  // However slow the link is, a live event waits for no other kind of window.
+  claim every rough in (old @live).items() {
+    if @marking(rough.id) == :event and result is some(bytes) {
+      @marking(packet.decode(bytes).id) == :event
+    }
+  }
+
   // It stays in line until its last byte has gone, and those behind it are left alone.
   claim if (old @live).first() is some(rough) {
     sent = rough.sent
