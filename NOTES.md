@@ -14,7 +14,7 @@
 8. A release only frees a recording that the post has exactly.
 9. However the link delays or repeats orders to mark and unmark, an older one never undoes a newer one that the station has obeyed.
 10. An answer only calls a window an event if the station held it as one when it answered.
-11. Nothing but a newer live rough version holds up a live one, and no waiting rough version is dropped unless its window is released.
+11. A live event only waits for newer live events, and any other live window only waits for live events and newer live windows. No waiting rough version is dropped unless its window is released.
 12. The post asks for everything that it lacks.
 13. An event's waiting rough version never waits behind detail, or behind the late rough version of a window that isn't an event.
 14. A catch-up only brings rough versions of windows that were holes when it was made.
@@ -34,9 +34,9 @@
 - A request doesn't protect its window from eviction. A mark does.
 - The store holds a window's rough bytes along with its remainder, so that a lost rough version can be sent again.
 - The store's size counts windows' bytes, in pages of 64. Its index is extra: 4 bytes a page, and an entry for each window.
-- A rough version starts out live. If the station has a live limit, and a recording leaves more live ones waiting than that, the one recorded earliest becomes late, for good.
+- A rough version starts out live. If the station has a live limit, and a recording leaves more live ones waiting than that, the one recorded earliest becomes late, for good, even if it's an event.
 - The station sends live rough versions, then answers, then the late rough versions of events, then requested detail, and then the other late rough versions. If the next packet doesn't fit the room, nothing goes in its place.
-- The live rough version that was recorded last goes first, whatever its minute. Among late ones, the highest minute goes first, and then the lowest sensor. A window counts as an event if it's held as one when each packet is sent.
+- Live rough versions of events go before the other live ones. Within each kind, the last recorded goes first, whatever its minute. Among late ones, the highest minute goes first, and then the lowest sensor. A window counts as an event if it's held as one when each packet is sent.
 - A rough version that's partly sent gives way, and later goes on from where it stopped, even if it has become late.
 - If a piece of detail carries the next byte that a late rough version would send, that version goes on from the piece's end, or is finished. Bytes sent in any rough version come off a waiting request.
 - Rough versions wait outside the store, with no limit, and eviction drops none. So the backlog, which counts live and late together, grows for as long as the link is slower than they are.
@@ -56,5 +56,5 @@
 - Answers to orders go in the order that they became owed. An answer or a `:not_held` may come before its window's late rough version.
 - Orders and requests are answered separately. So a window that isn't held gets a `:not_held` for each, and the order's doesn't end the request.
 - Callers choose ids that don't repeat. Recording an id that's still held is refused. If an id is reused later, an order for one recording applies to the other, and the post rejects pieces that contradict what it has, or reports the window as corrupt once it's complete, until it's told to forget the window. Before then, its rough trace may be a mix of the two. If the first was already exact, that's the trace that the post goes on showing. The station refuses a release of the first with `:conflict`, and keeps the second.
-- If an id is reused while its rough version waits, both are sent, and the later recording's goes first. Detail of one only counts toward the other's rough version if their bytes are the same.
+- If an id is reused while its rough version waits, both are sent, and the later recording's goes first. Both count as events while that id is held as one. Detail of one only counts toward the other's rough version if their bytes are the same.
 - A window may be empty, and windows needn't be the same length or come in order.

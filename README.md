@@ -84,6 +84,11 @@ Take care with these.
 - Only the store's size is fixed. Rough versions, answers and requests wait outside it, with no limit. The newest rough versions go first, so the older ones only move when the link has room to spare.
 - Choose ids that don't repeat after a restart, such as minutes since 1970.
 
+## How much link it needs
+Each minute, the live rough versions need `rough_bytes` for every sensor, and the 8 to 19 bytes that each of their packets adds. With minutes counted from 1970, sensors 1 to 4 send 240 bytes in a packet of 251, so they need 1,004 bytes a minute. Everything else only gets what's left over.
+
+With less than that, a sensor's calm minutes, answers, late rough versions and detail may never go. At 750 bytes a minute, the sensor that's recorded first is only heard when it has an event. So mark an event as it's recorded, or while it's still live.
+
 ## Keeping the last hour
 The quietest windows are evicted first, so a store that stays full collects loud minutes, and a calm one may be gone before anyone can ask for it. A recent count prevents that, as in `Station.new(1 << 21, 240, recent_count: 240)`. A window is recent during that many of the station's next recordings, and old after that. Every recording counts, held or not, unless `record` fails.
 
@@ -101,7 +106,7 @@ The store needs room for one more window than the count, beside its events. At t
 
 ## After an outage
 The station sends in this order, and if the next packet doesn't fit, nothing goes in its place.
-1. Live rough versions, from the last that was recorded back.
+1. Live rough versions, with those of events first, and each kind from the last that was recorded back.
 2. Answers to orders.
 3. Late rough versions of events.
 4. Requested detail.
@@ -111,7 +116,7 @@ Within 3 and 5, the highest minute goes first, and then the lowest sensor.
 
 **If the radio couldn't send,** a live limit keeps the backlog out of the way, as in `Station.new(1 << 20, 240, live_limit: 8)`. A rough version starts out live. When a recording leaves more live ones waiting than the limit, the earliest becomes late, for good. With no limit they all stay live, and old calm minutes hold up everything else. To bring a late minute forward, mark it or request it.
 
-Make the limit at least the number of windows that are recorded between two turns of the radio, or some of the present will wait behind detail even on a sound link. That's usually the number of sensors, and two or three times as many rides out a short fade. Don't go much higher, since a quake waits for all the live ones. Four sensors take about 1,000 bytes of a link with 1,200 a minute, so there each further live one adds over a minute.
+Make the limit at least the number of windows that are recorded between two turns of the radio, or some of the present will wait behind detail even on a sound link. That's usually the number of sensors, and two or three times as many rides out a short fade. Don't go much higher, since a late quake waits for all the live ones. Four sensors take about 1,000 bytes of a link with 1,200 a minute, so there each further live one adds over a minute.
 
 **If the radio sent but nothing arrived,** the station doesn't know. Send it a catch-up for each sensor, and it queues the rough versions that it holds in those holes as late, with or without a live limit.
 
@@ -159,7 +164,7 @@ The rules about the bytes that the post has or lacks suppose that a window's id 
 - `Post.release` gives a packet if the trace is exact, and never otherwise. That packet frees a held window if and only if its samples have the same checksum as that trace, however late it comes, and even if the id has been used again. The law is `release_window`.
 
 **The link.** These are about the bytes that `next_packet`, `request` and `catch_up` return, as the other end reads them.
-- Every recorded window's rough version starts out live, and only becomes late when more are live than the limit and it's the earliest of them. While any is live, nothing is sent but the next bytes of the one that was recorded last, and they are sent if there are 23 bytes of room.
+- Every recorded window's rough version starts out live, and only becomes late when more are live than the limit and it's the earliest of them. While any is live, nothing is sent but the next bytes of the live event that was recorded last, or if there's none, of the live window that was. They are sent if there are 23 bytes of room.
 - The rough version of a window that's held as an event goes before any detail. Other windows' late rough versions go after both, once no requested detail is left to send. Within each group, late ones go by the highest minute, and then the lowest sensor.
 - No rough version stops waiting before its last byte has gone, unless it's late and a release has its id and checksum. A late one only skips bytes that a piece of detail has just carried.
 - Detail is only sent if it was asked for, and once for each request. What's asked for stays owed until it's sent, unless the store doesn't have it, or a new request or a release replaces it. Given 23 bytes of room, the station only falls silent when it owes nothing.

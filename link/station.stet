@@ -6,6 +6,7 @@ import ../store/store { Marking, Order, RecentCount, Store }
 import ../window_id { WindowId }
 import ./answers { Answers }
 import ./late { Late }
+import ./live { Live }
 import ./packet { Body, Hole, Message, Offset, Rejected, Span }
 import ./requests { Requests }
 import ./rough { Rough, after_detail, after_sending }
@@ -19,12 +20,15 @@ pub type Station {
   rough_bytes: RoughSize,
   live_limit: LiveLimit?,
   store: Store,
-  live: Deque<Rough> = Deque(),  // The one that was recorded last comes first.
+  live: Live = Live.new(),
   late: Late = Late.new(),
   answers: Answers = Answers.new(),
   requests: Requests = Requests.new(),
 }
-  // A late rough version is in line with the events just while its window is held as one.
+  // A rough version is in line with the events just while its window is held as one.
+  claim every id: WindowId {
+    @live.has_event(id) == (@live.has(id) and @store.marking(id) == :event)
+  }
   claim every id: WindowId {
     @late.has_event(id) == (@late.has(id) and @store.marking(id) == :event)
   }
@@ -68,7 +72,9 @@ pub type Station {
 // Whether all that the station could send of a window is from this stream.
 pub spec fn Station.agrees_with(self, id: WindowId, whole: [u8]) -> Bool {
   (@store.contents(id) is none or @store.contents(id) == some(whole))
-    and every rough in @live.items() { rough.id != id or rough.bytes.is_prefix_of(whole) }
+    and every serial: Int {
+      if @live.at(serial) is some(rough) and rough.id == id { rough.bytes.is_prefix_of(whole) }
+    }
     and every rough in @late.versions(id) { rough.bytes.is_prefix_of(whole) }
 }
 
@@ -126,7 +132,7 @@ pub fn Station.record(
   claim fails == (samples.size > stream.max_samples or (old self).marking(id) is not none)
   claim if fails { identical(self, old self) }
 
-  // The start of its stream joins the front of the queue, and those behind it are left alone,
+  // The start of its stream is the newest live rough version, and the others are left alone,
   // except that the earliest becomes late if there are too many.
   claim if succeeds {
     rough = Rough {
@@ -135,14 +141,24 @@ pub fn Station.record(
       bytes: stream.encode(samples).bytes.first_items(@rough_bytes).list(),
     }
 
-    queue = [rough] + (old @live).items()
-    is_over = @live_limit is some(limit) and queue.size > limit
-    earliest = queue[queue.size - 1]
-    @live.items() == queue[..queue.size - Int(is_over)] and every other: WindowId {
-      @late.versions(other)
-        == (old @late).versions(other)
-          + if is_over and other == earliest.id { [earliest] } else { [] }
-    }
+    is_over = @live_limit is some(limit) and (old @live).size() >= limit
+    made_late = if is_over { (old @live).earliest_serial() } else { none }
+    @live.last_serial == old @live.last_serial + 1
+      and @live.at(@live.last_serial) == rough
+      and (every serial: Int {
+        serial == @live.last_serial
+          or @live.at(serial) == if serial == made_late { none } else { (old @live).at(serial) }
+      })
+      and every other: WindowId {
+        before = (old @late).versions(other)
+        if made_late is some(serial)
+            and (old @live).at(serial) is some(earliest)
+            and earliest.id == other {
+          @late.versions(other) == before + [earliest]
+        } else {
+          @late.versions(other) == before
+        }
+      }
   }
 
   claim if succeeds {
@@ -215,9 +231,6 @@ pub fn Station.record(
   encoded = stream.encode(samples)
   checksum = encoded.bytes.load_le32(encoded.bytes.size - stream.checksum_size)
 
-  // After an outage, observers need the present more than the past.
-  @live.push_front(Rough { id, checksum, bytes: encoded.bytes.first_items(@rough_bytes).list() })
-
   // The rough version is held too, since the detail would be useless if the link lost that.
   admission = @store.hold(id, encoded.bytes, encoded.peak, marking)
   for i, gone in admission.evicted {
@@ -227,12 +240,22 @@ pub fn Station.record(
           == ((old @late).has_event(other) and not admission.evicted[..i].has(other))
     }
 
-    @late.mark(gone, none)
+    invariant @live.has_same_versions(old @live) and every other: WindowId {
+      @live.has_event(other)
+        == ((old @live).has_event(other) and not admission.evicted[..i].has(other))
+    }
+
+    mark_in_lines(gone, none, edit @live, edit @late)
   }
 
-  @late.mark(id, @store.marking(id))  // An earlier recording may have had this id.
+  // An earlier recording may have had this id.
+  mark_in_lines(id, @store.marking(id), edit @live, edit @late)
 
-  if @live_limit is some(limit) and @live.size > limit and @live.pop_back() is some(earliest) {
+  bytes = encoded.bytes.first_items(@rough_bytes).list()
+  @live.add(Rough { id, checksum, bytes }, @store.marking(id))
+  if @live_limit is some(limit)
+      and @live.size() > limit
+      and @live.pop_earliest() is some(earliest) {
     its_marking = @store.marking(earliest.id)
     @late.add(earliest, its_marking)
   }
@@ -260,15 +283,22 @@ pub fn Station.mark(edit self, id: WindowId, marking: Marking) -> Bool {
   claim every other: WindowId { other == id or @marking(other) == (old self).marking(other) }
 
   is_held = @store.mark(id, marking)
-  @late.mark(id, @store.marking(id))
+  mark_in_lines(id, @store.marking(id), edit @live, edit @late)
   is_held
+}
+
+// Moves a window to its place in each line that puts events first, once its marking in the store
+// has changed.
+fn mark_in_lines(id: WindowId, marking: Marking?, edit live_line: Live, edit late_line: Late) {
+  live_line.mark(id, marking)
+  late_line.mark(id, marking)
 }
 
 pub fn Station.free_bytes(self) -> Size { @store.free_bytes() }
 
 // How many rough versions are waiting, live or late. If this keeps growing, the link has too little
 // room for them.
-pub fn Station.backlog(self) -> Size { @live.size + @late.size() }
+pub fn Station.backlog(self) -> Size { @live.size() + @late.size() }
 
 // How many of the waiting rough versions are late.
 pub fn Station.late_backlog(self) -> Size { @late.size() }
@@ -366,14 +396,14 @@ pub fn Station.receive(edit self, bytes: [u8]) fails Rejected {
     :request(spans) => @requests.put(id, spans)
     :mark(marking, time) => {
       @store.obey(id, Order { marking, time })
-      @late.mark(id, @store.marking(id))
+      mark_in_lines(id, @store.marking(id), edit @live, edit @late)
       @answers.add(id)
     }
     :release(checksum) => {
       if @holds_another_recording(id, checksum) { fail :conflict(id) }
       _ = @store.release(id)
       @late.cancel(id, checksum)
-      @late.mark(id, none)
+      mark_in_lines(id, none, edit @live, edit @late)
       @answers.remove(id)
       @requests.cancel(id)
     }
@@ -382,9 +412,7 @@ pub fn Station.receive(edit self, bytes: [u8]) fails Rejected {
   }
 }
 
-pub spec fn Station.is_waiting(self, id: WindowId) -> Bool {
-  @late.has(id) or any rough in @live.items() { rough.id == id }
-}
+pub spec fn Station.is_waiting(self, id: WindowId) -> Bool { @live.has(id) or @late.has(id) }
 
 spec fn Station.is_missed(self, id: WindowId, sensor: u32, holes: [Hole]) -> Bool {
   id.sensor == sensor
@@ -416,21 +444,9 @@ fn Station.catch_up(edit self, sensor: u32, holes: [Hole]) {
     }
   }
 
-  var missed =
-    Set.of(@store.ids().filter(id => id.sensor == sensor and is_in_hole(holes, id.minute)))
-  spec named = missed
-  prove every id: WindowId {
-    named.has(id)
-      == (id.sensor == sensor and packet.has_minute(holes, id.minute) and @marking(id) is not none)
-  }
-
-  for i, rough in @live {
-    invariant every id: WindowId {
-      missed.has(id) == (named.has(id) and every j in 0..i { @live[j].id != id })
-    }
-
-    missed.swap_remove(rough.id)
-  }
+  missed = Set.of(@store.ids().filter(id => {
+    id.sensor == sensor and is_in_hole(holes, id.minute) and not @live.has(id)
+  }))
 
   prove every id: WindowId {
     @is_missed(id, sensor, holes) == (missed.has(id) and not @late.has(id))
@@ -480,40 +496,30 @@ pub fn Station.next_packet(edit self, room: Size) -> List<u8>? {
   claim never panics
   claim if result is some(bytes) { bytes.size <= room and packet.decode(bytes) succeeds }
 
-  // While a live rough version is waiting, nothing is sent but the next bytes of the newest.
+  // While a live rough version is waiting, nothing is sent but the next bytes of the first in line.
   claim if (old @live).first() is some(rough) and result is some(bytes) {
     rough.goes_on_in(packet.decode(bytes))
+      and packet.decode(bytes).body is :piece(from, piece)
+      and live.advances(old @live, @live, from + piece.size)
+  } else {
+    identical(@live, old @live)
   }
 
-  // However slow the link is, a live event waits for no other kind of window.
-  claim every rough in (old @live).items() {
-    if @marking(rough.id) == :event and result is some(bytes) {
-      @marking(packet.decode(bytes).id) == :event
+  // However slow the link is, a live event only waits for newer live events, and any other live
+  // window only for live events and newer live windows.
+  claim every serial: Int {
+    if (old @live).at(serial) is some(rough) and result is some(bytes) {
+      (old @live).first_serial() is some(sent)
+        and (@marking(packet.decode(bytes).id) == :event, sent)
+          >= (@marking(rough.id) == :event, serial)
     }
   }
 
-  // It stays in line until its last byte has gone, and those behind it are left alone.
-  claim if (old @live).first() is some(rough) {
-    sent = rough.sent
-      + if result is some(bytes) and packet.decode(bytes).body is :piece(_, piece) {
-        piece.size
-      } else {
-        0
-      }
-
-    finished = Int(sent == rough.bytes.size)
-    @live.size == old @live.size - finished
-      and (finished == 1 or @live[0] == Rough { ..rough, sent })
-      and every i in 1..old @live.size { @live[i - finished] == (old @live)[i] }
-  }
-
-  claim if (old @live).is_empty() { @live.is_empty() }
-
   // It waits for nothing but room.
-  claim if not (old @live).is_empty() and room >= packet.min_room { result is not none }
+  claim if (old @live).size() > 0 and room >= packet.min_room { result is not none }
 
   // Next comes the answer that's been owed longest, and only sending it takes it out of line.
-  claim if (old @live).is_empty()
+  claim if (old @live).size() == 0
       and (old @answers).waiting().first() is some(id)
       and result is some(bytes) {
     packet.decode(bytes).id == id
@@ -532,7 +538,7 @@ pub fn Station.next_packet(edit self, room: Size) -> List<u8>? {
   // Otherwise an event's late rough version goes. Then a piece has only bytes that were asked for,
   // as the store was given them, and another late one only goes once no request has anything to
   // get.
-  claim if (old @live).is_empty()
+  claim if (old @live).size() == 0
       and (old @answers).waiting().is_empty()
       and result is some(bytes) {
     message = packet.decode(bytes)
@@ -588,7 +594,7 @@ pub fn Station.next_packet(edit self, room: Size) -> List<u8>? {
       and every id: WindowId { not @is_waiting(id) }
   }
 
-  message = if not @live.is_empty() {
+  message = if @live.size() > 0 {
     @next_live(room)
   } else if @answers.first() is some(id) {
     @next_answer(id, room)
@@ -647,11 +653,11 @@ spec fn sends_detail(before: Late, after: Late, message: Message) -> Bool {
 }
 
 fn Station.next_live(edit self, room: Size) -> Message? {
-  edit rough = try @live.first()
+  rough = try @live.first()
   (id, from) = (rough.id, rough.sent)
   to = try piece_end(id, from, rough.bytes.size, room)
   message = Message { id, body: :piece(from, rough.bytes[from..to].list()) }
-  if to < rough.bytes.size { rough.sent = to } else { @live.pop_front() }
+  @live.advance(to)
 
   // An observer may have asked for the window before all of its rough version had come.
   @cross_off(id, Span { from, to })

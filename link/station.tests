@@ -63,7 +63,7 @@ test "a rough version is sent even if its window is evicted or never held" {
   expect station.record(at(1), shaking(1)).is_held
   expect station.record(at(2), shaking(2), :event).evicted == [at(1)]
   expect not station.record(at(3), shaking(3)).is_held
-  expect station.drain(255) == [piece(3, 0, 50), piece(2, 0, 50), piece(1, 0, 50)]
+  expect station.drain(255) == [piece(2, 0, 50), piece(3, 0, 50), piece(1, 0, 50)]
 }
 
 test "a tremor outlasts a calm minute, and a mark outlasts both" {
@@ -338,7 +338,7 @@ test "live rough versions go first, then answers, late events, detail and the ot
   station.ask(5, [(0, stream.max_size)])
   station.order(4, :event, 9)
   expect station.drain(255)
-    == [calm_piece(5), calm_piece(4), answer(4, :event, 9), calm_piece(1)]
+    == [calm_piece(4), calm_piece(5), answer(4, :event, 9), calm_piece(1)]
       + calm_detail(5, 240)
       + [calm_piece(3), calm_piece(2)]
 }
@@ -349,9 +349,25 @@ test "with no live limit, every rough version stays live" {
   station.ask(5, [(0, stream.max_size)])
   station.order(4, :event, 9)
   expect station.drain(255)
-    == [u32(5), 4, 3, 2, 1].map(minute => calm_piece(minute))
+    == [u32(4), 1, 5, 3, 2].map(minute => calm_piece(minute))
       + [answer(4, :event, 9)]
       + calm_detail(5, 240)
+}
+
+test "a live rough version goes with the events just while it's marked" {
+  var station = after_outage(3, live_limit: none)
+  expect station.mark(at(1), :event)
+  expect station.next_packet(51) == packet.encode(calm_piece(1, 0, 43))
+  expect station.mark(at(1), :unmarked)
+  expect station.drain(255) == [calm_piece(3), calm_piece(2), calm_piece(1, 43, 240)]
+}
+
+test "both live rough versions of a reused id go with the events, the later one first" {
+  var station = Station.new(256, 50)
+  _ = station.record(at(1), shaking(3))
+  _ = station.record(at(2), shaking(2))
+  _ = station.record(at(1), shaking(1), :event)
+  expect station.drain(255) == [piece(1, 0, 50), piece_of(shaking(3), 1, 0, 50), piece(2, 0, 50)]
 }
 
 test "a late rough version gives way to one that's been marked, and then goes on" {

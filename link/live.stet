@@ -1,0 +1,185 @@
+// The rough versions that are live, in the order that a station sends them.
+import sorted { SortedMap }
+import ../store/store { Marking }
+import ../window_id { WindowId }
+import ./packet { Offset }
+import ./rough { Rough }
+
+// Each rough version gets the next serial number as it's recorded.
+pub type Live {
+  waiting: SortedMap<Int, Waiting> = SortedMap.new(),
+  newest: Map<WindowId, Int> = Map(),            // Each window's highest serial.
+  events: SortedMap<Int, ()> = SortedMap.new(),  // Those of them that are events'.
+  pub readonly last_serial: Size = 0,
+}
+  claim @waiting.is_valid() and @events.is_valid()
+
+  // Each rough version can be reached from its window's newest.
+  claim every id, serial in @newest { @at(serial)?.id == id }
+  claim every serial: Int {
+    if @waiting.get(serial) is some(entry) {
+      @newest.get(entry.rough.id) is some(newest)
+        and serial <= newest <= @last_serial
+        and if entry.previous is some(previous) {
+          previous < serial and (@at(previous) is none or @at(previous)?.id == entry.rough.id)
+        }
+    }
+  }
+  claim every serial: Int {
+    every earlier: Int {
+      if earlier < serial
+          and @waiting.get(serial) is some(entry)
+          and @at(earlier)?.id == entry.rough.id {
+        entry.previous is some(previous) and earlier <= previous and @waiting.has(previous)
+      }
+    }
+  }
+
+  claim every serial: Int {
+    if @events.has(serial) {
+      @at(serial) is some(rough) and @newest.get(rough.id) == serial
+    }
+  }
+
+// If its id was reused, `previous` is the serial that was that window's newest before this one.
+data Waiting { rough: Rough, previous: Int? }
+
+// The rough version with this serial, if it's still live.
+pub spec fn Live.at(self, serial: Int) -> Rough? { @waiting.get(serial)?.rough }
+
+pub spec fn Live.earliest_serial(self) -> Int? {
+  claim if result is some(earliest) { @at(earliest) is not none }
+  claim every serial: Int {
+    @at(serial) is none or (result is some(earliest) and earliest <= serial)
+  }
+
+  @waiting.first()?.key
+}
+
+// Whether a window is in line with the events.
+pub spec fn Live.has_event(self, id: WindowId) -> Bool {
+  @newest.get(id) is some(serial) and @events.has(serial)
+}
+
+// They differ at most in which windows are events.
+pub spec fn Live.has_same_versions(self, other: Live) -> Bool {
+  identical(@waiting, other.waiting)
+    and identical(@newest, other.newest)
+    and @last_serial == other.last_serial
+}
+
+// The first in line has been sent up to this offset. It stays until its last byte has gone, and the
+// others are left alone.
+pub spec fn advances(before: Live, after: Live, to: Int) -> Bool {
+  before.first_serial() is some(first)
+    and before.at(first) is some(rough)
+    and after.at(first)
+      == (if 0 <= to < rough.bytes.size { some(Rough { ..rough, sent: to }) } else { none })
+    and every serial: Int { serial == first or after.at(serial) == before.at(serial) }
+}
+
+// No window has joined the line, and those that stay are events if they were before.
+pub spec fn keeps_events(before: Live, after: Live) -> Bool {
+  every id: WindowId {
+    if after.has(id) {
+      before.has(id) and after.has_event(id) == before.has_event(id)
+    }
+  }
+}
+
+pub fn Live.new() -> Live { Live {} }
+
+pub fn Live.size(self) -> Size { @waiting.size }
+
+pub fn Live.has(self, id: WindowId) -> Bool { @newest.has(id) }
+
+// The marking is its window's in the store, which is none if that isn't held.
+pub fn Live.add(edit self, take rough: Rough, marking: Marking?) {
+  claim @last_serial == old @last_serial + 1 and @size() == (old self).size() + 1
+  claim every serial: Int {
+    @at(serial) == if serial == @last_serial { some(old rough) } else { (old self).at(serial) }
+  }
+
+  claim every id: WindowId {
+    @has(id) == (id == old rough.id or (old self).has(id))
+      and @has_event(id)
+        == if id == old rough.id { marking == :event } else { (old self).has_event(id) }
+  }
+
+  @last_serial += 1
+  previous = @newest.put(rough.id, @last_serial)
+  _ = @waiting.put(@last_serial, Waiting { rough, previous })
+  if previous is some(serial) { _ = @events.remove(serial) }
+  if marking == :event { _ = @events.put(@last_serial, ()) }
+}
+
+// Moves a window to its place in line, once its marking in the store has changed.
+pub fn Live.mark(edit self, id: WindowId, marking: Marking?) {
+  claim @has_same_versions(old self)
+  claim @has_event(id) == (@has(id) and marking == :event)
+  claim every other: WindowId {
+    other == id or @has_event(other) == (old self).has_event(other)
+  }
+
+  serial = @newest.get(id) else return
+  _ = if marking == :event { @events.put(serial, ()) } else { @events.remove(serial) }
+}
+
+// The serial of the rough version whose turn it is.
+pub fn Live.first_serial(self) -> Int? {
+  claim (result is none) == (@size() == 0)
+  claim if result is some(first) { @at(first) is some(rough) and @newest.get(rough.id) == first }
+
+  // Events go first, and within each kind, the last that was recorded.
+  claim every serial: Int {
+    if @at(serial) is some(other) {
+      result is some(first)
+        and @at(first) is some(rough)
+        and (@has_event(rough.id), first) >= (@has_event(other.id), serial)
+    }
+  }
+
+  proof @waiting.size_counts_entries()
+  @events.last()?.key else @waiting.last()?.key
+}
+
+pub fn Live.first(self) -> read Rough? { (@waiting.get(try @first_serial()) else never).rough }
+
+// Notes that the first in line has been sent up to this offset.
+pub fn Live.advance(edit self, to: Offset) {
+  proved require @first_serial() is not none
+  claim advances(old self, self, to) and keeps_events(old self, self)
+
+  first = @first_serial() else never
+  edit entry = @waiting.get(first) else never
+  if to < entry.rough.bytes.size {
+    entry.rough.sent = to
+    return
+  }
+
+  done = @waiting.remove(first) else never
+  is_event = @events.remove(first) is not none
+  if done.previous is some(previous) and @waiting.has(previous) {
+    @newest[done.rough.id] = previous
+    if is_event { _ = @events.put(previous, ()) }
+  } else {
+    @newest.swap_remove(done.rough.id)
+  }
+}
+
+// Takes out the rough version that was recorded earliest, whatever its marking.
+pub fn Live.pop_earliest(edit self) -> Rough? {
+  claim (result is none) == ((old self).size() == 0)
+  claim @last_serial == old @last_serial and keeps_events(old self, self)
+  claim if (old self).earliest_serial() is some(earliest) { result == (old self).at(earliest) }
+  claim every serial: Int {
+    @at(serial) == if serial == (old self).earliest_serial() { none } else { (old self).at(serial) }
+  }
+
+  proof @waiting.size_counts_entries()
+  serial = (try @waiting.first()).key
+  rough = (@waiting.remove(serial) else never).rough
+  _ = @events.remove(serial)
+  if @newest.get(rough.id) == serial { @newest.swap_remove(rough.id) }
+  rough
+}
