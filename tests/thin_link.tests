@@ -44,3 +44,25 @@ test "a link that's too slow for every sensor still brings a marked quake at onc
     expect hillside.transmit(750) == heard.map(sensor => News.piece(at(u32(minute), sensor)))
   }
 }
+
+// Has every sensor record the same motion for some minutes, over a link of 1,200 bytes a minute.
+fn Hillside.run(edit self, minutes: Size, samples: [i32]) {
+  for _ in 0..minutes {
+    @record(samples)
+    _ = @transmit()
+  }
+}
+
+fn Hillside.request(edit self, id: WindowId) {
+  @station.receive(@post.request(id) else panic("it isn't exact yet"))
+}
+
+test "calm minutes that are requested after a long tremor stay until they're exact" {
+  var hillside = Hillside.new(2 << 20, recent_count: 240)
+  calm = volcano.calm(1)
+  hillside.run(200, volcano.tremor(1))
+  hillside.run(31, calm)
+  for sensor in sensors { hillside.request(at(200, sensor)) }
+  hillside.run(80, calm)
+  expect sensors.filter(sensor => hillside.post.trace(at(200, sensor)) == :exact(calm)) == sensors
+}
