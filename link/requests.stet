@@ -17,6 +17,9 @@ pub spec fn Requests.wants(self, id: WindowId, at: Int) -> Bool {
 
 pub fn Requests.size(self) -> Size { @line.size }
 
+// Whether a request for this window is waiting.
+pub fn Requests.has(self, id: WindowId) -> Bool { @wanted.has(id) }
+
 pub fn Requests.new() -> Requests { Requests { line: Deque(), wanted: Map() } }
 
 // A second request for a window keeps the first one's place and replaces its spans, since it's the

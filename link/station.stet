@@ -197,6 +197,20 @@ pub fn Station.record(
     }
   }
 
+  // A window with a waiting request is never evicted while one of its group with none remains.
+  claim if succeeds {
+    every gone in result.evicted {
+      every kept: WindowId {
+        if @requests.has(gone)
+            and kept != id
+            and @marking(kept) == (old self).marking(gone)
+            and (old @store).is_recent(kept) == (old @store).is_recent(gone) {
+          @requests.has(kept)
+        }
+      }
+    }
+  }
+
   // A recent window only goes once every old one has, apart from the events that have to outlast
   // it.
   claim if succeeds {
