@@ -1,7 +1,7 @@
 # Notes
 
 ## Open questions
-- Should an old event go before a recent unmarked window? The ticket says that old windows are evicted before recent ones, and doesn't mention events. But rule 3 and SPEC.md say that no event is evicted while an unmarked window remains. For now rule 3 wins, so being recent only counts among windows with the same marking.
+None.
 
 ## Rules that must always hold
 1. Once all of a window's detail has arrived, I get back exactly the samples that the sensor measured.
@@ -21,6 +21,7 @@
 15. A release only cancels the late rough version of the recording that it names.
 16. A recent window is never evicted while an old one could go instead. By rule 3, an event can't go instead of an unmarked window.
 17. No new window is turned away because others are recent.
+18. A window with a waiting request is never evicted while one of its group with none remains.
 
 ## Other rules
 - The cheapest form is the one with the fewest bits for the whole window, rough version and remainders together.
@@ -28,10 +29,10 @@
 - A station has a recent count, which is 0 unless it's given. A window is recent during that many of the station's next recordings, whatever their sensors and minutes, and then it's old.
 - A recording counts even if its window isn't held, or is later evicted or released. One that's refused doesn't.
 - Nothing makes a window recent again, and a mark, an order or a request doesn't change when it becomes old. If its id is reused, the new recording starts afresh.
-- Old unmarked windows are evicted first, and then recent unmarked ones, old events and recent events. Within each of those, the ones with the least motion go first. So a store that stays full collects loud minutes, and a calm minute may go as soon as it's old, or sooner if the recent ones don't all fit.
+- Old unmarked windows are evicted first, and then recent unmarked ones, old events and recent events. Within each of those four groups, windows with a waiting request go after those without, and then the ones with the least motion go first. So a store that stays full collects loud minutes, and a calm minute may go as soon as it's old, or sooner if the recent ones don't all fit.
 - A window's loudness is its furthest sample from its mean, rounded to a power of two. Among those that tie, the earliest minute is evicted first. Events are only evicted for another event.
 - A new unmarked window is held even if it's quieter than those that it evicts, or they're recent. If only events' room would do, it isn't held, and evicts nothing.
-- A request doesn't protect its window from eviction. A mark does.
+- A request only spares its window while it waits, even if it came before the recording. It doesn't change whether a new window is held.
 - The store holds a window's rough bytes along with its remainder, so that a lost rough version can be sent again.
 - The store's size counts windows' bytes, in pages of 64. Its index is extra: 4 bytes a page, and an entry for each window.
 - A rough version starts out live. If the station has a live limit, and a recording leaves more live ones waiting than that, the one recorded earliest becomes late, for good, even if it's an event.

@@ -98,9 +98,9 @@ When room is needed, windows go in this order until the new one fits.
 3. Old events, but only for another event.
 4. Recent events, likewise.
 
-Within each, the quietest go first, and then the earliest minute. The count never turns a new window away, and an old event still outlasts a recent unmarked window.
+Within each, windows with a waiting request go after those without. Then the quietest go first, and then the earliest minute. Neither the count nor a request ever turns a new window away, and an old event still outlasts a recent unmarked window.
 
-**To choose the count,** multiply the number of sensors by the minutes that observers need to notice something and ask for it. An hour of four sensors is 240. Add the time that the detail takes to send, since a request doesn't protect its window, and any outage that a catch-up should make good.
+**To choose the count,** multiply the number of sensors by the minutes that observers need to notice something and ask for it. An hour of four sensors is 240. Add the time that the detail takes to send, since an old window goes before any recent one even if it's requested, and any outage that a catch-up should make good.
 
 The store needs room for one more window than the count, beside its events. At the demo's 5,700 bytes for a minute of tremor, a count of 240 takes about 1.4 MB, and what's left keeps the loudest old minutes. If the recent windows don't all fit, they push out the old unmarked ones, however loud, and a calm minute may again go at once. So mark what has to stay. A large count doesn't slow recording down.
 
@@ -158,7 +158,7 @@ The rules about the bytes that the post has or lacks suppose that a window's id 
 - A held window's mark only changes by a call of `mark` or an order for that window. It only leaves the store by a release of that window, or by an eviction that the receipt reports.
 - With a recent count of n, a window is recent during the next n recordings, whether or not those are held, and old after that. A refused recording doesn't count, and nor does any other call or packet. A new recording starts afresh, even under a reused id.
 - No recent window is evicted while an old one stays, unless the recent one is unmarked and the old one is an event. No new window is turned away because others are recent.
-- Among windows with the same marking that are all old or all recent, the quietest go first, and then the earliest minute. A window's loudness is its furthest sample from its mean, rounded down to a power of two, so peaks of 512 and 1,023 tie.
+- Among windows with the same marking that are all old or all recent, none with a waiting request is evicted while one without stays. Apart from that, the quietest go first, and then the earliest minute. A window's loudness is its furthest sample from its mean, rounded down to a power of two, so peaks of 512 and 1,023 tie.
 - Nothing is evicted if the new window fits already. Otherwise, it's only tested that eviction stops as soon as it fits.
 - A window that stays keeps its bytes, and the memory that holds them never grows past the size that it was given. The store's index is extra.
 - `Post.release` gives a packet if the trace is exact, and never otherwise. That packet frees a held window if and only if its samples have the same checksum as that trace, however late it comes, and even if the id has been used again. The law is `release_window`.

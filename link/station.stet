@@ -33,6 +33,11 @@ pub type Station {
     @late.has_event(id) == (@late.has(id) and @store.marking(id) == :event)
   }
 
+  // The store spares a window just while a request for it is waiting.
+  claim every id: WindowId {
+    @store.is_requested(id) == (@requests.has(id) and @store.marking(id) is not none)
+  }
+
   // Each window that's held can give a rough version again.
   claim every id: WindowId {
     if @store.contents(id) is some(whole) { stream.checksum_size <= whole.size <= stream.max_size }
@@ -43,8 +48,8 @@ pub type Station {
   claim every pub method except [receive] { store.keeps_orders(old @store, @store) }
   claim every pub method except [record] { store.keeps_ages(old @store, @store) }
   claim every pub method { @store.recent_count == old @store.recent_count }
-  claim every pub method except [record, mark, receive] { identical(@store, old @store) }
-  claim every pub method except [record, next_packet] { identical(@live, old @live) }
+  claim every pub method except [record, mark, receive] { store.keeps_windows(old @store, @store) }
+  claim every pub method except [record, next_packet] { @live.has_same_versions(old @live) }
   claim every pub method except [record, receive, next_packet] {
     every id: WindowId { @late.versions(id) == (old @late).versions(id) }
   }
@@ -246,7 +251,7 @@ pub fn Station.record(
   checksum = encoded.bytes.load_le32(encoded.bytes.size - stream.checksum_size)
 
   // The rough version is held too, since the detail would be useless if the link lost that.
-  admission = @store.hold(id, encoded.bytes, encoded.peak, marking)
+  admission = @store.hold(id, encoded.bytes, encoded.peak, marking, @requests.has(id))
   for i, gone in admission.evicted {
     invariant every other: WindowId {
       @late.versions(other) == (old @late).versions(other)
@@ -407,7 +412,10 @@ pub fn Station.receive(edit self, bytes: [u8]) fails Rejected {
   message = packet.decode(bytes)
   id = message.id
   match message.body {
-    :request(spans) => @requests.put(id, spans)
+    :request(spans) => {
+      @requests.put(id, spans)
+      @store.set_requested(id, @requests.has(id))
+    }
     :mark(marking, time) => {
       @store.obey(id, Order { marking, time })
       mark_in_lines(id, @store.marking(id), edit @live, edit @late)
@@ -744,6 +752,7 @@ fn Station.next_refinement(edit self, room: Size) -> Message? {
     }
 
     @requests.drop_first()
+    @store.set_requested(id, false)
   }
 
   none
@@ -751,10 +760,13 @@ fn Station.next_refinement(edit self, room: Size) -> Message? {
 
 // What's wanted past a stream's end goes too, or it would keep an answered request in line.
 fn Station.cross_off(edit self, id: WindowId, sent: Span) {
+  if not @requests.has(id) { return }
   @requests.cross_off(id, sent)
   if @store.stream_size(id) is some(size) and size < stream.max_size {
     @requests.cross_off(id, Span { from: size, to: stream.max_size })
   }
+
+  @store.set_requested(id, @requests.has(id))
 }
 
 // Where a piece has to end to fit in `room`, or none if not one byte would.

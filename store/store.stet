@@ -47,6 +47,7 @@ pub type Store {
   claim every pub method except [hold] { keeps_ages(old self, self) }
   claim every pub method { @recent_count == old @recent_count }
   claim every pub method except [obey] { keeps_orders(old self, self) }
+  claim every pub method except [set_requested] { keeps_requests(old self, self) }
   claim every pub method { @size() == (old self).size() }
   claim every pub method except [release] { spares_events(old self, self) }
 
@@ -82,6 +83,29 @@ pub spec fn keeps_ages(before: Store, after: Store) -> Bool {
   every id: WindowId { after.marking(id) is none or after.age(id) == before.age(id) }
 }
 
+// A window that stays is requested just if it was before.
+pub spec fn keeps_requests(before: Store, after: Store) -> Bool {
+  every id: WindowId {
+    before.marking(id) is none
+      or after.marking(id) is none
+      or before.is_requested(id) == after.is_requested(id)
+  }
+}
+
+// They differ at most in which windows are requested.
+pub spec fn keeps_windows(before: Store, after: Store) -> Bool {
+  identical(after.pages, before.pages)
+    and after.recent_count == before.recent_count
+    and after.last_serial == before.last_serial
+    and every id: WindowId {
+      after.marking(id) == before.marking(id)
+        and after.contents(id) == before.contents(id)
+        and after.newest_order(id) == before.newest_order(id)
+        and after.age(id) == before.age(id)
+        and after.priority(id) == before.priority(id)
+    }
+}
+
 // The stream that `hold` was given, which is what `read` reads from.
 pub spec fn Store.contents(self, id: WindowId) -> List<u8>? {
   if @find(id) is some(run) { some(run.contents) } else { none }
@@ -98,9 +122,17 @@ pub spec fn Store.is_recent(self, id: WindowId) -> Bool {
   @age(id) is some(age) and age < @recent_count
 }
 
-// Among windows with one marking, the old go before the recent, and then priority decides.
+// Whether a window is held, and has a request waiting.
+pub spec fn Store.is_requested(self, id: WindowId) -> Bool {
+  (@events.windows.get(id) else @unmarked.windows.get(id))?.is_requested == true
+}
+
+// Among windows with one marking, the old go before the recent. Within each of those, the requested
+// go last, and then priority decides.
 pub spec fn Store.may_go_before(self, a: WindowId, b: WindowId) -> Bool {
-  if @is_recent(a) == @is_recent(b) { @priority(a) <= @priority(b) } else { @is_recent(b) }
+  if @is_recent(a) != @is_recent(b) { return @is_recent(b) }
+  if @is_requested(a) != @is_requested(b) { return @is_requested(b) }
+  @priority(a) <= @priority(b)
 }
 
 // Loudness and then minute.
@@ -161,10 +193,14 @@ pub fn Store.hold(
   stream: [u8],
   peak: Size,
   marking: Marking,
+  is_requested: Bool = false,
 ) -> Admission {
   require @marking(id) is none
   claim @marking(id) == if result.is_held { some(marking) } else { none }
-  claim if result.is_held { @contents(id) == some(stream) }
+  claim if result.is_held {
+    @contents(id) == some(stream) and @is_requested(id) == is_requested
+  }
+
   claim @newest_order(id) is none
   claim if not result.is_held { result.evicted.is_empty() and identical(@pages, old @pages) }
 
@@ -228,6 +264,7 @@ pub fn Store.hold(
     loudness: peak.bit_width(),
     serial: @last_serial,
     is_recent: @recent_count > 0,
+    is_requested,
   })
 
   Admission { is_held: true, evicted }
@@ -279,6 +316,20 @@ pub fn Store.obey(edit self, id: WindowId, order: Order) {
   tier.add(id, Held { ..held, newest_order: order })
 }
 
+// Notes whether a request for a window is waiting. Does nothing if it isn't held.
+pub fn Store.set_requested(edit self, id: WindowId, is_requested: Bool) {
+  claim keeps_windows(old self, self)
+  claim @is_requested(id) == (is_requested and @marking(id) is not none)
+  claim every other: WindowId {
+    other == id or @is_requested(other) == (old self).is_requested(other)
+  }
+
+  edit tier = if @marking(id) == :event { @events } else { @unmarked }
+  if tier.windows.get(id)?.is_requested == is_requested { return }
+  held = tier.remove(id) else return
+  tier.add(id, Held { ..held, is_requested })
+}
+
 // Frees a window's room, even if it's an event. Returns false if it isn't held.
 pub fn Store.release(edit self, id: WindowId) -> Bool {
   claim result == ((old self).marking(id) is not none) and @marking(id) is none
@@ -311,7 +362,14 @@ fn Store.find(self, id: WindowId) -> Run? {
 // noise tie, and go by minute, which leaves observers the latest ones.
 //
 // The newest order is kept whole, since the station's own program may have changed the marking.
-data Held { run: Run, loudness: Int, serial: Size, is_recent: Bool, newest_order: Order? = none }
+data Held {
+  run: Run,
+  loudness: Int,
+  serial: Size,
+  is_recent: Bool,
+  is_requested: Bool,
+  newest_order: Order? = none,
+}
 
 // The windows that have one marking.
 type Tier {
@@ -364,12 +422,18 @@ spec fn Tier.is_apart_from(self, run: Run) -> Bool {
   }
 }
 
-data Rank { is_recent: Bool, loudness: Int, minute: u32, sensor: u32 }
+data Rank { is_recent: Bool, is_requested: Bool, loudness: Int, minute: u32, sensor: u32 }
 
 Rank is Ordered
 
 fn rank(id: WindowId, held: Held) -> Rank {
-  Rank { is_recent: held.is_recent, loudness: held.loudness, minute: id.minute, sensor: id.sensor }
+  Rank {
+    is_recent: held.is_recent,
+    is_requested: held.is_requested,
+    loudness: held.loudness,
+    minute: id.minute,
+    sensor: id.sensor,
+  }
 }
 
 fn Rank.id(self) -> WindowId { WindowId { sensor: @sensor, minute: @minute } }

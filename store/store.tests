@@ -47,17 +47,35 @@ test "however large the recent count is, only windows that are held are remember
 }
 
 type Minute = u32 where it < 12
-type Step = hold(Minute, u8, u8, Marking) | mark(Minute, Marking) | release(Minute)
+
+type Step =
+  | hold(Minute, u8, u8, Marking, Bool)
+  | mark(Minute, Marking)
+  | request(Minute, Bool)
+  | release(Minute)
 
 // A window is recent for `recent_for` more recordings.
-data Modeled { minute: u32, stream: List<u8>, peak: Int, marking: Marking, recent_for: Int }
+data Modeled {
+  minute: u32,
+  stream: List<u8>,
+  peak: Int,
+  marking: Marking,
+  recent_for: Int,
+  is_requested: Bool,
+}
 
 fn pages_used(windows: [Modeled]) -> Int { windows.sum(window => (window.stream.size + 63) / 64) }
 
 // The rules, on a plain list. Returns the minutes that are evicted, or none for a refusal.
 fn model_hold(edit model: List<Modeled>, window: Modeled, capacity: Int) -> List<u32>? {
   var kept = model.sorted_by(each => {
-    (each.marking == :event, each.recent_for > 0, each.peak.bit_width(), each.minute)
+    (
+      each.marking == :event,
+      each.recent_for > 0,
+      each.is_requested,
+      each.peak.bit_width(),
+      each.minute,
+    )
   })
 
   var evicted = List<u32>()
@@ -75,16 +93,17 @@ fn compare_with_model(capacity: Size, recent_count: RecentCount, steps: [Step]) 
   var store = Store.new(capacity * 64, recent_count), model = List<Modeled>(), rng = random.new(1)
   for step in steps {
     match step {
-      :hold(minute, size, peak, marking) => if store.marking(at(minute)) is none {
+      :hold(minute, size, peak, marking, is_requested) => if store.marking(at(minute)) is none {
         window = Modeled {
           minute,
           stream: rng.bytes(size),
           peak,
           marking,
           recent_for: recent_count,
+          is_requested,
         }
 
-        admission = store.hold(at(minute), window.stream, peak, marking)
+        admission = store.hold(at(minute), window.stream, peak, marking, is_requested)
         evicted = model_hold(edit model, window, capacity)
         expect admission.is_held == (evicted is not none)
         expect admission.evicted.map(id => id.minute) == (evicted else [])
@@ -96,6 +115,12 @@ fn compare_with_model(capacity: Size, recent_count: RecentCount, steps: [Step]) 
         expect store.mark(at(minute), marking) == model.any(each => each.minute == minute)
         if edit model.first_where(each => each.minute == minute) is some(found) {
           found.marking = marking
+        }
+      }
+      :request(minute, is_requested) => {
+        store.set_requested(at(minute), is_requested)
+        if edit model.first_where(each => each.minute == minute) is some(found) {
+          found.is_requested = is_requested
         }
       }
       :release(minute) => {
@@ -124,13 +149,14 @@ test "the store agrees with a plain list" (capacity: u8, steps: List<Step>) {
 // Generated lists are short, and seldom keep a store full.
 test "it agrees through a long run with little room" (seed: u16) {
   var rng = random.new(seed)
-  steps: List<Step> = List.filled_by(200, _ => {
+  steps: List<Step> = List.filled_by(250, _ => {
     minute = Minute(rng.below(12))
     marking: Marking = if rng.chance(0.35) { :event } else { :unmarked }
-    match rng.below(8) {
+    match rng.below(10) {
       0 => Step.release(minute)
       1 => Step.mark(minute, marking)
-      else => Step.hold(minute, u8(rng.below(256)), u8(rng.below(40)), marking)
+      2 | 3 => Step.request(minute, rng.chance(0.6))
+      else => Step.hold(minute, u8(rng.below(256)), u8(rng.below(40)), marking, rng.chance(0.2))
     }
   })
 

@@ -1,4 +1,4 @@
-// Keeping recent windows, through the package's public names.
+// Keeping recent and requested windows, through the package's public names.
 import tremor { Marking, Post, Station, WindowId }
 import ../demo/volcano
 
@@ -86,11 +86,54 @@ test "a recording counts even if its window isn't held" {
   expect record(edit station, 4, calm) == [2]
 }
 
-test "neither the release of a later window nor a request makes one recent again" {
+fn request(edit station: Station, minute: u32) {
+  station.receive(Post.new().request(at(minute)) else panic("a new post has nothing"))
+}
+
+fn send_and_lose(edit station: Station) {
+  var nowhere = Post.new()
+  deliver(edit station, edit nowhere)
+}
+
+test "the release of a later window doesn't make one recent again, though a request spares it" {
   var station = station_with(192, 1, [loud, calm, calm])
   release(edit station, 3)
-  station.receive(Post.new().request(at(2)) else panic("a new post has nothing"))
-  expect record(edit station, 4, two_pages) == [2]
+  (is_requested, gone) = each((false, u32(2)), (true, u32(1)))
+  if is_requested { request(edit station, 2) }
+  expect record(edit station, 4, two_pages) == [gone]
+}
+
+test "a request spares its window until it's been answered in full" {
+  var station = station_with(192, 0, [calm, middling, loud])
+  send_and_lose(edit station)
+  request(edit station, 1)
+  (is_answered, gone) = each((false, u32(2)), (true, u32(1)))
+  if is_answered { expect station.next_packet(255) is not none }
+  expect record(edit station, 4, loud) == [gone]
+}
+
+test "a requested window still goes before a more recent one, or an event" {
+  (count, marking, gone) = each(
+    (u8(0), Marking.unmarked, u32(2)),
+    (u8(2), Marking.unmarked, u32(2)),
+    (u8(1), Marking.unmarked, u32(1)),
+    (u8(0), Marking.event, u32(1)),
+  )
+
+  var station = station_with(128, count, [calm])
+  expect record(edit station, 2, loud, marking) == []
+  send_and_lose(edit station)
+  request(edit station, 1)
+  expect record(edit station, 3, loud) == [gone]
+}
+
+test "a request that comes before the recording spares it, until its rough version answers it" {
+  var station = station_with(128, 0, [loud])
+  request(edit station, 2)
+  expect record(edit station, 2, calm) == []
+  (is_answered, gone) = each((false, u32(1)), (true, u32(2)))
+  if is_answered { expect station.next_packet(255) is not none }
+  expect record(edit station, 3, loud) == [gone]
 }
 
 test "a recording under a reused id starts afresh" {
