@@ -66,3 +66,26 @@ test "calm minutes that are requested after a long tremor stay until they're exa
   hillside.run(80, calm)
   expect sensors.filter(sensor => hillside.post.trace(at(200, sensor)) == :exact(calm)) == sensors
 }
+
+test "a marked quake becomes exact as soon as it would alone, though a calm hour was requested" {
+  minutes = [false, true].map(is_hour_requested => {
+    var hillside = Hillside.new(2 << 20), waited = 0
+    hillside.run(60, short_window)
+    if is_hour_requested {
+      for minute in 0..60 { hillside.request(at(u32(minute))) }
+    }
+
+    hillside.record(volcano.quake(1), :event)
+    _ = hillside.transmit()
+    hillside.request(at(60))
+    while hillside.post.request(at(60)) is not none {
+      hillside.run(1, short_window)
+      waited += 1
+    }
+
+    expect hillside.post.trace(at(60)) == :exact(volcano.quake(1))
+    waited
+  })
+
+  expect minutes[1] == minutes[0] and minutes[0] <= 32
+}
