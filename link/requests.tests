@@ -141,10 +141,11 @@ fn Modeled.send(edit self, room: Size) {
   } else if @first_late(of_events: true) is some(i) {
     @late[i].expect_next(message)
   } else if not @queue.is_empty() {
-    expect @queue[0].id == id
+    turn = @queue.first_where(owed => @is_event(owed.id)) else @queue[0]
+    expect turn.id == id
     if is_held {
       :piece(from, piece) = message.body else panic("detail is waiting")
-      expect @queue[0].offsets.first() == from
+      expect turn.offsets.first() == from
       for edit rough in @late {
         if rough.id == id and from <= rough.sent < from + piece.size {
           rough.sent = from + piece.size

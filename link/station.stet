@@ -587,6 +587,17 @@ pub fn Station.next_packet(edit self, room: Size) -> List<u8>? {
     }
   }
 
+  // Only the present, answers and other events keep an event's requested detail waiting.
+  claim every id: WindowId {
+    if (old self).owes_detail(id)
+        and @marking(id) == :event
+        and (old @live).size() == 0
+        and (old @answers).waiting().is_empty()
+        and result is some(bytes) {
+      @marking(packet.decode(bytes).id) == :event
+    }
+  }
+
   // A byte that was asked for stays owed until it's sent, as long as the store has it.
   claim every id: WindowId {
     every at: Int {
@@ -646,6 +657,12 @@ spec fn Station.is_owed(self, message: Message) -> Bool {
       and every at in from..from + piece.size { @requests.wants(message.id, at) }
     :not_held => @marking(message.id) is none
     :marking(_, _) | :request(_) | :mark(_, _) | :release(_) | :catch_up(_) => false
+  }
+}
+
+spec fn Station.owes_detail(self, id: WindowId) -> Bool {
+  any at: Int {
+    @requests.wants(id, at) and at < (@store.stream_size(id) else 0)
   }
 }
 
