@@ -22,6 +22,7 @@ None.
 16. A recent window is never evicted while an old one could go instead. By rule 3, an event can't go instead of an unmarked window.
 17. No new window is turned away because others are recent.
 18. A window with a waiting request is never evicted while one of its group with none remains.
+19. An event's requested detail never waits behind a request for a window that isn't an event.
 
 ## Other rules
 - The cheapest form is the one with the fewest bits for the whole window, rough version and remainders together.
@@ -45,7 +46,8 @@ None.
 - A hole is an unbroken run of one sensor's minutes for which the post has no trace. A window whose start hasn't come, or that was forgotten, has none. A corrupt one isn't a hole.
 - A catch-up names the latest holes that fit its room, each whole. For each window in them that it holds, the station queues the whole rough version as late, unless one is waiting under that id, even partly sent. It doesn't answer or remember the other minutes, and changes no mark, request or answer.
 - A catch-up that's delayed or repeated may bring rough versions that have arrived since it was made.
-- Requests are answered in the order that they came, one window at a time. A new request for a window replaces one that's still waiting, and keeps its place. Once a request is answered in full, the next for that window goes to the back.
+- Requests for events are answered before other requests, and each kind in the order that they came. A window counts as an event if it's held as one when each packet is sent. A request that's partly answered gives way, and goes on later.
+- A new request for a window replaces one that's still waiting, and keeps its place. Once a request is answered in full, the next for that window goes to the back.
 - A request names what the post lacked when it asked. If it's delayed or repeated, it may bring bytes that have arrived since.
 - Requests wait outside the store, one for each window that's named, held or not. Nothing limits how many.
 - The station never resends unasked, and doesn't confirm a release. It answers a request with `:not_held` if the window was evicted, released, never held or not yet recorded. A request that comes early is served if the window is recorded before its turn.

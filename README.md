@@ -109,7 +109,7 @@ The station sends in this order, and if the next packet doesn't fit, nothing goe
 1. Live rough versions, with those of events first, and each kind from the last that was recorded back.
 2. Answers to orders.
 3. Late rough versions of events.
-4. Requested detail.
+4. Requested detail, with that of events first, and each kind in the order that the requests came.
 5. The other late rough versions.
 
 Within 3 and 5, the highest minute goes first, and then the lowest sensor.

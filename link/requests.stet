@@ -1,10 +1,12 @@
-// The requests that a station has yet to answer, first come, first served.
+// The requests that a station has yet to answer.
+import ../store/store { Marking }
 import ../window_id { WindowId }
 import ./packet { Span }
+import ./turns { Turns }
 
-pub type Requests { line: Deque<WindowId>, wanted: Map<WindowId, List<Span>> }
-  // Each window that's been asked for has one place in line.
-  claim every id: WindowId { @line.items().count_of(id) == Int(@wanted.has(id)) }
+pub type Requests { pub readonly line: Turns, wanted: Map<WindowId, List<Span>> }
+  // Each window that's been asked for has a place in line.
+  claim every id: WindowId { @line.has(id) == @wanted.has(id) }
   claim every _, spans in @wanted { packet.are_in_order(spans) }
 
   // A window only has a place while it's owed something.
@@ -15,30 +17,51 @@ pub spec fn Requests.wants(self, id: WindowId, at: Int) -> Bool {
   @wanted.get(id) is some(spans) and packet.covers(spans, at)
 }
 
-pub fn Requests.size(self) -> Size { @line.size }
+// They differ at most in which windows are events.
+pub spec fn Requests.has_same_requests(self, other: Requests) -> Bool {
+  identical(@wanted, other.wanted) and turns.keeps_order(other.line, @line)
+}
+
+pub fn Requests.size(self) -> Size { @wanted.size }
 
 // Whether a request for this window is waiting.
 pub fn Requests.has(self, id: WindowId) -> Bool { @wanted.has(id) }
 
-pub fn Requests.new() -> Requests { Requests { line: Deque(), wanted: Map() } }
+pub fn Requests.new() -> Requests { Requests { line: Turns.new(), wanted: Map() } }
 
 // A second request for a window keeps the first one's place and replaces its spans, since it's the
-// post's later word on what's missing. So a repeat doesn't cost the link twice.
-pub fn Requests.put(edit self, id: WindowId, take spans: List<Span>) {
+// post's later word on what's missing. The marking is its window's in the store, which is none if
+// that isn't held.
+pub fn Requests.put(edit self, id: WindowId, take spans: List<Span>, marking: Marking?) {
   proved require packet.are_in_order(spans)
   claim every at: Int { @wants(id, at) == packet.covers(old spans, at) }
   claim keeps_others(old self, self, id)
-  claim if not (old spans).is_empty() {
-    @line.items() == old @line.items() + if (old @wanted).has(id) { [] } else { [id] }
+  claim if (old self).has(id) {
+    keeps_events(old self, self)
+  } else if @has(id) {
+    @line.has_event(id) == (marking == :event)
+      and every other: WindowId { not (old self).has(other) or @line.came_before(other, id) }
   }
 
   // A window joins the back of the line when it's first owed something, and leaves once it isn't.
-  if spans.is_empty() { @cancel(id) } else if @wanted.put(id, spans) is none { @line.push_back(id) }
+  if spans.is_empty() {
+    @cancel(id)
+  } else if @wanted.put(id, spans) is none {
+    @line.join(id, marking)
+  }
+}
+
+pub fn Requests.mark(edit self, id: WindowId, marking: Marking?) {
+  claim @has_same_requests(old self) and turns.keeps_others(old @line, @line, id)
+  claim @line.has_event(id) == (@has(id) and marking == :event)
+
+  @line.mark(id, marking)
 }
 
 // The window whose turn it is, and the next span that's wanted of it.
 pub fn Requests.first(self) -> (WindowId, Span)? {
   claim (result is none) == (@size() == 0)
+  claim if result is some((id, _)) { @line.first() == id }
   claim every id: WindowId {
     every at: Int {
       if result is none { not @wants(id, at) }
@@ -56,25 +79,12 @@ pub fn Requests.first(self) -> (WindowId, Span)? {
   (id, @wanted[id][0])
 }
 
-pub fn Requests.drop_first(edit self) {
-  claim @size() == max((old self).size() - 1, 0)
-  claim if (old self).first() is some((id, _)) {
-    keeps_others(old self, self, id) and every at: Int { not @wants(id, at) }
-  }
-
-  if @line.pop_front() is some(id) { @wanted.swap_remove(id) }
-}
-
 pub fn Requests.cancel(edit self, id: WindowId) {
-  claim every at: Int { not @wants(id, at) }
-  claim keeps_others(old self, self, id)
+  claim not @has(id) and @size() == (old self).size() - Int((old self).has(id))
+  claim keeps_others(old self, self, id) and keeps_events(old self, self)
 
-  // It's usually the first in line, which needs no search.
-  if @line.first() == id {
-    @drop_first()
-  } else if @wanted.swap_remove(id) is not none {
-    @line.retain(waiting => waiting != id)
-  }
+  @wanted.swap_remove(id)
+  @line.leave(id)
 }
 
 // Takes some bytes that have been sent out of what's wanted.
@@ -83,7 +93,7 @@ pub fn Requests.cross_off(edit self, id: WindowId, sent: Span) {
     @wants(id, at) == ((old self).wants(id, at) and not (sent.from <= at < sent.to))
   }
 
-  claim keeps_others(old self, self, id)
+  claim keeps_others(old self, self, id) and keeps_events(old self, self)
 
   spans = @wanted.get(id) else return
   var left = List<Span>()
@@ -103,12 +113,23 @@ pub fn Requests.cross_off(edit self, id: WindowId, sent: Span) {
     }
   }
 
-  @put(id, left)
+  if left.is_empty() { @cancel(id) } else { @wanted[id] = left }
 }
 
-// What's wanted of every other window is as it was.
+// Every other window's request is as it was, and none has overtaken another.
 pub spec fn keeps_others(before: Requests, after: Requests, id: WindowId) -> Bool {
-  every other: WindowId {
-    other == id or every at: Int { after.wants(other, at) == before.wants(other, at) }
+  turns.keeps_others(before.line, after.line, id)
+    and turns.keeps_order(before.line, after.line)
+    and every other: WindowId {
+      other == id or identical(after.wanted.get(other), before.wanted.get(other))
+    }
+}
+
+// No window has joined the line, and those that stay are events if they were before.
+pub spec fn keeps_events(before: Requests, after: Requests) -> Bool {
+  every id: WindowId {
+    if after.has(id) {
+      before.has(id) and after.line.has_event(id) == before.line.has_event(id)
+    }
   }
 }

@@ -10,6 +10,7 @@ import ./live { Live }
 import ./packet { Body, Hole, Message, Offset, Rejected, Span }
 import ./requests { Requests }
 import ./rough { Rough, after_detail, after_sending }
+import ./turns
 
 // A rough version has to have at least a stream's header, or the post could draw nothing.
 pub type RoughSize = Int where it >= stream.max_header_size
@@ -25,12 +26,15 @@ pub type Station {
   answers: Answers = Answers.new(),
   requests: Requests = Requests.new(),
 }
-  // A rough version is in line with the events just while its window is held as one.
+  // A rough version or a request is in line with the events just while its window is held as one.
   claim every id: WindowId {
     @live.has_event(id) == (@live.has(id) and @store.marking(id) == :event)
   }
   claim every id: WindowId {
     @late.has_event(id) == (@late.has(id) and @store.marking(id) == :event)
+  }
+  claim every id: WindowId {
+    @requests.line.has_event(id) == (@requests.has(id) and @store.marking(id) == :event)
   }
 
   // The store spares a window just while a request for it is waiting.
@@ -54,7 +58,10 @@ pub type Station {
     every id: WindowId { @late.versions(id) == (old @late).versions(id) }
   }
   claim every pub method except [receive, next_packet] { identical(@answers, old @answers) }
-  claim every pub method except [receive, next_packet] { identical(@requests, old @requests) }
+  claim every pub method except [receive, next_packet] {
+    @requests.has_same_requests(old @requests)
+  }
+  claim every pub method { turns.keeps_order(old @requests.line, @requests.line) }
   claim every pub method {
     every id: WindowId {
       (old self).marking(id) is none
@@ -264,11 +271,16 @@ pub fn Station.record(
         == ((old @live).has_event(other) and not admission.evicted[..i].has(other))
     }
 
-    mark_in_lines(gone, none, edit @live, edit @late)
+    invariant @requests.has_same_requests(old @requests) and every other: WindowId {
+      @requests.line.has_event(other)
+        == ((old @requests).line.has_event(other) and not admission.evicted[..i].has(other))
+    }
+
+    mark_in_lines(gone, none, edit @live, edit @late, edit @requests)
   }
 
   // An earlier recording may have had this id.
-  mark_in_lines(id, @store.marking(id), edit @live, edit @late)
+  mark_in_lines(id, @store.marking(id), edit @live, edit @late, edit @requests)
 
   bytes = encoded.bytes.first_items(@rough_bytes).list()
   @live.add(Rough { id, checksum, bytes }, @store.marking(id))
@@ -302,15 +314,22 @@ pub fn Station.mark(edit self, id: WindowId, marking: Marking) -> Bool {
   claim every other: WindowId { other == id or @marking(other) == (old self).marking(other) }
 
   is_held = @store.mark(id, marking)
-  mark_in_lines(id, @store.marking(id), edit @live, edit @late)
+  mark_in_lines(id, @store.marking(id), edit @live, edit @late, edit @requests)
   is_held
 }
 
 // Moves a window to its place in each line that puts events first, once its marking in the store
 // has changed.
-fn mark_in_lines(id: WindowId, marking: Marking?, edit live_line: Live, edit late_line: Late) {
+fn mark_in_lines(
+  id: WindowId,
+  marking: Marking?,
+  edit live_line: Live,
+  edit late_line: Late,
+  edit request_line: Requests,
+) {
   live_line.mark(id, marking)
   late_line.mark(id, marking)
+  request_line.mark(id, marking)
 }
 
 pub fn Station.free_bytes(self) -> Size { @store.free_bytes() }
@@ -382,6 +401,15 @@ pub fn Station.receive(edit self, bytes: [u8]) fails Rejected {
     }
   }
 
+  // A request for a window that had none waiting joins the back of the line.
+  claim every id: WindowId {
+    if @requests.has(id) and not (old @requests).has(id) {
+      every other: WindowId {
+        not (old @requests).has(other) or @requests.line.came_before(other, id)
+      }
+    }
+  }
+
   // Every order is owed an answer, obeyed or not. One that's waiting keeps its place.
   claim if succeeds {
     message = packet.decode(bytes)
@@ -413,19 +441,19 @@ pub fn Station.receive(edit self, bytes: [u8]) fails Rejected {
   id = message.id
   match message.body {
     :request(spans) => {
-      @requests.put(id, spans)
+      @requests.put(id, spans, @store.marking(id))
       @store.set_requested(id, @requests.has(id))
     }
     :mark(marking, time) => {
       @store.obey(id, Order { marking, time })
-      mark_in_lines(id, @store.marking(id), edit @live, edit @late)
+      mark_in_lines(id, @store.marking(id), edit @live, edit @late, edit @requests)
       @answers.add(id)
     }
     :release(checksum) => {
       if @holds_another_recording(id, checksum) { fail :conflict(id) }
       _ = @store.release(id)
       @late.cancel(id, checksum)
-      mark_in_lines(id, none, edit @live, edit @late)
+      mark_in_lines(id, none, edit @live, edit @late, edit @requests)
       @answers.remove(id)
       @requests.cancel(id)
     }
@@ -755,7 +783,7 @@ fn Station.next_refinement(edit self, room: Size) -> Message? {
 
     size = @store.stream_size(id) else {
       if room < packet.frame_size(id) { return none }
-      @requests.drop_first()
+      @requests.cancel(id)
       return Message { id, body: :not_held }
     }
 
@@ -768,7 +796,7 @@ fn Station.next_refinement(edit self, room: Size) -> Message? {
       return Message { id, body: :piece(span.from, piece) }
     }
 
-    @requests.drop_first()
+    @requests.cancel(id)
     @store.set_requested(id, false)
   }
 

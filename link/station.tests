@@ -370,6 +370,20 @@ test "both live rough versions of a reused id go with the events, the later one 
   expect station.drain(255) == [piece(1, 0, 50), piece_of(shaking(3), 1, 0, 50), piece(2, 0, 50)]
 }
 
+test "a partly answered request gives way to those for events, which go in the order they came" {
+  var station = after_outage(4, live_limit: none, events: [4])
+  _ = station.drain(255)
+  for minute in [u32(1), 2, 3] { station.ask(minute, [(240, stream.max_size)]) }
+  expect station.next_packet(51) == packet.encode(calm_piece(1, 240, 282))
+  station.ask(4, [(240, stream.max_size)])
+  expect station.mark(at(3), :event)
+
+  (is_unmarked, minutes) = each((false, [u32(3), 4, 1, 2]), (true, [u32(4), 1, 2, 3]))
+  if is_unmarked { expect station.mark(at(3), :unmarked) }
+  expect station.drain(255)
+    == minutes.flat_map(minute => calm_detail(minute, if minute == 1 { 282 } else { 240 }))
+}
+
 test "a late rough version gives way to one that's been marked, and then goes on" {
   var station = after_outage(4, live_limit: 1)
   expect station.next_packet(255) == packet.encode(calm_piece(4))
