@@ -89,3 +89,14 @@ test "a marked quake becomes exact as soon as it would alone, though a calm hour
 
   expect minutes[1] == minutes[0] and minutes[0] <= 32
 }
+
+test "requesting a late minute brings its rough version within minutes, though it was evicted" {
+  var hillside = Hillside.new(1 << 20)
+  calm = volcano.calm(1)
+  for _ in 0..180 { hillside.record(calm) }
+  expect hillside.station.marking(at(10)) is none
+
+  hillside.request(at(10))
+  hillside.run(10, calm)
+  expect hillside.post.trace(at(10)) is some(:rough(_))
+}
