@@ -151,6 +151,8 @@ fn Modeled.send(edit self, room: Size) {
           rough.sent = from + piece.size
         }
       }
+    } else if edit @late.last_where(rough => rough.id == id) is some(rough) {
+      rough.expect_next(message)
     } else {
       expect message.body is :not_held
     }

@@ -626,6 +626,14 @@ pub fn Station.next_packet(edit self, room: Size) -> List<u8>? {
     }
   }
 
+  // A request is never turned down while the station has anything of its window to send.
+  claim if (old @answers).waiting().is_empty()
+      and result is some(bytes)
+      and packet.decode(bytes).body is :not_held {
+    id = packet.decode(bytes).id
+    @marking(id) is none and not (old self).is_waiting(id)
+  }
+
   // A byte that was asked for stays owed until it's sent, as long as the store has it.
   claim every id: WindowId {
     every at: Int {
