@@ -50,6 +50,7 @@ None.
 - A new request for a window replaces one that's still waiting, and keeps its place. Once a request is answered in full, the next for that window goes to the back.
 - A request names what the post lacked when it asked. If it's delayed or repeated, it may bring bytes that have arrived since.
 - Requests wait outside the store, one for each window that's named, held or not. Nothing limits how many.
+- When a request's turn comes and its window isn't held, any late rough version that waits under its id goes in that turn, from where it stopped, whichever bytes were asked for. `:not_held` only goes if the request still waits once no such version does. If the request is answered in full first, the rest of that version waits with the other late ones.
 - The station never resends unasked, and doesn't confirm a release. It answers a request with `:not_held` if the window was evicted, released, never held or not yet recorded. A request that comes early is served if the window is recorded before its turn.
 - An order is a mark or an unmark from the post, with a time that the caller supplies. The station obeys it unless it has already obeyed one for that window with the same time or later, except that a mark beats an unmark of the same time. Ignoring an order isn't a failure.
 - The newest order obeyed is remembered only while its window is held. An order for a window that isn't held has no effect.

@@ -114,7 +114,9 @@ The station sends in this order, and if the next packet doesn't fit, nothing goe
 
 Within 3 and 5, the highest minute goes first, and then the lowest sensor.
 
-**If the radio couldn't send,** a live limit keeps the backlog out of the way, as in `Station.new(1 << 20, 240, live_limit: 8)`. A rough version starts out live. When a recording leaves more live ones waiting than the limit, the earliest becomes late, for good. With no limit they all stay live, and old calm minutes hold up everything else. To bring a late minute forward, mark it or request it.
+**If the radio couldn't send,** a live limit keeps the backlog out of the way, as in `Station.new(1 << 20, 240, live_limit: 8)`. A rough version starts out live. When a recording leaves more live ones waiting than the limit, the earliest becomes late, for good. With no limit they all stay live, and old calm minutes hold up everything else.
+
+To bring a late minute forward, request it. If its window isn't held, the rough version that's waiting goes in the request's turn, and `:not_held` follows if more than that was asked for. A mark brings a held minute forward too, but does nothing for a window that isn't held.
 
 Make the limit at least the number of windows that are recorded between two turns of the radio, or some of the present will wait behind detail even on a sound link. That's usually the number of sensors, and two or three times as many rides out a short fade. Don't go much higher, since a late quake waits for all the live ones. Four sensors take about 1,000 bytes of a link with 1,200 a minute, so there each further live one adds over a minute.
 

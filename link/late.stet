@@ -107,6 +107,14 @@ pub fn Late.first(self) -> read Rough? {
   @windows[(try @line.last()).value].versions.last()
 }
 
+// The next of one window's rough versions, wherever it is in line.
+pub fn Late.first_of(self, id: WindowId) -> read Rough? {
+  claim (result is not none) == @has(id)
+  claim if result is some(first) { first.id == id and @versions(id).last() == first }
+
+  (try @windows.get(id)).versions.last()
+}
+
 // Notes that a window's next rough version has been sent up to this offset.
 pub fn Late.advance(edit self, id: WindowId, to: Offset) {
   proved require @has(id)

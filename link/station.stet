@@ -585,18 +585,17 @@ pub fn Station.next_packet(edit self, room: Size) -> List<u8>? {
     @marking(packet.decode(bytes).id) == :event
   }
 
-  // Otherwise an event's late rough version goes. Then a piece has only bytes that were asked for,
-  // as the store was given them, and another late one only goes once no request has anything to
-  // get.
+  // Otherwise an event's late rough version goes. Then a request is served, and another late one
+  // only goes once no request has anything to get.
   claim if (old @live).size() == 0
       and (old @answers).waiting().is_empty()
       and result is some(bytes) {
     message = packet.decode(bytes)
+    is_first_late = (old @late).first()?.id == message.id and sends_late(old @late, @late, message)
     if any id: WindowId { (old @late).has(id) and @marking(id) == :event } {
-      @marking(message.id) == :event and sends_late(old @late, @late, message)
+      @marking(message.id) == :event and is_first_late
     } else {
-      ((old self).is_owed(message) and sends_detail(old @late, @late, message))
-        or ((old self).owes_no_detail() and sends_late(old @late, @late, message))
+      (old self).serves_request(message, @late) or ((old self).owes_no_detail() and is_first_late)
     }
   } else {
     identical(@late, old @late)
@@ -617,7 +616,7 @@ pub fn Station.next_packet(edit self, room: Size) -> List<u8>? {
 
   // Only the present, answers and other events keep an event's requested detail waiting.
   claim every id: WindowId {
-    if (old self).owes_detail(id)
+    if not (old self).owes_nothing_for(id)
         and @marking(id) == :event
         and (old @live).size() == 0
         and (old @answers).waiting().is_empty()
@@ -668,10 +667,15 @@ pub fn Station.next_packet(edit self, room: Size) -> List<u8>? {
   } else if @answers.first() is some(id) {
     @next_answer(id, room)
   } else if @late.first() is some(rough) and @marking(rough.id) == :event {
-    @next_late(room)
+    @next_late(rough.id, room)
   } else {
     // A request that's still in line had too little room, and nothing may go in its place.
-    @next_refinement(room) else if @requests.size() == 0 { @next_late(room) } else { none }
+    @next_refinement(room)
+      else if @requests.size() == 0 and @late.first() is some(rough) {
+        @next_late(rough.id, room)
+      } else {
+        none
+      }
   }
 
   packet.encode(try message)
@@ -686,6 +690,30 @@ spec fn Station.is_true_answer(self, message: Message) -> Bool {
   }
 }
 
+// The message is for the request whose turn it is. If its window isn't held, that gets any late
+// rough version. Otherwise a piece has only bytes that were asked for, as the store was given them.
+spec fn Station.serves_request(self, message: Message, late_after: Late) -> Bool {
+  @has_turn(message.id)
+    and if @marking(message.id) is none and @late.has(message.id) {
+      sends_late(@late, late_after, message)
+    } else {
+      @is_owed(message) and sends_detail(@late, late_after, message)
+    }
+}
+
+// Requests for events go first, and each kind in the order that they came.
+spec fn Station.has_turn(self, id: WindowId) -> Bool {
+  @requests.has(id) and every other: WindowId {
+    if other != id and not @owes_nothing_for(other) {
+      if (@marking(id) == :event) == (@marking(other) == :event) {
+        @requests.line.came_before(id, other)
+      } else {
+        @marking(id) == :event
+      }
+    }
+  }
+}
+
 spec fn Station.is_owed(self, message: Message) -> Bool {
   match message.body {
     :piece(from, piece) => @store.contents(message.id) is some(whole)
@@ -696,24 +724,21 @@ spec fn Station.is_owed(self, message: Message) -> Bool {
   }
 }
 
-spec fn Station.owes_detail(self, id: WindowId) -> Bool {
-  any at: Int {
-    @requests.wants(id, at) and at < (@store.stream_size(id) else 0)
+// All that's wanted of a window is past the end of its stream, which is held.
+spec fn Station.owes_nothing_for(self, id: WindowId) -> Bool {
+  every at: Int {
+    if @requests.wants(id, at) { @store.stream_size(id) is some(size) and at >= size }
   }
 }
 
-// All that's wanted is past the end of a stream that's held.
 spec fn Station.owes_no_detail(self) -> Bool {
-  every id: WindowId {
-    every at: Int {
-      if @requests.wants(id, at) { @store.stream_size(id) is some(size) and at >= size }
-    }
-  }
+  every id: WindowId { @owes_nothing_for(id) }
 }
 
-// The message has the next bytes of the first in line, which stays until its last byte has gone.
+// The message has the next bytes of its window's late rough version, which stays until its last
+// byte has gone.
 spec fn sends_late(before: Late, after: Late, message: Message) -> Bool {
-  before.first() is some(rough)
+  before.versions(message.id).last() is some(rough)
     and rough.goes_on_in(message)
     and message.body is :piece(from, piece)
     and after.versions(rough.id) == after_sending(before.versions(rough.id), from + piece.size)
@@ -739,15 +764,15 @@ fn Station.next_live(edit self, room: Size) -> Message? {
   message
 }
 
-fn Station.next_late(edit self, room: Size) -> Message? {
+fn Station.next_late(edit self, id: WindowId, room: Size) -> Message? {
   claim if result is some(message) {
-    sends_late(old @late, @late, message)
+    message.id == id and sends_late(old @late, @late, message)
   } else {
     identical(self, old self)
   }
 
-  rough = try @late.first()
-  (id, from) = (rough.id, rough.sent)
+  rough = try @late.first_of(id)
+  from = rough.sent
   to = try piece_end(id, from, rough.bytes.size, room)
   message = Message { id, body: :piece(from, rough.bytes[from..to].list()) }
   @late.advance(id, to)
@@ -769,7 +794,7 @@ fn Station.next_answer(edit self, id: WindowId, room: Size) -> Message? {
 
 fn Station.next_refinement(edit self, room: Size) -> Message? {
   claim if result is some(message) {
-    (old self).is_owed(message) and sends_detail(old @late, @late, message)
+    (old self).serves_request(message, @late)
   } else {
     identical(@late, old @late)
       and if @requests.size() == 0 { (old self).owes_no_detail() } else { room < packet.min_room }
@@ -790,6 +815,8 @@ fn Station.next_refinement(edit self, room: Size) -> Message? {
     }
 
     size = @store.stream_size(id) else {
+      // A late rough version has its own bytes, which are all that's left of the window.
+      if @late.has(id) { return @next_late(id, room) }
       if room < packet.frame_size(id) { return none }
       @requests.cancel(id)
       return Message { id, body: :not_held }

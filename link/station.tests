@@ -456,6 +456,56 @@ test "detail doesn't finish the late rough version of an earlier recording with 
   expect station.drain(255) == [piece(1, 0, 60), piece(2, 0, 50), piece_of(shaking(3), 1, 0, 50)]
 }
 
+// A station with no store, which has recorded four minutes and sent nothing.
+fn with_none_held() -> Station {
+  var station = Station.new(0, 240, live_limit: 1)
+  for minute in [u32(1), 2, 3, 4] { _ = station.record(at(minute), volcano.calm(minute)) }
+  station
+}
+
+test "a request for a window that isn't held gets its late rough version before any :not_held" {
+  var station = with_none_held()
+  up_to = each(stream.max_size, 240)
+  station.ask(1, [(0, up_to)])
+  refusals: List<Message> = if up_to > 240 { [not_held(1)] } else { [] }
+  expect station.drain(255)
+    == [calm_piece(4), calm_piece(1)] + refusals + [calm_piece(3), calm_piece(2)]
+}
+
+test "a mark doesn't bring forward a window that isn't held" {
+  var station = with_none_held()
+  station.order(1, :event, 9)
+  expect station.drain(255)
+    == [calm_piece(4), not_held(1), calm_piece(3), calm_piece(2), calm_piece(1)]
+}
+
+test "a late rough version only has a request's turn while that waits, and goes on in the next" {
+  var station = with_none_held()
+  expect station.next_packet(255) == packet.encode(calm_piece(4))
+  station.ask(1, [(0, 20)])
+  expect station.next_packet(51) == packet.encode(calm_piece(1, 0, 43))
+  expect station.next_packet(255) == packet.encode(calm_piece(3))
+
+  // There's room here for a :not_held, but not for a piece.
+  station.ask(1, [(300, 400)])
+  expect station.next_packet(8) is none
+  expect station.drain(255) == [calm_piece(1, 43, 240), not_held(1), calm_piece(2)]
+}
+
+test "a request gets both late rough versions of a reused id before its :not_held" {
+  var station = Station.new(0, 50, live_limit: 1)
+  for seed in [2, 1] { _ = station.record(at(1), shaking(seed)) }
+  for minute in [u32(2), 3] { _ = station.record(at(minute), shaking(minute)) }
+  station.ask(1, [(0, stream.max_size)])
+  expect station.drain(255) == [
+    piece(3, 0, 50),
+    piece(1, 0, 50),
+    piece_of(shaking(2), 1, 0, 50),
+    not_held(1),
+    piece(2, 0, 50),
+  ]
+}
+
 fn Station.release(edit self, minute: u32, samples: [i32]) {
   @receive(packet.encode(Message { id: at(minute), body: :release(stream.checksum(samples)) }))
 }
