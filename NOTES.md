@@ -9,7 +9,7 @@ None.
 3. An event is never evicted while an unmarked window remains.
 4. The store never grows, and making room for one window never damages another.
 5. Each window is sent in the cheapest form that its tree of splits offers.
-6. The link only carries detail that was asked for, and that the post was missing.
+6. The link only carries detail that was asked for, and that the post was missing when it asked.
 7. A lost, repeated, late or damaged packet never crashes either end, and never makes a wrong trace pass for an exact one.
 8. A release only frees a recording that the post has exactly.
 9. However the link delays or repeats orders to mark and unmark, an older one never undoes a newer one that the station has obeyed.
@@ -48,7 +48,7 @@ None.
 - A catch-up that's delayed or repeated may bring rough versions that have arrived since it was made.
 - Requests for events are answered before other requests, and each kind in the order that they came. A window counts as an event if it's held as one when each packet is sent. A request that's partly answered gives way, and goes on later.
 - A new request for a window replaces one that's still waiting, and keeps its place. Once a request is answered in full, the next for that window goes to the back.
-- A request names what the post lacked when it asked. If it's delayed or repeated, it may bring bytes that have arrived since.
+- A request names what the post lacked when it asked, and each one is served. So if it's delayed or repeated, it may bring bytes that have arrived since.
 - Requests wait outside the store, one for each window that's named, held or not. Nothing limits how many.
 - When a request's turn comes and its window isn't held, any late rough version that waits under its id goes in that turn, from where it stopped, whichever bytes were asked for. `:not_held` only goes if the request still waits once no such version does. If the request is answered in full first, the rest of that version waits with the other late ones.
 - The station never resends unasked, and doesn't confirm a release. It answers a request with `:not_held` if the window was evicted, released, never held or not yet recorded. A request that comes early is served if the window is recorded before its turn.

@@ -234,3 +234,25 @@ test "whatever the link does, catching up again draws every held window" (seed: 
     expect world.station.marking(id) is none or world.post.trace(id) is not none
   }
 }
+
+test "a repeated request costs nothing before it's served, and is served again afterward" {
+  var rng = random.new(8), station = Station.new(1 << 20, 240), post = Post.new()
+  id = WindowId { sensor: 1, minute: 1 }
+  samples = List.filled_by(300, _ => i32.wrap(rng.next()))
+  expect station.record(id, samples).exact_bytes > 1000
+  while station.next_packet(255) is some(packet) { _ = post.receive(packet) }
+
+  request = post.request(id) else panic("the window is rough")
+  rest = (post.exact_bytes(id) else panic("its start has come")) - 240
+  for copies in [2, 1] {
+    for _ in 0..copies { station.receive(request) }
+    var carried = 0
+    while station.next_packet(255) is some(packet) {
+      expect post.receive(packet) == :piece(id)
+      expect copies == 2 or post.trace(id) == :exact(samples)
+      carried += packet.size - 9  // Each of these packets adds 9 bytes.
+    }
+
+    expect carried == rest and post.trace(id) == :exact(samples)
+  }
+}
