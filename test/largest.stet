@@ -156,6 +156,50 @@ fn fill_month_of_holes() {
   Console.print("four catch-ups for a month took {elapsed.ms()} ms")
 }
 
+// A month is live and requested, and then half of it is marked, from the last window back.
+fn send_marked_month() {
+  start = Clock.monotonic()
+  var station = Station.new(16 << 20, rough_bytes: 12), post = Post.new()
+  ids = List.filled_by(4 * month, i => WindowId { sensor: u32(1 + i % 4), minute: u32(i / 4) })
+  for id in ids {
+    _ = station.record(id, [0, 1000, -70_000, 300_000])
+    station.receive(post.request(id) else fail Failed { what: "nothing was requested" })
+  }
+
+  (events, others) = (ids.filter(id => id.sensor <= 2), ids.filter(id => id.sensor > 2))
+  for id in reverse events { _ = station.mark(id, :event) }
+  if deliver(edit station, edit post) != events.reversed() + others.reversed() + events + others {
+    fail Failed { what: "the marked month came in the wrong order" }
+  }
+
+  elapsed = Clock.monotonic() - start
+  if elapsed >= 10s { fail Failed { what: "the marked month took {elapsed}" } }
+  Console.print("a month was requested, marked and sent in {elapsed.ms()} ms")
+}
+
+// All but one of a store's 20,000 windows are calm and requested, and loud ones keep coming.
+fn keep_requested() {
+  start = Clock.monotonic()
+  var station = Station.new(1_280_000, 240)
+  ids = List.filled_by(172_800, minute => WindowId { sensor: 1, minute: u32(minute) })
+  for id in ids[..19_999] {
+    station.receive(Post.new().request(id) else fail Failed { what: "nothing was requested" })
+    _ = station.record(id, [0, 10])
+  }
+
+  for id in ids[19_999..] { _ = station.record(id, [0, 1000]) }
+  if ids[..19_999].any(id => station.marking(id) is none) {
+    fail Failed { what: "a requested window was evicted" }
+  }
+
+  elapsed = Clock.monotonic() - start
+  if elapsed >= 10s {
+    fail Failed { what: "keeping requested windows took {elapsed}" }
+  }
+
+  Console.print("keeping requested windows took {elapsed.ms()} ms")
+}
+
 fn main() {
   send_largest_window()
   churn_store()
@@ -164,4 +208,6 @@ fn main() {
   catch_up()
   send_month_late()
   fill_month_of_holes()
+  send_marked_month()
+  keep_requested()
 }
