@@ -55,6 +55,10 @@ pub fn follow_window(
   }
 
   _ = station.record(id, samples, marking)
+
+  // The header is how the post learns the stream's size.
+  prove stream.has_true_header(whole) and not whole.is_empty()
+
   var sent = List<List<u8>>()
   for happening in happenings {
     invariant station.agrees_with(id, whole) and post.agrees_with(id, whole)

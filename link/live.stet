@@ -89,13 +89,20 @@ pub spec fn keeps_events(before: Live, after: Live) -> Bool {
 
 pub fn Live.new() -> Live { Live {} }
 
-pub fn Live.size(self) -> Size { @waiting.size }
+pub fn Live.size(self) -> Size {
+  claim (result == 0) == (@first_serial() is none)
+  claim every id: WindowId { result > 0 or not @has(id) }
+
+  proof @waiting.size_counts_entries()
+  @waiting.size
+}
 
 pub fn Live.has(self, id: WindowId) -> Bool { @newest.has(id) }
 
 // The marking is its window's in the store, which is none if that isn't held.
 pub fn Live.add(edit self, take rough: Rough, marking: Marking?) {
   claim @last_serial == old @last_serial + 1 and @size() == (old self).size() + 1
+  claim (old self).size() == 0 or @earliest_serial() == (old self).earliest_serial()
   claim every serial: Int {
     @at(serial) == if serial == @last_serial { some(old rough) } else { (old self).at(serial) }
   }
@@ -127,7 +134,6 @@ pub fn Live.mark(edit self, id: WindowId, marking: Marking?) {
 
 // The serial of the rough version whose turn it is.
 pub fn Live.first_serial(self) -> Int? {
-  claim (result is none) == (@size() == 0)
   claim if result is some(first) { @at(first) is some(rough) and @newest.get(rough.id) == first }
 
   // Events go first, and within each kind, the last that was recorded.
@@ -139,7 +145,6 @@ pub fn Live.first_serial(self) -> Int? {
     }
   }
 
-  proof @waiting.size_counts_entries()
   @events.last()?.key else @waiting.last()?.key
 }
 

@@ -213,11 +213,11 @@ pub fn Station.record(
   claim if succeeds {
     every gone in result.evicted {
       every kept: WindowId {
-        if @requests.has(gone)
+        if (old @requests).has(gone)
             and kept != id
             and @marking(kept) == (old self).marking(gone)
             and (old @store).is_recent(kept) == (old @store).is_recent(gone) {
-          @requests.has(kept)
+          (old @requests).has(kept)
         }
       }
     }
@@ -259,6 +259,11 @@ pub fn Station.record(
 
   // The rough version is held too, since the detail would be useless if the link lost that.
   admission = @store.hold(id, encoded.bytes, encoded.peak, marking, @requests.has(id))
+  prove every gone in admission.evicted {
+    (old self).marking(gone) == :unmarked
+      or every kept: WindowId { @store.marking(kept) != :unmarked }
+  }
+
   for i, gone in admission.evicted {
     invariant every other: WindowId {
       @late.versions(other) == (old @late).versions(other)
@@ -543,26 +548,15 @@ fn Station.holds_another_recording(self, id: WindowId, checksum: u32) -> Bool {
 // Returns the next packet to send, of at most `room` bytes. Returns none if there's nothing to
 // send, or too little room for it.
 pub fn Station.next_packet(edit self, room: Size) -> List<u8>? {
-  claim never panics
+  // The exception is the same as in `receive`. Sending only moves entries, and adds none.
+  claim never panics except [sorted.SortedMap.count_one_more]
   claim if result is some(bytes) { bytes.size <= room and packet.decode(bytes) succeeds }
 
-  // While a live rough version is waiting, nothing is sent but the next bytes of the first in line.
-  claim if (old @live).first() is some(rough) and result is some(bytes) {
-    rough.goes_on_in(packet.decode(bytes))
-      and packet.decode(bytes).body is :piece(from, piece)
-      and live.advances(old @live, @live, from + piece.size)
+  // While a live rough version is waiting, nothing else is sent.
+  claim if (old @live).size() > 0 and result is some(bytes) {
+    (old self).sends_live(packet.decode(bytes), @live)
   } else {
     identical(@live, old @live)
-  }
-
-  // However slow the link is, a live event only waits for newer live events, and any other live
-  // window only for live events and newer live windows.
-  claim every serial: Int {
-    if (old @live).at(serial) is some(rough) and result is some(bytes) {
-      (old @live).first_serial() is some(sent)
-        and (@marking(packet.decode(bytes).id) == :event, sent)
-          >= (@marking(rough.id) == :event, serial)
-    }
   }
 
   // It waits for nothing but room.
@@ -633,17 +627,10 @@ pub fn Station.next_packet(edit self, room: Size) -> List<u8>? {
     @marking(id) is none and not (old self).is_waiting(id)
   }
 
-  // A byte that was asked for stays owed until it's sent, as long as the store has it.
-  claim every id: WindowId {
-    every at: Int {
-      is_sent = result is some(bytes) and packet.decode(bytes).carries(id, at)
-      is_owed = (old @requests).wants(id, at) and not is_sent
-      if @requests.wants(id, at) {
-        is_owed
-      } else {
-        not is_owed or at >= (@store.stream_size(id) else 0)
-      }
-    }
+  claim if result is some(bytes) {
+    keeps_owing(old self, self, packet.decode(bytes))
+  } else {
+    keeps_owing(old self, self, none)
   }
 
   claim if result is some(bytes) {
@@ -678,6 +665,13 @@ pub fn Station.next_packet(edit self, room: Size) -> List<u8>? {
       }
   }
 
+  prove keeps_turns_and_windows(old self, self)
+  prove keeps_owing(old self, self, message)
+  prove if message is some(sent) { packet.is_well_formed(sent) }
+  prove if message is some(sent) {
+    packet.decode(packet.encode(sent)) == sent and packet.encode(sent).size <= room
+  }
+
   packet.encode(try message)
 }
 
@@ -688,6 +682,22 @@ spec fn Station.is_true_answer(self, message: Message) -> Bool {
     :not_held => @marking(message.id) is none
     :piece(_, _) | :request(_) | :mark(_, _) | :release(_) | :catch_up(_) => false
   }
+}
+
+// The message has the next bytes of the first live rough version in line. However slow the link is,
+// a live event only waits for newer live events, and any other live window only for live events and
+// newer live windows.
+spec fn Station.sends_live(self, message: Message, live_after: Live) -> Bool {
+  @live.first_serial() is some(first)
+    and @live.at(first) is some(rough)
+    and rough.goes_on_in(message)
+    and message.body is :piece(from, piece)
+    and live.advances(@live, live_after, from + piece.size)
+    and every serial: Int {
+      if @live.at(serial) is some(other) {
+        (@marking(rough.id) == :event, first) >= (@marking(other.id) == :event, serial)
+      }
+    }
 }
 
 // The message is for the request whose turn it is. If its window isn't held, that gets any late
@@ -752,7 +762,63 @@ spec fn sends_detail(before: Late, after: Late, message: Message) -> Bool {
     and late.keeps_others(before, after, message.id)
 }
 
+// A byte that was asked for stays owed until it's sent, as long as the store has it.
+spec fn keeps_owing(before: Station, after: Station, sent: Message?) -> Bool {
+  every id: WindowId {
+    every at: Int {
+      is_sent = sent is some(message) and message.carries(id, at)
+      is_owed = before.requests.wants(id, at) and not is_sent
+      if after.requests.wants(id, at) {
+        is_owed
+      } else {
+        not is_owed or at >= (before.store.stream_size(id) else 0)
+      }
+    }
+  }
+}
+
+// Sending may end requests, and so change which windows the store spares. The other requests keep
+// their order, and the store is otherwise as it was.
+spec fn keeps_turns_and_windows(before: Station, after: Station) -> Bool {
+  store.keeps_windows(before.store, after.store)
+    and requests.keeps_events(before.requests, after.requests)
+    and turns.keeps_order(before.requests.line, after.requests.line)
+}
+
+// They differ at most in what's still wanted, and which windows the store spares.
+spec fn only_ends_requests(before: Station, after: Station) -> Bool {
+  (after.rough_bytes, after.live_limit) == (before.rough_bytes, before.live_limit)
+    and identical(after.live, before.live)
+    and identical(after.late, before.late)
+    and identical(after.answers, before.answers)
+    and keeps_turns_and_windows(before, after)
+}
+
+// What holds whichever line a piece or a :not_held is taken from, or if nothing is.
+spec fn sends_soundly(before: Station, after: Station, sent: Message?, room: Int) -> Bool {
+  (after.rough_bytes, after.live_limit) == (before.rough_bytes, before.live_limit)
+    and identical(after.answers, before.answers)
+    and keeps_turns_and_windows(before, after)
+    and keeps_owing(before, after, sent)
+    and if sent is some(message) { fits(message, room) }
+}
+
+spec fn fits(message: Message, room: Int) -> Bool {
+  if message.body is :piece(from, piece) {
+    packet.is_well_formed(message) and packet.piece_overhead(message.id, from) + piece.size <= room
+  } else {
+    message.body is :not_held and packet.frame_size(message.id) <= room
+  }
+}
+
 fn Station.next_live(edit self, room: Size) -> Message? {
+  claim sends_soundly(old self, self, result, room) and identical(@late, old @late)
+  claim if result is some(message) {
+    (old self).sends_live(message, @live)
+  } else {
+    identical(self, old self) and (@live.size() == 0 or room < packet.min_room)
+  }
+
   rough = try @live.first()
   (id, from) = (rough.id, rough.sent)
   to = try piece_end(id, from, rough.bytes.size, room)
@@ -765,6 +831,7 @@ fn Station.next_live(edit self, room: Size) -> Message? {
 }
 
 fn Station.next_late(edit self, id: WindowId, room: Size) -> Message? {
+  claim sends_soundly(old self, self, result, room)
   claim if result is some(message) {
     message.id == id and sends_late(old @late, @late, message)
   } else {
@@ -781,6 +848,8 @@ fn Station.next_late(edit self, id: WindowId, room: Size) -> Message? {
 }
 
 fn Station.next_answer(edit self, id: WindowId, room: Size) -> Message? {
+  claim identical(self, Station { ..old self, answers: @answers })
+
   body: Body = match @marking(id) {
     some(marking) => :marking(marking, @store.newest_order(id)?.time)
     none => :not_held
@@ -793,6 +862,7 @@ fn Station.next_answer(edit self, id: WindowId, room: Size) -> Message? {
 }
 
 fn Station.next_refinement(edit self, room: Size) -> Message? {
+  claim sends_soundly(old self, self, result, room)
   claim if result is some(message) {
     (old self).serves_request(message, @late)
   } else {
@@ -802,7 +872,7 @@ fn Station.next_refinement(edit self, room: Size) -> Message? {
 
   while @requests.first() is some((id, span)) {
     decreases @requests.size()
-    invariant identical(@late, old @late)
+    invariant only_ends_requests(old self, self)
     invariant every other: WindowId {
       every at: Int {
         is_owed = (old @requests).wants(other, at)
@@ -814,6 +884,7 @@ fn Station.next_refinement(edit self, room: Size) -> Message? {
       }
     }
 
+    prove (old self).has_turn(id)
     size = @store.stream_size(id) else {
       // A late rough version has its own bytes, which are all that's left of the window.
       if @late.has(id) { return @next_late(id, room) }
@@ -840,6 +911,12 @@ fn Station.next_refinement(edit self, room: Size) -> Message? {
 
 // What's wanted past a stream's end goes too, or it would keep an answered request in line.
 fn Station.cross_off(edit self, id: WindowId, sent: Span) {
+  claim only_ends_requests(old self, self) and requests.keeps_others(old @requests, @requests, id)
+  claim every at: Int {
+    is_owed = (old @requests).wants(id, at) and not (sent.from <= at < sent.to)
+    @requests.wants(id, at) == (is_owed and at < (@store.stream_size(id) else stream.max_size))
+  }
+
   if not @requests.has(id) { return }
   @requests.cross_off(id, sent)
   if @store.stream_size(id) is some(size) and size < stream.max_size {

@@ -99,7 +99,7 @@ pub spec fn keeps_windows(before: Store, after: Store) -> Bool {
     and after.last_serial == before.last_serial
     and every id: WindowId {
       after.marking(id) == before.marking(id)
-        and after.contents(id) == before.contents(id)
+        and identical(after.find(id), before.find(id))
         and after.newest_order(id) == before.newest_order(id)
         and after.age(id) == before.age(id)
         and after.priority(id) == before.priority(id)
@@ -130,9 +130,7 @@ pub spec fn Store.is_requested(self, id: WindowId) -> Bool {
 // Among windows with one marking, the old go before the recent. Within each of those, the requested
 // go last, and then priority decides.
 pub spec fn Store.may_go_before(self, a: WindowId, b: WindowId) -> Bool {
-  if @is_recent(a) != @is_recent(b) { return @is_recent(b) }
-  if @is_requested(a) != @is_requested(b) { return @is_requested(b) }
-  @priority(a) <= @priority(b)
+  (@is_recent(a), @is_requested(a), @priority(a)) <= (@is_recent(b), @is_requested(b), @priority(b))
 }
 
 // Loudness and then minute.
