@@ -93,7 +93,6 @@ pub fn Live.size(self) -> Size {
   claim (result == 0) == (@first_serial() is none)
   claim every id: WindowId { result > 0 or not @has(id) }
 
-  proof @waiting.size_counts_entries()
   @waiting.size
 }
 
