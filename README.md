@@ -81,9 +81,9 @@ Take care with these.
 - Observers need one clock. An order from a clock that's ahead shuts out the others' for that window until they catch up.
 - The station's own marks have no time. So an unmark that first arrives after the station's own mark takes it off, even if it was sent before.
 - An order or its answer can be lost, so send the same order again if no answer comes. The post passes on a late or repeated answer like any other, so check both its marking and its time.
-- Each request is served, since a repeat looks just like asking again after everything was lost. A repeat that comes before any of its detail has gone costs nothing. Otherwise all that has gone for it goes again. For a whole minute of the demo's tremor, that's about 23 full packets, or half an hour of a link with 200 bytes a minute to spare. An exact trace stays exact.
+- Each request is served, since a repeat looks just like asking again after everything was lost. A repeat that comes before any of its detail has gone costs nothing. Otherwise all that has gone for it goes again. For a whole minute of the demo's tremor, that's about 23 packets, or half an hour of a link with 200 bytes a minute to spare. An exact trace stays exact.
 - So only ask again if a window is still rough once its detail has stopped coming and the link has room to spare, as when it falls idle. Call `request` again, which names just the gaps, and don't resend the old packet.
-- Only the store's size is fixed. Rough versions, answers and requests wait outside it, with no limit. The newest rough versions go first, so the older ones only move when the link has room to spare.
+- Only the store's size is fixed. Rough versions, answers and requests wait outside it, with no limit. Among rough versions, events and then the newest go first, so the others only move when the link has room to spare.
 - Choose ids that don't repeat after a restart, such as minutes since 1970.
 
 ## How much link it needs
@@ -169,9 +169,11 @@ The rules about the bytes that the post has or lacks suppose that a window's id 
 
 **The link.** These are about the bytes that `next_packet`, `request` and `catch_up` return, as the other end reads them.
 - Every recorded window's rough version starts out live, and only becomes late when more are live than the limit and it's the earliest of them. While any is live, nothing is sent but the next bytes of the live event that was recorded last, or if there's none, of the live window that was. They are sent if there are 23 bytes of room.
-- The rough version of a window that's held as an event goes before any detail. Other windows' late rough versions go after both, once no requested detail is left to send. Within each group, late ones go by the highest minute, and then the lowest sensor.
+- The rough version of a window that's held as an event goes before any detail. Other windows' late rough versions go after both, once no requested detail is left to send, unless one has a request's turn. Otherwise, within each group, late ones go by the highest minute, and then the lowest sensor.
 - No rough version stops waiting before its last byte has gone, unless it's late and a release has its id and checksum. A late one only skips bytes that a piece of detail has just carried.
 - Detail is only sent if it was asked for, and once for each request that arrives. So the post lacked it when it asked, but may have it by now. What's asked for stays owed until it's sent, unless the store doesn't have it, or a new request or a release replaces it. Given 23 bytes of room, the station only falls silent when it owes nothing.
+- Requests for events are served before other requests, and each kind in the order that they came. That goes by the marking as each packet is sent, so an event's requested detail never waits behind a request for another kind of window. A request that replaces a waiting one keeps its place.
+- If a request's window isn't held, any late rough version under its id goes in that request's turn, from where it stopped. A request only gets `:not_held` if its window isn't held and has no rough version waiting.
 - Every order is owed an answer until that's sent, or a release of its window is accepted. Orders for one window share one. Answers go after live rough versions and ahead of everything else, in the order that they became owed.
 - An answer has the window's marking as it's sent, and the time of the newest order obeyed, or is `:not_held` if the window isn't held. No packet calls a window an event unless the station holds it as one, and the post's caller gets just what the packet says.
 - The post asks for everything that it lacks, up to `up_to`, and for no byte that it has. A request only leaves out gaps if it's within 8 bytes of filling its room, and then it names the earliest gaps, each of them whole.
@@ -197,6 +199,7 @@ The rules about the bytes that the post has or lacks suppose that a window's id 
 - The chosen basis is the cheapest. It's compared with every pruning of short windows, each really written out, and for whole minutes with a plain search of all eight splits.
 - Eviction stops as soon as the new window fits, and the receipt lists windows in the order that they went. Small, quiet windows still go first, even if the larger one that follows would have made room by itself. The store is compared with a plain list, at several recent counts.
 - With a recent count of 10,000, or the largest, 172,800 small windows are recorded in under 10 seconds. It took 0.1 s.
-- Requests are answered in the order that they came, and one for a window that isn't held is answered with `:not_held`. The station is compared with plain queues, a packet at a time, and so are its two backlogs.
+- A request stops waiting, and so stops sparing its window, as soon as its last byte has gone, even if it asked for more than the stream has. One that still waits when nothing is left of its window is answered with `:not_held`. The station is compared with plain queues, a packet at a time, and so are its two backlogs.
 - The work doesn't depend on a range's length, and a month's outage of four sensors is recorded and sent in under 10 seconds. It took 0.25 s.
+- With a month of four sensors all live and requested, marking half and sending everything takes under 10 seconds. It took 0.5 s.
 - Over a link that loses, damages, repeats and delays packets, asking again makes every held window exact, catching up again gives each a trace, and marking until it's confirmed leaves it an event.
