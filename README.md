@@ -89,7 +89,7 @@ Take care with these.
 ## How much link it needs
 Each minute, the live rough versions need `rough_bytes` for every sensor, and the 8 to 19 bytes that each of their packets adds. With minutes counted from 1970, sensors 1 to 4 send 240 bytes in a packet of 251, so they need 1,004 bytes a minute. Everything else only gets what's left over.
 
-With less than that, a sensor's calm minutes, answers, late rough versions and detail may never go. At 750 bytes a minute, the sensor that's recorded first is only heard when it has an event. So mark an event as it's recorded, or while it's still live.
+With less than that, a sensor's calm minutes, answers, late rough versions and detail may never go. At 750 bytes a minute, the one of those four that's recorded first is only heard when it has an event. So mark an event as it's recorded, or while it's still live.
 
 ## Keeping the last hour
 The quietest windows are evicted first, so a store that stays full collects loud minutes, and a calm one may be gone before anyone can ask for it. A recent count prevents that, as in `Station.new(1 << 21, 240, recent_count: 240)`. A window is recent during that many of the station's next recordings, and old after that. Every recording counts, held or not, unless `record` fails.
@@ -102,7 +102,7 @@ When room is needed, windows go in this order until the new one fits.
 
 Within each, windows with a waiting request go after those without. Then the quietest go first, and then the earliest minute. Neither the count nor a request ever turns a new window away, and an old event still outlasts a recent unmarked window.
 
-**To choose the count,** multiply the number of sensors by the minutes that observers need to notice something and ask for it. An hour of four sensors is 240. Add the time that the detail takes to send, since an old window goes before any recent one even if it's requested, and any outage that a catch-up should make good.
+**To choose the count,** multiply the number of sensors by the minutes that observers need to notice something and ask for it. An hour of four sensors is 240. Add the time that the detail takes to send, since a request only spares its window within its group, and any outage that a catch-up should make good.
 
 The store needs room for one more window than the count, beside its events. At the demo's 5,700 bytes for a minute of tremor, a count of 240 takes about 1.4 MB, and what's left keeps the loudest old minutes. If the recent windows don't all fit, they push out the old unmarked ones, however loud, and a calm minute may again go at once. So mark what has to stay. A large count doesn't slow recording down.
 
@@ -116,7 +116,7 @@ The station sends in this order, and if the next packet doesn't fit, nothing goe
 
 Within 3 and 5, the highest minute goes first, and then the lowest sensor.
 
-**If the radio couldn't send,** a live limit keeps the backlog out of the way, as in `Station.new(1 << 20, 240, live_limit: 8)`. A rough version starts out live. When a recording leaves more live ones waiting than the limit, the earliest becomes late, for good. With no limit they all stay live, and old calm minutes hold up everything else.
+**If the radio couldn't send,** a live limit keeps the backlog out of the way, as in `Station.new(1 << 20, 240, live_limit: 8)`. A rough version starts out live. When a recording leaves more live ones waiting than the limit, the earliest becomes late, for good. With no limit they all stay live, and old calm minutes hold up everything but live events.
 
 To bring a late minute forward, request it. If its window isn't held, the rough version that's waiting goes in the request's turn, and `:not_held` follows if more than that was asked for. A mark brings a held minute forward too, but does nothing for a window that isn't held.
 
@@ -186,7 +186,7 @@ The rules about the bytes that the post has or lacks suppose that a window's id 
 **Crashes and hangs.**
 - No packet, even a forged one, makes either end panic: not in `receive`, and not later in `next_packet`, `trace`, `request`, `catch_up` or `release`. That leaves out running out of memory, and the limit of 2^48 entries in a sorted index, such as the store's.
 - Every index and sum in the package is safe, unless a station makes 2^56 recordings, and every loop ends.
-- `stet add` still mentions three calls of `panic`, a guard and two loops. Two panics and the guard are the checks in `record` below, and the other panic is in the demo's made-up motion, which the tests import. The loops are proved to end by claims, which `stet add` doesn't run.
+- `stet add` still mentions three calls of `panic`, two guards and three loops. Two panics and the guards are the checks in `record` below, and the other panic is in the demo's made-up motion, which the tests import. The loops are proved to end by claims, which `stet add` doesn't run.
 
 ## What's checked at run time
 - A trace is only called exact if it matches the CRC-32C of the samples that were recorded. Otherwise `trace` fails with `Corrupt`.
