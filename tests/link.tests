@@ -1,6 +1,7 @@
 // Runs both ends together, through the package's public names, over a link that misbehaves.
 import random
 import tremor { Marking, News, Post, Station, WindowId }
+import ./helpers { at, deliver }
 
 const rough_bytes = 40
 
@@ -86,7 +87,7 @@ fn World.run(edit self, seed: Int) {
   var rng = random.new(seed)
   for minute in 0..12 {
     for sensor in 0..3 {
-      id = WindowId { sensor: u32(sensor), minute: u32(29_990_000 + minute) }
+      id = at(u32(29_990_000 + minute), u32(sensor))
       @record(id, if rng.chance(0.2) { :event } else { :unmarked }, edit rng)
 
       picked = @recorded.key_at(rng.below(@recorded.size))
@@ -163,12 +164,12 @@ test "requests never make a rough version later" (seed: u16) {
   var rng = random.new(seed)
   var asked = World.new(seed, 60_000, 0.0), left_alone = World.new(seed, 60_000, 0.0)
   for minute in 0..40 {
-    id = WindowId { sensor: 1, minute: u32(minute) }
+    id = at(u32(minute))
     var twin_rng = copy rng
     asked.record(id, :unmarked, edit rng)
     left_alone.record(id, :unmarked, edit twin_rng)
 
-    asked.ask(WindowId { sensor: 1, minute: u32(rng.below(minute + 1)) })
+    asked.ask(at(u32(rng.below(minute + 1))))
     capacity = rng.below(130)
     asked.turn(capacity)
     left_alone.turn(capacity)
@@ -184,7 +185,7 @@ test "requests never make a rough version later" (seed: u16) {
 }
 
 test "a release of one recording doesn't free another that has its id" {
-  id = WindowId { sensor: 1, minute: 0 }
+  id = at(0)
   calm = List.filled_by(200, i => i32(i % 3))
   quake = List.filled_by(200, i => i32(i * i % 1999))
   var world = World.new(0, 3000, 0.0)
@@ -203,16 +204,16 @@ test "a release of one recording doesn't free another that has its id" {
 
 test "one request makes a long window exact" {
   var rng = random.new(8), station = Station.new(1 << 20, 240), post = Post.new()
-  id = WindowId { sensor: 1, minute: 0 }
+  id = at(0)
   samples = List.filled_by(30_000, _ => i32.wrap(rng.next()))
   receipt = station.record(id, samples)
   expect 120_000 < receipt.exact_bytes < 124_000
 
-  while station.next_packet(255) is some(packet) { _ = post.receive(packet) }
+  deliver(edit station, edit post)
   expect post.exact_bytes(id) == receipt.exact_bytes
 
   station.receive(post.request(id) else panic("the window is rough"))
-  while station.next_packet(255) is some(packet) { _ = post.receive(packet) }
+  deliver(edit station, edit post)
   expect post.trace(id) == :exact(samples) and post.request(id) is none
 }
 
@@ -237,10 +238,10 @@ test "whatever the link does, catching up again draws every held window" (seed: 
 
 test "a repeated request costs nothing before it's served, and is served again afterward" {
   var rng = random.new(8), station = Station.new(1 << 20, 240), post = Post.new()
-  id = WindowId { sensor: 1, minute: 1 }
+  id = at(1)
   samples = List.filled_by(300, _ => i32.wrap(rng.next()))
   expect station.record(id, samples).exact_bytes > 1000
-  while station.next_packet(255) is some(packet) { _ = post.receive(packet) }
+  deliver(edit station, edit post)
 
   request = post.request(id) else panic("the window is rough")
   rest = (post.exact_bytes(id) else panic("its start has come")) - 240

@@ -1,13 +1,9 @@
 // Four sensors on a link with little or no room to spare, through the package's public names.
 import tremor { Marking, News, Post, Station, WindowId }
 import ../demo/volcano
+import ./helpers { at, deliver, detailed }
 
 const sensors: List<u32> = [1, 2, 3, 4]
-
-fn at(minute: u32, sensor: u32 = 1) -> WindowId { WindowId { sensor, minute } }
-
-// It takes over 1,000 bytes, and is much quicker to record than a whole minute.
-const short_window = List.filled_by(600, i => i32(i * i * i * 7919 % 65_521))
 
 type Hillside { station: Station, post: Post = Post.new(), next_minute: u32 = 0 }
 
@@ -27,22 +23,7 @@ fn Hillside.record(edit self, samples: [i32], marking: Marking = :unmarked) {
 
 // Spends a minute of the link, and returns what the post heard.
 fn Hillside.transmit(edit self, link_bytes: Size = 1200) -> List<News> {
-  var left = link_bytes, heard = List<News>()
-  while @station.next_packet(min(left, 255)) is some(packet) {
-    left -= packet.size
-    heard.push(@post.receive(packet))
-  }
-
-  heard
-}
-
-test "a link that's too slow for every sensor still brings a marked quake at once" {
-  var hillside = Hillside.new(1 << 20)
-  for minute in 0..60 {
-    hillside.record(short_window, if minute == 30 { :event } else { :unmarked })
-    heard: List<u32> = if minute == 30 { [1, 4, 3] } else { [4, 3, 2] }
-    expect hillside.transmit(750) == heard.map(sensor => News.piece(at(u32(minute), sensor)))
-  }
+  deliver(edit @station, edit @post, link_bytes: link_bytes)
 }
 
 // Has every sensor record the same motion for some minutes, over a link of 1,200 bytes a minute.
@@ -55,6 +36,15 @@ fn Hillside.run(edit self, minutes: Size, samples: [i32]) {
 
 fn Hillside.request(edit self, id: WindowId) {
   @station.receive(@post.request(id) else panic("it isn't exact yet"))
+}
+
+test "a link that's too slow for every sensor still brings a marked quake at once" {
+  var hillside = Hillside.new(1 << 20)
+  for minute in 0..60 {
+    hillside.record(detailed, if minute == 30 { :event } else { :unmarked })
+    heard: List<u32> = if minute == 30 { [1, 4, 3] } else { [4, 3, 2] }
+    expect hillside.transmit(750) == heard.map(sensor => News.piece(at(u32(minute), sensor)))
+  }
 }
 
 test "calm minutes that are requested after a long tremor stay until they're exact" {
@@ -70,7 +60,7 @@ test "calm minutes that are requested after a long tremor stay until they're exa
 test "a marked quake becomes exact as soon as it would alone, though a calm hour was requested" {
   minutes = [false, true].map(is_hour_requested => {
     var hillside = Hillside.new(2 << 20), waited = 0
-    hillside.run(60, short_window)
+    hillside.run(60, detailed)
     if is_hour_requested {
       for minute in 0..60 { hillside.request(at(u32(minute))) }
     }
@@ -79,7 +69,7 @@ test "a marked quake becomes exact as soon as it would alone, though a calm hour
     _ = hillside.transmit()
     hillside.request(at(60))
     while hillside.post.request(at(60)) is not none {
-      hillside.run(1, short_window)
+      hillside.run(1, detailed)
       waited += 1
     }
 

@@ -1,15 +1,9 @@
-// Keeping recent and requested windows, through the package's public names.
-import tremor { Marking, Post, Station, WindowId }
+// Which windows are evicted, and which are kept, through the package's public names.
+import tremor { Marking, Post, Station }
 import ../demo/volcano
+import ./helpers { at, calm, deliver, drain, loud, middling, noise, order, request_all }
 
-// Each of these takes one page.
-const loud: List<i32> = [0, 1000]
-const middling: List<i32> = [0, 100]
-const calm: List<i32> = [0, 10]
-
-const two_pages = List.filled_by(80, i => i32(i * i * 7 % 199))
-
-fn at(minute: u32, sensor: u32 = 1) -> WindowId { WindowId { sensor, minute } }
+const two_pages = noise(0, size: 80)
 
 // Records a window that has to be held, and returns the minutes that it evicted.
 fn record(
@@ -25,14 +19,10 @@ fn record(
 }
 
 // A station that has recorded these windows from minute 1 on, and evicted none.
-fn station_with(store_bytes: u16, recent_count: u8, windows: [List<i32>]) -> Station {
+fn station_holding(store_bytes: u16, recent_count: u8, windows: [List<i32>]) -> Station {
   var station = Station.new(store_bytes, 240, recent_count: recent_count)
   for i, samples in windows { expect record(edit station, u32(i + 1), samples) == [] }
   station
-}
-
-fn deliver(edit station: Station, edit post: Post) {
-  while station.next_packet(255) is some(packet) { _ = post.receive(packet) }
 }
 
 fn release(edit station: Station, minute: u32) {
@@ -44,7 +34,7 @@ fn release(edit station: Station, minute: u32) {
 
 test "old windows go before recent ones, however loud they are" {
   (count, evicted) = each((u8(2), [u32(1), 2, 3, 5, 6]), (u8(0), [u32(1), 5, 6, 7, 8]))
-  var station = station_with(256, count, [loud, loud, loud, loud])
+  var station = station_holding(256, count, [loud, loud, loud, loud])
   for i, gone in evicted { expect record(edit station, u32(5 + i), calm) == [gone] }
   expect station.marking(at(4)) == :unmarked
 }
@@ -56,12 +46,12 @@ test "by default, no window is recent" {
 }
 
 test "if all the windows are recent, the quietest makes way for a new one" {
-  var station = station_with(192, 10, [loud, calm, middling])
+  var station = station_holding(192, 10, [loud, calm, middling])
   expect record(edit station, 4, loud) == [2] and record(edit station, 5, loud) == [3]
 }
 
 test "a recent window goes once the old ones have, and the receipt has them in that order" {
-  var station = station_with(192, 2, [loud, middling, calm])
+  var station = station_holding(192, 2, [loud, middling, calm])
   expect record(edit station, 4, two_pages) == [1, 3]
 }
 
@@ -73,40 +63,31 @@ test "recordings count whatever their sensors and minutes" {
 }
 
 test "a recording that's refused doesn't count" {
-  var station = station_with(128, 1, [loud, calm])
+  var station = station_holding(128, 1, [loud, calm])
   expect station.record(at(2), calm) fails :already_held(at(2))
   expect station.record(at(9), List.filled(tremor.max_samples + 1, i32(0))) fails :too_many_samples
   expect record(edit station, 3, calm) == [1]
 }
 
 test "a recording counts even if its window isn't held" {
-  var station = station_with(128, 1, [loud, calm])
+  var station = station_holding(128, 1, [loud, calm])
   receipt = station.record(at(3), volcano.calm(3))
   expect not receipt.is_held and receipt.evicted.is_empty()
   expect record(edit station, 4, calm) == [2]
 }
 
-fn request(edit station: Station, minute: u32) {
-  station.receive(Post.new().request(at(minute)) else panic("a new post has nothing"))
-}
-
-fn send_and_lose(edit station: Station) {
-  var nowhere = Post.new()
-  deliver(edit station, edit nowhere)
-}
-
 test "the release of a later window doesn't make one recent again, though a request spares it" {
-  var station = station_with(192, 1, [loud, calm, calm])
+  var station = station_holding(192, 1, [loud, calm, calm])
   release(edit station, 3)
   (is_requested, gone) = each((false, u32(2)), (true, u32(1)))
-  if is_requested { request(edit station, 2) }
+  if is_requested { request_all(edit station, at(2)) }
   expect record(edit station, 4, two_pages) == [gone]
 }
 
 test "a request spares its window until it's been answered in full" {
-  var station = station_with(192, 0, [calm, middling, loud])
-  send_and_lose(edit station)
-  request(edit station, 1)
+  var station = station_holding(192, 0, [calm, middling, loud])
+  drain(edit station)
+  request_all(edit station, at(1))
   (is_answered, gone) = each((false, u32(2)), (true, u32(1)))
   if is_answered { expect station.next_packet(255) is not none }
   expect record(edit station, 4, loud) == [gone]
@@ -120,16 +101,16 @@ test "a requested window still goes before a more recent one, or an event" {
     (u8(0), Marking.event, u32(1)),
   )
 
-  var station = station_with(128, count, [calm])
+  var station = station_holding(128, count, [calm])
   expect record(edit station, 2, loud, marking) == []
-  send_and_lose(edit station)
-  request(edit station, 1)
+  drain(edit station)
+  request_all(edit station, at(1))
   expect record(edit station, 3, loud) == [gone]
 }
 
 test "a request that comes before the recording spares it, until its rough version answers it" {
-  var station = station_with(128, 0, [loud])
-  request(edit station, 2)
+  var station = station_holding(128, 0, [loud])
+  request_all(edit station, at(2))
   expect record(edit station, 2, calm) == []
   (is_answered, gone) = each((false, u32(1)), (true, u32(2)))
   if is_answered { expect station.next_packet(255) is not none }
@@ -137,7 +118,7 @@ test "a request that comes before the recording spares it, until its rough versi
 }
 
 test "a recording under a reused id starts afresh" {
-  var station = station_with(192, 2, [loud, calm])
+  var station = station_holding(192, 2, [loud, calm])
   release(edit station, 2)
   expect record(edit station, 2, calm) == [] and record(edit station, 3, loud) == []
   expect record(edit station, 4, loud) == [1] and record(edit station, 5, loud) == [2]
@@ -150,11 +131,11 @@ test "an old event outlasts a recent unmarked window" {
 }
 
 test "marks and orders don't change when a window becomes old" {
-  var station = station_with(192, 2, [loud, loud, calm])
+  var station = station_holding(192, 2, [loud, loud, calm])
   is_ordered = each(false, true)
   for minute in [u32(3), 2, 1] {
     if is_ordered {
-      station.receive(Post.new().mark(at(minute), :event, 70))
+      order(edit station, at(minute), :event, 70)
     } else {
       expect station.mark(at(minute), :event)
     }
@@ -167,11 +148,11 @@ test "marks and orders don't change when a window becomes old" {
 
 // The store holds about 90 calm minutes.
 test "after a long tremor and three lost hours, a catch-up brings the last hour" {
-  var station = Station.new(320_000, 240, recent_count: 60), post = Post.new(), nowhere = Post.new()
+  var station = Station.new(320_000, 240, recent_count: 60), post = Post.new()
   for minute in 0..90 { _ = station.record(at(u32(minute)), volcano.tremor(minute)) }
   deliver(edit station, edit post)
   for minute in 90..270 { _ = station.record(at(u32(minute)), volcano.calm(minute)) }
-  deliver(edit station, edit nowhere)
+  drain(edit station)
 
   station.receive(post.catch_up(1, 0, 269) else panic("there's a hole"))
   deliver(edit station, edit post)
