@@ -1,11 +1,9 @@
 import ../codec/stream { Corrupt }
 import ../store/store { Marking }
-import ../window_id { WindowId }
+import ../tests/helpers { at, noise }
 import ./packet { Hole, Message }
 
-const id = WindowId { sensor: 1, minute: 7 }
-
-fn noise(seed: Int) -> List<i32> { List.filled_by(200, i => i32((i * i * (seed + 7)) % 199)) }
+const id = at(7)
 
 fn piece(samples: [i32], from: Size, to: Size) -> List<u8> {
   bytes = stream.encode(samples).bytes.first_items(to)[from..].list()
@@ -132,7 +130,7 @@ test "the holes are those that a walk through every minute finds" (
   var post = Post.new(), expected = List<Hole>()
   for minute in heard {
     body = packet.Body.piece(0, stream.encode([]).bytes)
-    _ = post.receive(packet.encode(Message { id: WindowId { sensor: 1, minute }, body }))
+    _ = post.receive(packet.encode(Message { id: at(minute), body }))
   }
 
   for minute in first..=last {

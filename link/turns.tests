@@ -1,6 +1,4 @@
-import ../window_id { WindowId }
-
-fn at(minute: u32) -> WindowId { WindowId { sensor: 1, minute } }
+import ../tests/helpers { at }
 
 test "the line keeps its order when its places run out" {
   var turns = Turns.new(), served = List<u32>()

@@ -1,7 +1,5 @@
 import random
-import ../window_id { WindowId }
-
-fn at(minute: u32) -> WindowId { WindowId { sensor: 1, minute } }
+import ../tests/helpers { at }
 
 // Holds a window of some pages, and returns the minutes that it evicted, or none if it was refused.
 fn Store.offer(

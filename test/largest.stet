@@ -2,15 +2,25 @@
 // catches up after long outages.
 import random
 import tremor { News, Post, Station, WindowId }
+import ../link/packet as wire
+import ../tests/helpers { at, calm, deliver, loud, pieces_of, request_all }
 
 data Failed { what: Text }
+
+fn within_ten_seconds<E>(job: Str, work: fn() fails E) {
+  start = Clock.monotonic()
+  work()
+  elapsed = Clock.monotonic() - start
+  if elapsed >= 10s { fail Failed { what: "{job} took {elapsed}" } }
+  Console.print("{job} took {elapsed.ms()} ms")
+}
 
 fn send_largest_window() {
   var rng = random.new(1), station = Station.new(5 << 20, 240), post = Post.new()
   samples = List.filled_by(tremor.max_samples, _ => i32.wrap(rng.next()))
   id = WindowId { sensor: u32.max_value(), minute: u32.max_value() }
   receipt = station.record(id, samples, :event)
-  station.receive(post.request(id) else fail Failed { what: "nothing was requested" })
+  request_all(edit station, id)
 
   // Every other packet comes late, which leaves the post thousands of gaps.
   var late = List<List<u8>>(), is_late = false
@@ -31,13 +41,10 @@ fn send_largest_window() {
 fn churn_store() {
   held = 1 << 16
   var station = Station.new(held * 64, 240), evicted = 0
-  first = WindowId { sensor: 1, minute: 0 }
+  first = at(0)
   _ = station.record(first, [0], :event)
   for minute in 1..2 * held {
-    evicted += station.record(WindowId { sensor: 1, minute: u32(minute) }, [
-      0,
-      i32(minute),
-    ]).evicted.size
+    evicted += station.record(at(u32(minute)), [0, i32(minute)]).evicted.size
     _ = station.next_packet(255)
   }
 
@@ -50,42 +57,32 @@ fn churn_store() {
 
 // Fills a store with 20,000 loud minutes, and follows them with 152,800 calm ones.
 fn keep_recent(recent_count: tremor.RecentCount, kept: fn(Int) -> Bool) {
-  start = Clock.monotonic()
   var station = Station.new(1_280_000, 240, recent_count: recent_count)
-  ids = List.filled_by(172_800, minute => WindowId { sensor: 1, minute: u32(minute) })
+  ids = List.filled_by(172_800, minute => at(u32(minute)))
   for id in ids {
-    _ = station.record(id, [0, if id.minute < 20_000 { 1000 } else { 10 }])
+    _ = station.record(id, if id.minute < 20_000 { loud } else { calm })
   }
 
   if ids.any(id => (station.marking(id) is not none) != kept(id.minute)) {
     fail Failed { what: "a recent count of {recent_count} kept the wrong windows" }
   }
-
-  elapsed = Clock.monotonic() - start
-  if elapsed >= 10s {
-    fail Failed { what: "a recent count of {recent_count} took {elapsed}" }
-  }
-
-  Console.print("a recent count of {recent_count} took {elapsed.ms()} ms")
 }
 
 // Every minute of the outage is marked twice, and half of them have been evicted by then.
-fn catch_up() {
+fn answer_orders() {
   held = 1 << 16
   var station = Station.new(held * 64, 240), post = Post.new()
-  ids = List.filled_by(2 * held, minute => WindowId { sensor: 1, minute: u32(minute) })
-  for id in ids { _ = station.record(id, [0, 10]) }
+  ids = List.filled_by(2 * held, minute => at(u32(minute)))
+  for id in ids { _ = station.record(id, calm) }
   for id in ids + ids { station.receive(post.mark(id, :event, id.minute)) }
 
-  var heard = List<News>()
-  while station.next_packet(255) is some(packet) { heard.push(post.receive(packet)) }
   answers: List<News> = ids.map(id => if id.minute < held {
     News.not_held(id)
   } else {
     News.marking(id, :event, id.minute)
   })
 
-  if heard != ids.reversed().map(id => News.piece(id)) + answers {
+  if deliver(edit station, edit post) != pieces_of(ids.reversed()) + answers {
     fail Failed { what: "the post heard the wrong news" }
   }
 
@@ -94,52 +91,42 @@ fn catch_up() {
 
 const month = 43_200
 
+// A month of four sensors, in the order that they record it.
+fn month_of_ids() -> List<WindowId> {
+  List.filled_by(4 * month, i => at(u32(i / 4), sensor: u32(1 + i % 4)))
+}
+
 // Records a month of four sensors, with one event. Returns the other windows, in the order that
 // late ones go.
 fn record_month(edit station: Station, event: WindowId) -> List<WindowId> {
-  ids = List.filled_by(4 * month, i => WindowId { sensor: u32(1 + i % 4), minute: u32(i / 4) })
+  ids = month_of_ids()
   for id in ids {
-    _ = station.record(id, [0, 1000], if id == event { :event } else { :unmarked })
+    _ = station.record(id, loud, if id == event { :event } else { :unmarked })
   }
 
   ids.filter(id => id != event).sorted_by(id => -Int(id.minute))
 }
 
-fn deliver(edit station: Station, edit post: Post) -> List<WindowId> {
-  var ids = List<WindowId>()
-  while station.next_packet(255) is some(packet) {
-    :piece(id) = post.receive(packet) else fail Failed { what: "a packet isn't a piece" }
-    ids.push(id)
-  }
-
-  ids
-}
-
 fn send_month_late() {
-  start = Clock.monotonic()
   var station = Station.new(16 << 20, 240, live_limit: 4), post = Post.new()
-  event = WindowId { sensor: 2, minute: 30 }
+  event = at(30, sensor: 2)
   others = record_month(edit station, event)
   if station.backlog() != 172_800 or station.late_backlog() != 172_796 {
     fail Failed { what: "the backlog is wrong" }
   }
 
-  if deliver(edit station, edit post) != others[..4].reversed() + [event] + others[4..] {
+  if deliver(edit station, edit post) != pieces_of(others[..4].reversed() + [event] + others[4..]) {
     fail Failed { what: "the late month came in the wrong order" }
   }
-
-  elapsed = Clock.monotonic() - start
-  if elapsed >= 10s { fail Failed { what: "the late month took {elapsed}" } }
-  Console.print("a month was sent late in {elapsed.ms()} ms")
 }
 
 // The link loses every other minute, and each sensor's catch-up names all 21,600 of its holes.
 fn fill_month_of_holes() {
-  var station = Station.new(16 << 20, 240), post = Post.new(), nowhere = Post.new()
-  event = WindowId { sensor: 2, minute: 30 }
+  var station = Station.new(16 << 20, 240), post = Post.new()
+  event = at(30, sensor: 2)
   others = record_month(edit station, event)
   while station.next_packet(255) is some(packet) {
-    if nowhere.receive(packet) is :piece(id) and id.minute % 2 == 1 { _ = post.receive(packet) }
+    if wire.decode(packet).id.minute % 2 == 1 { _ = post.receive(packet) }
   }
 
   start = Clock.monotonic()
@@ -149,7 +136,8 @@ fn fill_month_of_holes() {
   }
 
   elapsed = Clock.monotonic() - start
-  if deliver(edit station, edit post) != [event] + others.filter(id => id.minute % 2 == 0) {
+  if deliver(edit station, edit post)
+      != pieces_of([event] + others.filter(id => id.minute % 2 == 0)) {
     fail Failed { what: "the catch-ups brought the wrong windows" }
   }
 
@@ -158,56 +146,50 @@ fn fill_month_of_holes() {
 
 // A month is live and requested, and then half of it is marked, from the last window back.
 fn send_marked_month() {
-  start = Clock.monotonic()
   var station = Station.new(16 << 20, rough_bytes: 12), post = Post.new()
-  ids = List.filled_by(4 * month, i => WindowId { sensor: u32(1 + i % 4), minute: u32(i / 4) })
+  ids = month_of_ids()
   for id in ids {
     _ = station.record(id, [0, 1000, -70_000, 300_000])
-    station.receive(post.request(id) else fail Failed { what: "nothing was requested" })
+    request_all(edit station, id)
   }
 
   (events, others) = (ids.filter(id => id.sensor <= 2), ids.filter(id => id.sensor > 2))
   for id in reverse events { _ = station.mark(id, :event) }
-  if deliver(edit station, edit post) != events.reversed() + others.reversed() + events + others {
+  if deliver(edit station, edit post)
+      != pieces_of(events.reversed() + others.reversed() + events + others) {
     fail Failed { what: "the marked month came in the wrong order" }
   }
-
-  elapsed = Clock.monotonic() - start
-  if elapsed >= 10s { fail Failed { what: "the marked month took {elapsed}" } }
-  Console.print("a month was requested, marked and sent in {elapsed.ms()} ms")
 }
 
 // All but one of a store's 20,000 windows are calm and requested, and loud ones keep coming.
 fn keep_requested() {
-  start = Clock.monotonic()
   var station = Station.new(1_280_000, 240)
-  ids = List.filled_by(172_800, minute => WindowId { sensor: 1, minute: u32(minute) })
+  ids = List.filled_by(172_800, minute => at(u32(minute)))
   for id in ids[..19_999] {
-    station.receive(Post.new().request(id) else fail Failed { what: "nothing was requested" })
-    _ = station.record(id, [0, 10])
+    request_all(edit station, id)
+    _ = station.record(id, calm)
   }
 
-  for id in ids[19_999..] { _ = station.record(id, [0, 1000]) }
+  for id in ids[19_999..] { _ = station.record(id, loud) }
   if ids[..19_999].any(id => station.marking(id) is none) {
     fail Failed { what: "a requested window was evicted" }
   }
-
-  elapsed = Clock.monotonic() - start
-  if elapsed >= 10s {
-    fail Failed { what: "keeping requested windows took {elapsed}" }
-  }
-
-  Console.print("keeping requested windows took {elapsed.ms()} ms")
 }
 
 fn main() {
   send_largest_window()
   churn_store()
-  keep_recent(10_000, minute => minute is 10_001..=19_999 | 162_799..=172_799)
-  keep_recent(Int.max_value(), minute => minute is 1..=19_999 | 172_799)
-  catch_up()
-  send_month_late()
+  within_ten_seconds("a recent count of 10,000", () => {
+    keep_recent(10_000, minute => minute is 10_001..=19_999 | 162_799..=172_799)
+  })
+
+  within_ten_seconds("the largest recent count", () => {
+    keep_recent(Int.max_value(), minute => minute is 1..=19_999 | 172_799)
+  })
+
+  answer_orders()
+  within_ten_seconds("sending a month late", send_month_late)
   fill_month_of_holes()
-  send_marked_month()
-  keep_requested()
+  within_ten_seconds("requesting, marking and sending a month", send_marked_month)
+  within_ten_seconds("keeping requested windows", keep_requested)
 }

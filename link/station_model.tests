@@ -3,6 +3,7 @@
 import random
 import ../codec/stream
 import ../store/store { Marking }
+import ../tests/helpers { at, noise }
 import ../window_id { WindowId }
 import ./packet { Body, Hole, Message, Span }
 import ./station { LiveLimit, Station }
@@ -32,12 +33,10 @@ fn Modeled.new(store_bytes: u16, live_limit: LiveLimit?) -> Modeled {
   Modeled { station: Station.new(store_bytes, rough_bytes, live_limit), live_limit }
 }
 
-// Each takes between 64 and 128 bytes.
-fn samples_of(id: WindowId) -> List<i32> {
-  List.filled_by(80, i => i32((i * i * (id.minute + 7)) % 199))
-}
+// Each window of this much noise takes between 64 and 128 bytes.
+const sample_count = 80
 
-fn size_of(id: WindowId) -> Size { stream.encode(samples_of(id)).bytes.size }
+fn stream_of(id: WindowId) -> List<u8> { stream.encode(noise(id.minute, sample_count)).bytes }
 
 // A window joins the back when it's first owed something, and leaves as soon as it's owed nothing.
 fn Modeled.change(edit self, id: WindowId, change: fn(edit Owed)) {
@@ -51,12 +50,12 @@ fn Modeled.change(edit self, id: WindowId, change: fn(edit Owed)) {
 
 fn Modeled.ask(edit self, id: WindowId, spans: List<Span>) {
   @station.receive(packet.encode(Message { id, body: :request(spans) }))
-  offsets = List.filled_by(200, at => at).filter(at => spans.any(span => span.from <= at < span.to))
+  offsets = List.filled_by(200, i => i).filter(i => spans.any(span => span.from <= i < span.to))
   @change(id, (edit owed) => { owed.offsets = offsets })
 }
 
 fn Modeled.record(edit self, id: WindowId, marking: Marking) {
-  receipt = @station.record(id, samples_of(id), marking)
+  receipt = @station.record(id, noise(id.minute, sample_count), marking)
   @held.retain((other, _) => not receipt.evicted.has(other))
   if receipt.is_held { @held[id] = Held { marking } }
   @live.push(Unsent { id })
@@ -89,15 +88,16 @@ fn Unsent.expect_next(edit self, message: Message) {
   :piece(from, piece) = message.body else panic("a rough version is waiting")
   expect message.id == @id and from == @sent
   @sent += piece.size
-  expect @sent <= rough_bytes and piece == stream.encode(samples_of(@id)).bytes[from..@sent]
+  expect @sent <= rough_bytes and piece == stream_of(@id)[from..@sent]
 }
 
 fn Modeled.order(edit self, id: WindowId, marking: Marking, time: u32) {
   @station.receive(packet.encode(Message { id, body: :mark(marking, time) }))
   @unanswered.push_unique(id)
   edit held = @held.get(id) else return
-  is_ignored = held.obeyed.any(((earlier, at)) => {
-    at >= time and not (at == time and marking == :event and earlier == :unmarked)
+  is_ignored = held.obeyed.any(((earlier, earlier_time)) => {
+    earlier_time >= time
+      and not (earlier_time == time and marking == :event and earlier == :unmarked)
   })
 
   if is_ignored { return }
@@ -116,7 +116,11 @@ fn Modeled.answer(self, id: WindowId) -> Body {
 }
 
 fn Modeled.release(edit self, id: WindowId) {
-  @station.receive(packet.encode(Message { id, body: :release(stream.checksum(samples_of(id))) }))
+  @station.receive(packet.encode(Message {
+    id,
+    body: :release(stream.checksum(noise(id.minute, sample_count))),
+  }))
+
   @held.swap_remove(id)
   @late.retain(rough => rough.id != id)
   @unanswered.retain(other => other != id)
@@ -165,10 +169,10 @@ fn Modeled.send(edit self, room: Size) {
   @late.retain(rough => rough.sent < rough_bytes)
 
   // A station only knows where a stream ends if it holds it.
-  end = if is_held { size_of(id) } else { stream.max_size }
+  end = if is_held { stream_of(id).size } else { stream.max_size }
   @change(id, (edit owed) => {
     if message.body is :piece(from, piece) {
-      owed.offsets.retain(at => at < end and not (from <= at < from + piece.size))
+      owed.offsets.retain(offset => offset < end and not (from <= offset < from + piece.size))
     } else {
       owed.offsets.clear()
     }
@@ -179,11 +183,11 @@ test "each packet is the first live rough version in line, or else what's owed n
   var rng = random.new(seed), modeled = Modeled.new(3 * 128, none), now = 0
   for _ in 0..300 {
     // It may have been evicted, or be yet to come.
-    id = WindowId { sensor: 1, minute: u32(max(now - 4, 0) + rng.below(6)) }
+    id = at(u32(max(now - 4, 0) + rng.below(6)))
     marking: Marking = if rng.chance(0.5) { :event } else { :unmarked }
     match rng.below(22) {
       0 => {
-        next = WindowId { sensor: 1, minute: u32(now) }
+        next = at(u32(now))
         modeled.record(next, if rng.chance(0.2) { :event } else { :unmarked })
         now += 1
       }
@@ -195,7 +199,7 @@ test "each packet is the first live rough version in line, or else what's owed n
         from = rng.below(40)
         var spans: List<Span> = [Span { from, to: from + 1 + rng.below(20) }]
         if rng.chance(0.4) {
-          spans.push(Span { from: size_of(id) - rng.below(3), to: stream.max_size })
+          spans.push(Span { from: stream_of(id).size - rng.below(3), to: stream.max_size })
         }
 
         modeled.ask(id, spans)
