@@ -2,8 +2,9 @@
 import ../codec/stream
 import ../demo/volcano
 import ../store/store { Marking }
-import ../tests/helpers { at, noise, order }
+import ../tests/helpers { at, calm, loud, noise, order, request_all }
 import ./packet { Message, Span }
+import ./post { Post }
 
 // ---- What a station sends
 
@@ -12,6 +13,11 @@ fn piece_of(samples: [i32], minute: u32, from: Size, to: Size) -> Message {
 }
 
 fn piece(minute: u32, from: Size, to: Size) -> Message { piece_of(noise(minute), minute, from, to) }
+
+// All of a window that's short enough for one piece.
+fn whole(samples: [i32], minute: u32) -> Message {
+  piece_of(samples, minute, 0, stream.encode(samples).bytes.size)
+}
 
 fn calm_piece(minute: u32, from: Size = 0, to: Size = 240) -> Message {
   piece_of(volcano.calm(minute), minute, from, to)
@@ -111,6 +117,19 @@ test "an event that's been requested, answered or not, still outlasts an unmarke
   if each(false, true) { expect station.send_all(255) == [piece(1, 50, 110)] }
   expect station.marking(at(1)) == :event
   expect station.record(at(3), noise(3), :event).evicted == [at(2)]
+}
+
+test "a request for what's past a stream's end only spares it until the request's turn" {
+  var station = Station.new(128, 240)
+  for (minute, samples) in [(u32(1), calm), (u32(2), loud)] {
+    _ = station.record(at(minute), samples)
+  }
+
+  _ = station.send_all(255)
+  station.ask(1, [(9000, 9999)])
+  (has_had_turn, gone) = each((false, u32(2)), (true, u32(1)))
+  if has_had_turn { expect station.next_packet(255) is none }
+  expect station.record(at(3), loud).evicted == [at(gone)]
 }
 
 // ---- The order of sending
@@ -388,6 +407,19 @@ test "a request for what's past a stream's end doesn't hold up a late rough vers
   expect station.send_all(255) == [calm_piece(2), calm_piece(1)]
 }
 
+test "a request mends a rough version that came in part, which a catch-up doesn't" {
+  var station = after_outage(1, live_limit: none), post = Post.new()
+  start = station.next_packet(51) else panic("a rough version is waiting")
+  expect start.size == 51 and packet.decode(start) == calm_piece(1, 0, 43)
+  _ = post.receive(start)
+  _ = station.send_all(255)
+  expect post.trace(at(1)) is some(:rough(_))
+  expect post.holes(1, 1, 1).is_empty() and post.catch_up(1, 1, 1) is none
+
+  station.receive(post.request(at(1), up_to: 240) else panic("the rest was lost"))
+  expect station.send_all(255) == [calm_piece(1, 43, 240)]
+}
+
 // ---- Requests for windows that aren't held
 
 test "the post is told of a window that was evicted while it waited, or was never there" {
@@ -396,6 +428,19 @@ test "the post is told of a window that was evicted while it waited, or was neve
   station.ask(9, [(0, 110)])
   _ = station.record(at(2), noise(2))
   expect station.send_all(255) == [piece(2, 0, 50), not_held(1), not_held(9)]
+}
+
+test "a request for an event goes first until that's evicted, and then goes back to its place" {
+  var station = Station.new(64, 240)
+  _ = station.record(at(1), calm, :event)
+  _ = station.send_all(255)
+  for minute in [u32(9), 1] { request_all(edit station, at(minute)) }
+  if each(false, true) {
+    expect station.record(at(2), calm, :event).evicted == [at(1)]
+    expect station.send_all(255) == [whole(calm, 2), not_held(9), not_held(1)]
+  } else {
+    expect station.send_all(255) == [whole(calm, 1), not_held(9)]
+  }
 }
 
 test "a request for a window that isn't held gets its late rough version before any :not_held" {
@@ -516,6 +561,14 @@ test "a release cancels a late rough version, held or not, and leaves a live one
   for minute in [u32(1), 3] { station.release(minute, noise(minute)) }
   expect station.backlog() == 2 and station.late_backlog() == 1
   expect station.send_all(255) == [piece(3, 0, 50), piece(2, 0, 50)]
+}
+
+test "a rough version that's live when it's released is still sent, though it becomes late" {
+  var station = after_outage(1, live_limit: 1)
+  station.release(1, volcano.calm(1))
+  _ = station.record(at(2), volcano.calm(2))
+  expect station.marking(at(1)) is none and station.backlog() == 2 and station.late_backlog() == 1
+  expect station.send_all(255) == [calm_piece(2), calm_piece(1)]
 }
 
 test "a release of another recording is refused, and leaves the request waiting" {

@@ -93,6 +93,19 @@ test "a request spares its window until it's been answered in full" {
   expect record(edit station, 4, loud) == [gone]
 }
 
+test "a request spares an event, unless the other events have one too" {
+  var station = Station.new(128, 240)
+  for (minute, samples) in [(u32(1), calm), (u32(2), loud)] {
+    expect record(edit station, minute, samples, :event) == []
+  }
+
+  drain(edit station)
+  request_all(edit station, at(1))
+  (is_other_requested, gone) = each((false, u32(2)), (true, u32(1)))
+  if is_other_requested { request_all(edit station, at(2)) }
+  expect record(edit station, 3, calm, :event) == [gone]
+}
+
 test "a requested window still goes before a more recent one, or an event" {
   (count, marking, gone) = each(
     (u8(0), Marking.unmarked, u32(2)),
@@ -161,4 +174,15 @@ test "after a long tremor and three lost hours, a catch-up brings the last hour"
   station.receive(post.request(at(209)) else panic("it's rough"))
   deliver(edit station, edit post)
   expect post.trace(at(209)) == :exact(volcano.calm(209))
+}
+
+test "an empty window takes a page until it's released" {
+  var station = Station.new(191, 240), post = Post.new()
+  expect station.free_bytes() == 128
+  receipt = station.record(at(1), [])
+  expect receipt.exact_bytes == 7 and receipt.band_count == 0 and station.free_bytes() == 64
+  expect deliver(edit station, edit post) == [:piece(at(1))]
+  expect post.trace(at(1)) == :exact([]) and post.request(at(1)) is none
+  station.receive(post.release(at(1)) else panic("it's exact"))
+  expect station.free_bytes() == 128
 }

@@ -37,6 +37,21 @@ test "a catch-up that comes twice brings each lost rough version once, with the 
   expect post.request(at(12), up_to: 240) is none and post.request(at(12), up_to: 241) is not none
 }
 
+test "a catch-up that's overtaken by the rough version brings it again, which changes nothing" {
+  var station = Station.new(1 << 20, 240), post = Post.new()
+  record(edit station, at(1))
+  catch_up = post.catch_up(1, 1, 1) else panic("nothing has come")
+  rough = station.next_packet(255) else panic("a rough version is waiting")
+  _ = post.receive(rough)
+  trace = post.trace(at(1))
+
+  station.receive(catch_up)
+  again = station.next_packet(255) else panic("it has been queued again")
+  expect again == rough and again.size == 8 + 240 and station.next_packet(255) is none
+  expect post.receive(again) == :piece(at(1))
+  expect trace is some(:rough(_)) and post.trace(at(1)) == trace
+}
+
 test "a catch-up for every minute that there could be is small and quick" {
   largest = u32.max_value()
   var station = Station.new(1 << 20, 240), post = Post.new()
