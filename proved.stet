@@ -5,7 +5,7 @@ import ./codec/stream
 import ./link/packet
 import ./link/post { Post, Room }
 import ./link/station { Station }
-import ./store/store { Marking }
+import ./marking { Marking }
 import ./window_id { WindowId }
 
 // A merge undoes a split, whatever numbers the band has, and whatever was in the buffers.

@@ -14,12 +14,13 @@ import ./codec/stream
 import ./link/packet
 import ./link/post
 import ./link/station
+import ./marking
 import ./store/pages
 import ./store/store
 import ./window_id
 
 pub type WindowId = window_id.WindowId
-pub type Marking = store.Marking
+pub type Marking = marking.Marking
 
 pub type Station = station.Station
 pub type Receipt = station.Receipt

@@ -1,6 +1,6 @@
 // The rough versions that are late, in the order that a station sends them.
 import sorted { SortedMap }
-import ../store/store { Marking }
+import ../marking { Marking }
 import ../window_id { WindowId }
 import ./packet { Offset }
 import ./rough { Rough, after_detail, after_sending }

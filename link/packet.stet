@@ -17,7 +17,7 @@ import crc
 import cursor
 import leb128
 import ../codec/stream
-import ../store/store { Marking }
+import ../marking { Marking }
 import ../window_id { WindowId }
 
 // This much room is enough for any order, answer or release, a request for one span, a catch-up for

@@ -1,6 +1,6 @@
 import crc
 import ../codec/stream
-import ../store/store { Marking }
+import ../marking { Marking }
 import ../window_id { WindowId }
 
 const sample_id = WindowId { sensor: 3, minute: 300 }

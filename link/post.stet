@@ -1,6 +1,6 @@
 // The observers' end of the link, which collects pieces and draws the best trace that they allow.
 import ../codec/stream { Corrupt, Trace }
-import ../store/store { Marking }
+import ../marking { Marking }
 import ../window_id { WindowId }
 import ./assembly { Assembly }
 import ./packet { Hole, Message, Rejected }

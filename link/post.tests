@@ -1,5 +1,5 @@
 import ../codec/stream { Corrupt }
-import ../store/store { Marking }
+import ../marking { Marking }
 import ../tests/helpers { at, noise }
 import ./packet { Hole, Message }
 

@@ -1,5 +1,5 @@
 // The requests that a station has yet to answer.
-import ../store/store { Marking }
+import ../marking { Marking }
 import ../window_id { WindowId }
 import ./packet { Span }
 import ./turns { Turns }

@@ -1,8 +1,9 @@
 // The hillside end of the link, which records windows and decides what the radio sends next.
 import sorted
 import ../codec/stream
+import ../marking { Marking }
 import ../store/pages { Capacity }
-import ../store/store { Marking, Order, RecentCount, Store }
+import ../store/store { Order, RecentCount, Store }
 import ../window_id { WindowId }
 import ./answers { Answers }
 import ./late { Late }

@@ -1,7 +1,7 @@
 // A station by itself, with its packets decoded. station_model.tests has the random runs.
 import ../codec/stream
 import ../demo/volcano
-import ../store/store { Marking }
+import ../marking { Marking }
 import ../tests/helpers { at, calm, loud, noise, order, request_all }
 import ./packet { Message, Span }
 import ./post { Post }

@@ -2,7 +2,7 @@
 // happen between two packets.
 import random
 import ../codec/stream
-import ../store/store { Marking }
+import ../marking { Marking }
 import ../tests/helpers { at, noise }
 import ../window_id { WindowId }
 import ./packet { Body, Hole, Message, Span }

@@ -1,6 +1,6 @@
 // The order in which requests are served: those for events first, and each kind as they came.
 import sorted { SortedMap }
-import ../store/store { Marking }
+import ../marking { Marking }
 import ../window_id { WindowId }
 
 // A window keeps its place whatever its marking, so it goes back there if it's unmarked.

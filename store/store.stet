@@ -1,9 +1,8 @@
 // Holds windows' streams in a fixed amount of memory, and chooses which to evict when it's full.
 import sorted { SortedMap }
+import ../marking { Marking }
 import ../window_id { WindowId }
 import ./pages { Capacity, Pages, Run }
-
-pub type Marking = event | unmarked
 
 // A mark or an unmark from the post, with the time that the observer gave it.
 pub data Order { marking: Marking, time: u32 }
