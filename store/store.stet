@@ -2,7 +2,7 @@
 import sorted { SortedMap }
 import ../marking { Marking }
 import ../window_id { WindowId }
-import ./pages { Capacity, Pages, Run }
+import ./pages { Capacity, Pages, Run, page_size }
 
 // A mark or an unmark from the post, with the time that the observer gave it.
 pub data Order { marking: Marking, time: u32 }
@@ -19,27 +19,17 @@ pub type RecentCount = Int where it >= 0
 
 pub type Store {
   pages: Pages,
-  unmarked: Tier,
-  events: Tier,
+  index: Index,
   pub readonly recent_count: RecentCount,
   last_serial: Size = 0,  // Each recording gets the next serial number, held or not.
 }
-  claim every id: WindowId { not (@events.windows.has(id) and @unmarked.windows.has(id)) }
-
   // Each window has pages of its own, and every other page is free.
-  claim @events.is_in(@pages) and @unmarked.is_in(@pages)
-  claim every _, event in @events.windows {
-    every _, other in @unmarked.windows {
-      pages.are_apart(event.run, other.run) and pages.are_apart(other.run, event.run)
-    }
-  }
-  claim (@pages.free + @events.page_count + @unmarked.page_count) * pages.page_size == @pages.size()
+  claim @index.is_in(@pages)
+  claim (@pages.free + @index.event_pages + @index.unmarked_pages()) * page_size == @pages.size()
 
   // A window is ranked as recent just until its count of recordings has passed.
-  claim @events.is_up_to_date(@last_serial, @recent_count)
-  claim @unmarked.is_up_to_date(@last_serial, @recent_count)
-  claim every serial: Int {
-    not (@events.recent.has(serial) and @unmarked.recent.has(serial))
+  claim every _, held in @index.windows {
+    held.serial <= @last_serial and held.is_recent == (@last_serial - held.serial < @recent_count)
   }
 
   claim every pub method { keeps_contents(old self, self) }
@@ -98,7 +88,7 @@ pub spec fn keeps_windows(before: Store, after: Store) -> Bool {
     and after.last_serial == before.last_serial
     and every id: WindowId {
       after.marking(id) == before.marking(id)
-        and identical(after.find(id), before.find(id))
+        and identical(after.find(id)?.run, before.find(id)?.run)
         and after.newest_order(id) == before.newest_order(id)
         and after.age(id) == before.age(id)
         and after.priority(id) == before.priority(id)
@@ -107,14 +97,11 @@ pub spec fn keeps_windows(before: Store, after: Store) -> Bool {
 
 // The stream that `hold` was given, which is what `read` reads from.
 pub spec fn Store.contents(self, id: WindowId) -> List<u8>? {
-  if @find(id) is some(run) { some(run.contents) } else { none }
+  if @find(id) is some(held) { some(held.run.contents) } else { none }
 }
 
 // How many recordings there have been since a window's own. Returns none if it isn't held.
-pub spec fn Store.age(self, id: WindowId) -> Int? {
-  held = try (@events.windows.get(id) else @unmarked.windows.get(id))
-  @last_serial - held.serial
-}
+pub spec fn Store.age(self, id: WindowId) -> Int? { @last_serial - (try @find(id)).serial }
 
 // Whether a window is held, and will be recent during the next recording.
 pub spec fn Store.is_recent(self, id: WindowId) -> Bool {
@@ -122,9 +109,7 @@ pub spec fn Store.is_recent(self, id: WindowId) -> Bool {
 }
 
 // Whether a window is held, and has a request waiting.
-pub spec fn Store.is_requested(self, id: WindowId) -> Bool {
-  (@events.windows.get(id) else @unmarked.windows.get(id))?.is_requested == true
-}
+pub spec fn Store.is_requested(self, id: WindowId) -> Bool { @find(id)?.is_requested == true }
 
 // Among windows with one marking, the old go before the recent. Within each of those, the requested
 // go last, and then priority decides.
@@ -134,12 +119,13 @@ pub spec fn Store.may_go_before(self, a: WindowId, b: WindowId) -> Bool {
 
 // Loudness and then minute.
 pub spec fn Store.priority(self, id: WindowId) -> (Int, u32) {
-  (@events.windows.get(id)?.loudness else @unmarked.windows.get(id)?.loudness else 0, id.minute)
+  (@find(id)?.loudness else 0, id.minute)
 }
 
 // An event may take the whole store, and any other window only the room that events leave.
 pub spec fn Store.has_room_for(self, size: Size, marking: Marking) -> Bool {
-  size.round_up(64) <= @size() - if marking == :event { 0 } else { 64 * @events.page_count }
+  size.round_up(page_size)
+    <= @size() - if marking == :event { 0 } else { page_size * @index.event_pages }
 }
 
 // An order has to be later than the newest that was obeyed, or a mark that ties with an unmark.
@@ -155,32 +141,26 @@ pub fn Store.new(capacity: Capacity, recent_count: RecentCount = 0) -> Store {
   claim result.size() <= capacity and result.recent_count == recent_count
   claim every id: WindowId { result.marking(id) is none }
 
-  Store { pages: Pages.new(capacity), unmarked: Tier {}, events: Tier {}, recent_count }
+  Store { pages: Pages.new(capacity), index: Index {}, recent_count }
 }
 
 // How many bytes there are, in use or not.
 pub fn Store.size(self) -> Size { @pages.size() }
 
-pub fn Store.free_bytes(self) -> Size { @pages.free * pages.page_size }
+pub fn Store.free_bytes(self) -> Size { @pages.free * page_size }
 
 // Returns none if the window isn't held.
-pub fn Store.marking(self, id: WindowId) -> Marking? {
-  if @events.windows.has(id) { return :event }
-  if @unmarked.windows.has(id) { :unmarked } else { none }
-}
+pub fn Store.marking(self, id: WindowId) -> Marking? { @find(id)?.marking }
 
 // The windows that are held, in no particular order.
 pub fn Store.ids(self) -> List<WindowId> {
   claim every id: WindowId { result.has(id) == (@marking(id) is not none) }
 
-  @events.windows.keys() + @unmarked.windows.keys()
+  @index.windows.keys()
 }
 
 // The newest order that a window has obeyed. Returns none if there's been none, or it isn't held.
-pub fn Store.newest_order(self, id: WindowId) -> Order? {
-  if @events.windows.get(id) is some(held) { return held.newest_order }
-  @unmarked.windows.get(id)?.newest_order
-}
+pub fn Store.newest_order(self, id: WindowId) -> Order? { @find(id)?.newest_order }
 
 // Evicts windows until a new one fits. If it never would, it evicts none. Either way, the others
 // are then one recording older.
@@ -201,16 +181,14 @@ pub fn Store.hold(
   claim @newest_order(id) is none
   claim if not result.is_held { result.evicted.is_empty() and identical(@pages, old @pages) }
 
-  // An event is only turned away if it's larger than the whole store.
-  claim if marking == :event { result.is_held == (stream.size.round_up(64) <= @size()) }
-
-  // A window that isn't an event never costs one its place, and is held if it fits beside them.
+  // A window that isn't an event never costs one its place.
   claim if marking == :unmarked {
     every other: WindowId {
       (@marking(other) == :event) == ((old self).marking(other) == :event)
     }
   }
 
+  // It's only turned away if it's larger than the store, or isn't an event and needs their room.
   claim result.is_held == (old self).has_room_for(stream.size, marking)
 
   // The windows that go are just those that are reported, and the rest keep their marks.
@@ -242,22 +220,20 @@ pub fn Store.hold(
   }
 
   needed = pages.pages_for(stream.size)
-  protected = if marking == :event { 0 } else { @events.page_count }
-  if needed > @size() / pages.page_size - protected {
+  protected = if marking == :event { 0 } else { @index.event_pages }
+  if needed > @size() / page_size - protected {
     @count_recording()
     return Admission { is_held: false, evicted: [] }
   }
 
-  var evicted = List<WindowId>()
-  @unmarked.make_room(needed, edit @pages, edit evicted)
-  if marking == :event { @events.make_room(needed, edit @pages, edit evicted) }
+  evicted = @index.make_room(needed, edit @pages)
 
   // This comes after the evictions, since a window is still recent during its last recording.
   @count_recording()
 
-  edit tier = if marking == :event { @events } else { @unmarked }
-  tier.add(id, Held {
+  @index.add(id, Held {
     run: @pages.put(stream),
+    marking,
     loudness: peak.bit_width(),
     serial: @last_serial,
     is_recent: @recent_count > 0,
@@ -271,11 +247,11 @@ pub fn Store.hold(
 fn Store.count_recording(edit self) {
   claim identical(@pages, old @pages) and @recent_count == old @recent_count
   claim @last_serial == old @last_serial + 1
-  claim @unmarked.has_same_windows(old @unmarked) and @events.has_same_windows(old @events)
+  claim @index.has_same_windows(old @index)
 
   @last_serial += 1
-  @unmarked.make_old(@last_serial - @recent_count)
-  @events.make_old(@last_serial - @recent_count)
+  id = @index.recent.get(@last_serial - @recent_count) else return
+  @index.update(id, Held { ..@index.windows[id], is_recent: false })
 }
 
 // Returns false if the window isn't held.
@@ -285,9 +261,8 @@ pub fn Store.mark(edit self, id: WindowId, marking: Marking) -> Bool {
   claim every other: WindowId { other == id or @marking(other) == (old self).marking(other) }
   claim every other: WindowId { @priority(other) == (old self).priority(other) }
 
-  held = @events.remove(id) else @unmarked.remove(id) else return false
-  edit tier = if marking == :event { @events } else { @unmarked }
-  tier.add(id, held)
+  held = @find(id) else return false
+  @index.update(id, Held { ..held, marking })
   true
 }
 
@@ -307,10 +282,9 @@ pub fn Store.obey(edit self, id: WindowId, order: Order) {
 
   claim every other: WindowId { @priority(other) == (old self).priority(other) }
 
-  if @newest_order(id) is some(newest) and not order.is_newer_than(newest) { return }
-  held = @events.remove(id) else @unmarked.remove(id) else return
-  edit tier = if order.marking == :event { @events } else { @unmarked }
-  tier.add(id, Held { ..held, newest_order: order })
+  held = @find(id) else return
+  if held.newest_order is some(newest) and not order.is_newer_than(newest) { return }
+  @index.update(id, Held { ..held, marking: order.marking, newest_order: order })
 }
 
 // Notes whether a request for a window is waiting. Does nothing if it isn't held.
@@ -321,10 +295,8 @@ pub fn Store.set_requested(edit self, id: WindowId, is_requested: Bool) {
     other == id or @is_requested(other) == (old self).is_requested(other)
   }
 
-  edit tier = if @marking(id) == :event { @events } else { @unmarked }
-  if tier.windows.get(id)?.is_requested == is_requested { return }
-  held = tier.remove(id) else return
-  tier.add(id, Held { ..held, is_requested })
+  held = @find(id) else return
+  if held.is_requested != is_requested { @index.update(id, Held { ..held, is_requested }) }
 }
 
 // Frees a window's room, even if it's an event. Returns false if it isn't held.
@@ -332,7 +304,7 @@ pub fn Store.release(edit self, id: WindowId) -> Bool {
   claim result == ((old self).marking(id) is not none) and @marking(id) is none
   claim every other: WindowId { other == id or @marking(other) == (old self).marking(other) }
 
-  held = @events.remove(id) else @unmarked.remove(id) else return false
+  held = @index.remove(id) else return false
   @pages.release(held.run)
   true
 }
@@ -340,7 +312,7 @@ pub fn Store.release(edit self, id: WindowId) -> Bool {
 pub fn Store.stream_size(self, id: WindowId) -> Size? {
   claim result == @contents(id)?.size
 
-  @find(id)?.size
+  @find(id)?.run.size
 }
 
 // Returns part of the stream of a window that's held.
@@ -348,12 +320,10 @@ pub fn Store.read(self, id: WindowId, from: Size, to: Size) -> List<u8> {
   require @stream_size(id) is some(size) and from <= to <= size
   claim @contents(id) is some(stream) and result == stream[from..to]
 
-  @pages.read(@find(id) else never, from, to)
+  @pages.read(@index.windows[id].run, from, to)
 }
 
-fn Store.find(self, id: WindowId) -> Run? {
-  @events.windows.get(id)?.run else @unmarked.windows.get(id)?.run
-}
+fn Store.find(self, id: WindowId) -> read Held? { @index.windows.get(id) }
 
 // Loudness is the bit width of the peak. It's that coarse so that minutes of the same background
 // noise tie, and go by minute, which leaves observers the latest ones.
@@ -361,6 +331,7 @@ fn Store.find(self, id: WindowId) -> Run? {
 // The newest order is kept whole, since the station's own program may have changed the marking.
 data Held {
   run: Run,
+  marking: Marking,
   loudness: Int,
   serial: Size,
   is_recent: Bool,
@@ -368,14 +339,44 @@ data Held {
   newest_order: Order? = none,
 }
 
-// The windows that have one marking.
-type Tier {
+// The pages that it takes if it has this marking, and otherwise none.
+fn Held.pages_as(self, marking: Marking) -> Size {
+  if @marking == marking { pages.pages_for(@run.size) } else { 0 }
+}
+
+// The order of eviction, in which the lowest goes first.
+data Rank {
+  is_event: Bool,
+  is_recent: Bool,
+  is_requested: Bool,
+  loudness: Int,
+  minute: u32,
+  sensor: u32,
+}
+
+Rank is Ordered
+
+fn rank(id: WindowId, held: Held) -> Rank {
+  Rank {
+    is_event: held.marking == :event,
+    is_recent: held.is_recent,
+    is_requested: held.is_requested,
+    loudness: held.loudness,
+    minute: id.minute,
+    sensor: id.sensor,
+  }
+}
+
+fn Rank.id(self) -> WindowId { WindowId { sensor: @sensor, minute: @minute } }
+
+// The windows that are held, by id, by rank and by serial.
+type Index {
   windows: Map<WindowId, Held> = Map(),
   eviction_order: SortedMap<Rank, ()> = SortedMap.new(),
   recent: Map<Int, WindowId> = Map(),  // The recent windows, by serial.
-  page_count: Size = 0,
+  event_pages: Size = 0,
 }
-  claim @page_count == @windows.values().sum(held => pages.pages_for(held.run.size))
+  claim @event_pages == @windows.values().sum(held => held.pages_as(:event))
   claim every a, first in @windows {
     every b, second in @windows { a == b or pages.are_apart(first.run, second.run) }
   }
@@ -393,15 +394,15 @@ type Tier {
     @windows.get(id) is some(held) and held.is_recent and held.serial == serial
   }
 
-spec fn Tier.is_up_to_date(self, last_serial: Int, recent_count: Int) -> Bool {
-  every _, held in @windows {
-    held.serial <= last_serial and held.is_recent == (last_serial - held.serial < recent_count)
-  }
+spec fn Index.unmarked_pages(self) -> Int {
+  claim result >= 0
+
+  @windows.values().sum(held => held.pages_as(:unmarked))
 }
 
 // They differ at most in which windows are recent.
-spec fn Tier.has_same_windows(self, other: Tier) -> Bool {
-  @page_count == other.page_count and every id: WindowId {
+spec fn Index.has_same_windows(self, other: Index) -> Bool {
+  @event_pages == other.event_pages and every id: WindowId {
     @windows.has(id) == other.windows.has(id)
       and if @windows.get(id) is some(held) and other.windows.get(id) is some(twin) {
         identical(held, Held { ..twin, is_recent: held.is_recent })
@@ -409,58 +410,64 @@ spec fn Tier.has_same_windows(self, other: Tier) -> Bool {
   }
 }
 
-spec fn Tier.is_in(self, memory: Pages) -> Bool {
+spec fn Index.is_in(self, memory: Pages) -> Bool {
   every _, held in @windows { memory.holds(held.run) }
 }
 
-spec fn Tier.is_apart_from(self, run: Run) -> Bool {
+spec fn Index.is_apart_from(self, run: Run) -> Bool {
   every _, held in @windows {
     pages.are_apart(held.run, run) and pages.are_apart(run, held.run)
   }
 }
 
-data Rank { is_recent: Bool, is_requested: Bool, loudness: Int, minute: u32, sensor: u32 }
-
-Rank is Ordered
-
-fn rank(id: WindowId, held: Held) -> Rank {
-  Rank {
-    is_recent: held.is_recent,
-    is_requested: held.is_requested,
-    loudness: held.loudness,
-    minute: id.minute,
-    sensor: id.sensor,
+// Every other window is as it was.
+spec fn keeps_others(before: Index, after: Index, id: WindowId) -> Bool {
+  every other: WindowId {
+    other == id or identical(after.windows.get(other), before.windows.get(other))
   }
 }
 
-fn Rank.id(self) -> WindowId { WindowId { sensor: @sensor, minute: @minute } }
-
-fn Tier.add(edit self, id: WindowId, held: Held) {
+fn Index.add(edit self, id: WindowId, held: Held) {
   proved require not @windows.has(id) and @is_apart_from(held.run)
   proved require not (held.is_recent and @recent.has(held.serial))
-  proved require @page_count + pages.pages_for(held.run.size) < 1 << 32
-  claim identical(@windows.get(id), some(held))
-  claim every other: WindowId {
-    other == id or identical(@windows.get(other), (old @windows).get(other))
-  }
-
-  claim @page_count == old @page_count + pages.pages_for(held.run.size)
+  proved require @event_pages + held.pages_as(:event) < 1 << 32
+  claim identical(@windows.get(id), some(held)) and keeps_others(old self, self, id)
+  claim @event_pages == old @event_pages + held.pages_as(:event)
+  claim @unmarked_pages() == (old self).unmarked_pages() + held.pages_as(:unmarked)
 
   @windows[id] = held
   _ = @eviction_order.put(rank(id, held), ())
   if held.is_recent { @recent[held.serial] = id }
-  @page_count += pages.pages_for(held.run.size)
+  @event_pages += held.pages_as(:event)
 }
 
-fn Tier.remove(edit self, id: WindowId) -> Held? {
+// Changes what's known of a window, which stays the same recording and can't become recent again.
+fn Index.update(edit self, id: WindowId, held: Held) {
+  proved require @windows.get(id) is some(before)
+    and identical(held.run, before.run)
+    and held.serial == before.serial
+    and (before.is_recent or not held.is_recent)
+  proved require @event_pages + @unmarked_pages() < 1 << 32
+  claim identical(@windows.get(id), some(held)) and keeps_others(old self, self, id)
+  claim @event_pages + @unmarked_pages() == old @event_pages + (old self).unmarked_pages()
+  claim if held.marking == (old @windows).get(id)?.marking { @event_pages == old @event_pages }
+
+  before = replace(edit @windows[id], held)
+  if rank(id, held) == rank(id, before) { return }
+  _ = @eviction_order.remove(rank(id, before))
+  _ = @eviction_order.put(rank(id, held), ())
+  if before.is_recent and not held.is_recent { _ = @recent.swap_remove(held.serial) }
+  @event_pages += held.pages_as(:event) - before.pages_as(:event)
+}
+
+fn Index.remove(edit self, id: WindowId) -> Held? {
   claim result is none or @windows.size < old @windows.size
   claim identical(result, (old @windows).get(id)) and not @windows.has(id)
-  claim every other: WindowId {
-    other == id or identical(@windows.get(other), (old @windows).get(other))
-  }
-
+  claim keeps_others(old self, self, id)
   claim if result is some(held) {
-    @is_apart_from(held.run) and @page_count == old @page_count - pages.pages_for(held.run.size)
+    @is_apart_from(held.run)
+      and @event_pages == old @event_pages - held.pages_as(:event)
+      and @unmarked_pages() == (old self).unmarked_pages() - held.pages_as(:unmarked)
   } else {
     identical(self, old self)
   }
@@ -468,62 +475,60 @@ fn Tier.remove(edit self, id: WindowId) -> Held? {
   held = try @windows.swap_remove(id)
   _ = @eviction_order.remove(rank(id, held))
   if held.is_recent { _ = @recent.swap_remove(held.serial) }
-  @page_count -= pages.pages_for(held.run.size)
+  @event_pages -= held.pages_as(:event)
   held
 }
 
-// Does nothing if no recent window here has this serial.
-fn Tier.make_old(edit self, serial: Int) {
-  proved require @page_count < 1 << 32
-  claim @has_same_windows(old self)
-  claim every id, held in @windows {
-    held.is_recent == ((old @windows).get(id)?.is_recent == true and held.serial != serial)
-  }
-
-  id = @recent.get(serial) else return
-  held = @remove(id) else never
-  @add(id, Held { ..held, is_recent: false })
-}
-
-// Evicts windows in order of rank until enough pages are free, or none is left.
-fn Tier.make_room(edit self, needed: Size, edit memory: Pages, edit evicted: List<WindowId>) {
+// Evicts windows in order of rank until enough pages are free, or none is left. Returns those that
+// went.
+fn Index.make_room(edit self, needed: Size, edit memory: Pages) -> List<WindowId> {
   proved require @is_in(memory)
+  spec total = old memory.free + old @event_pages + (old self).unmarked_pages()
+  spec needs_events = needed > old memory.free + (old self).unmarked_pages()
   claim terminates
   claim @is_in(memory) and memory.size() == (old memory).size()
-  claim memory.free + @page_count == old memory.free + old @page_count
-  claim every run: Run {
-    if (old memory).holds(run) and (old self).is_apart_from(run) { memory.holds(run) }
-  }
-
-  claim memory.free >= needed or @windows.is_empty()
-  claim if old memory.free >= needed { identical(self, old self) and evicted == old evicted }
+  claim memory.free + @event_pages + @unmarked_pages() == total
+  claim memory.free >= min(needed, total)
+  claim if old memory.free >= needed { identical(self, old self) and result.is_empty() }
   claim every id, kept in @windows { identical((old @windows).get(id), some(kept)) }
-
   claim every id: WindowId {
-    evicted.has(id) == ((old evicted).has(id) or ((old @windows).has(id) and not @windows.has(id)))
+    result.has(id) == ((old @windows).has(id) and not @windows.has(id))
   }
 
-  // Each window that goes ranks below all that stay.
+  // Each window that goes ranks below all that stay, and is only an event if it has to be.
   claim every gone, held in old @windows {
     @windows.has(gone) or every id, kept in @windows { rank(gone, held) < rank(id, kept) }
   }
 
+  claim every id, held in old @windows {
+    needs_events or held.marking != :event or @windows.has(id)
+  }
+
+  var evicted = List<WindowId>()
   while memory.free < needed and @eviction_order.first() is some(first) {
     decreases @windows.size
     invariant @is_in(memory) and memory.size() == (old memory).size()
-    invariant memory.free + @page_count == old memory.free + old @page_count
-    invariant every run: Run {
-      if (old memory).holds(run) and (old self).is_apart_from(run) { memory.holds(run) }
-    }
-
+    invariant memory.free + @event_pages + @unmarked_pages() == total
     invariant every id, kept in @windows { identical((old @windows).get(id), some(kept)) }
     invariant every gone, held in old @windows {
       @windows.has(gone) or every id, kept in @windows { rank(gone, held) < rank(id, kept) }
     }
 
+    invariant needs_events or @event_pages == old @event_pages
+    invariant every id, held in old @windows {
+      needs_events or held.marking != :event or @windows.has(id)
+    }
+
+    prove if first.key.is_event {
+      every _, held in @windows { held.marking == :event }
+    }
+
+    prove if first.key.is_event { @unmarked_pages() == 0 }
     id = first.key.id()
     held = @remove(id) else never
     memory.release(held.run)
     evicted.push(id)
   }
+
+  evicted
 }

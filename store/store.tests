@@ -41,7 +41,7 @@ test "old unmarked windows go first, then recent ones, old events and recent eve
 test "however large the recent count is, only windows that are held are remembered" {
   var store = Store.new(2 * 64, recent_count: Int.max_value())
   for minute in 0..100 { _ = store.offer(u32(minute), 1 + minute % 3, 5, :unmarked) }
-  expect store.ids() == [at(99)] and store.unmarked.recent.values() == [at(99)]
+  expect store.ids() == [at(99)] and store.index.recent.values() == [at(99)]
 }
 
 type Minute = u32 where it < 12
