@@ -1,55 +1,55 @@
 // The rough versions that are late, in the order that a station sends them.
-import sorted { SortedMap }
 import ../marking { Marking }
 import ../window_id { WindowId }
+import ./line { Line }
 import ./packet { Offset }
 import ./rough { Rough, after_detail, after_sending }
 
 // A list has the same limit.
 type Count = Int where 0 <= it <= 1 << 48
 
+// A window only has several rough versions if its id was reused. They're a list, and not a chain as
+// live ones are, since they share one place, and a release or a piece of detail may end any of
+// them.
+//
+// `repeats` counts those beyond each window's first. A plain total would have to grow in a
+// catch-up, where nothing could show that no run of packets overflows it.
 pub type Late {
-  windows: Map<WindowId, Waiting> = Map(),
-  line: SortedMap<Rank, WindowId> = SortedMap.new(),
-  repeats: Count = 0,  // This counts the rough versions beyond each window's first.
+  line: Line<WindowId> = Line.new(),
+  windows: Map<WindowId, List<Rough>> = Map(),
+  repeats: Count = 0,
 }
-  claim @windows.size + @repeats == @windows.values().sum(waiting => waiting.versions.size)
-  claim every id, waiting in @windows {
-    not waiting.versions.is_empty() and every rough in waiting.versions { rough.id == id }
+  claim @windows.size + @repeats == @windows.values().sum(versions => versions.size)
+  claim every id, versions in @windows {
+    not versions.is_empty() and every rough in versions { rough.id == id }
   }
 
-  // Each window has one rank, and each rank has its window.
-  claim @line.is_valid()
-  claim every id, waiting in @windows { @line.has(rank(id, waiting.is_event)) }
-  claim every entry in @line.entries() {
-    @windows.get(entry.value) is some(waiting) and entry.key == rank(entry.value, waiting.is_event)
+  // Each window has one place, and each place has its window.
+  claim every id, _ in @windows { @line.items.has(place_of(id)) }
+  claim every entry in @line.items.entries() {
+    @windows.has(entry.value) and entry.key == place_of(entry.value)
   }
+
+// Places go up with the minute, and then down with the sensor. They take up all of an Int's range.
+fn place_of(id: WindowId) -> Int {
+  (Int(id.minute) - (1 << 31)) * (1 << 32) + (u32.max_value() - id.sensor)
+}
 
 // A window's late rough versions, of which the last goes first.
 pub spec fn Late.versions(self, id: WindowId) -> [Rough] {
-  if @windows.get(id) is some(waiting) { waiting.versions } else { [] }
+  if @windows.get(id) is some(versions) { versions } else { [] }
 }
 
 // Whether a window is in line with the events.
-pub spec fn Late.has_event(self, id: WindowId) -> Bool { @windows.get(id)?.is_event == true }
+pub spec fn Late.has_event(self, id: WindowId) -> Bool { @line.has_event(place_of(id)) }
 
 // Every other window is as it was.
 pub spec fn keeps_others(before: Late, after: Late, id: WindowId) -> Bool {
   every other: WindowId {
-    other == id or identical(after.windows.get(other), before.windows.get(other))
+    other == id
+      or (identical(after.windows.get(other), before.windows.get(other))
+        and after.has_event(other) == before.has_event(other))
   }
-}
-
-// A window only has several rough versions if its id was reused. The last of them goes first.
-data Waiting { is_event: Bool, versions: List<Rough> }
-
-// The highest goes first.
-data Rank { is_event: Bool, minute: u32, negated_sensor: Int }
-
-Rank is Ordered
-
-fn rank(id: WindowId, is_event: Bool) -> Rank {
-  Rank { is_event, minute: id.minute, negated_sensor: -Int(id.sensor) }
 }
 
 pub fn Late.new() -> Late { Late {} }
@@ -58,25 +58,19 @@ pub fn Late.size(self) -> Size { @windows.size + @repeats }
 
 pub fn Late.has(self, id: WindowId) -> Bool { @windows.has(id) }
 
-// The marking is its window's in the store, which is none if that isn't held.
 pub fn Late.add(edit self, take rough: Rough, marking: Marking?) {
   claim @versions(old rough.id) == (old self).versions(old rough.id) + [old rough]
-  claim @has_event(old rough.id)
-    == if (old self).has(old rough.id) {
-      (old self).has_event(old rough.id)
-    } else {
-      marking == :event
-    }
-
+  claim @has_event(old rough.id) == (marking == :event)
   claim keeps_others(old self, self, old rough.id) and @size() == (old self).size() + 1
 
-  (id, is_event) = (rough.id, marking == :event)
-  if edit @windows.get(id) is some(waiting) {
-    waiting.versions.push(rough)
+  id = rough.id
+  if edit @windows.get(id) is some(versions) {
+    versions.push(rough)
     @repeats = Count.of(@repeats + 1) else panic("no memory holds 2^48 rough versions")
+    @line.mark(place_of(id), marking)
   } else {
-    @windows[id] = Waiting { is_event, versions: [rough] }
-    _ = @line.put(rank(id, is_event), id)
+    @windows[id] = [rough]
+    @line.add(place_of(id), id, marking)
   }
 }
 
@@ -86,10 +80,7 @@ pub fn Late.mark(edit self, id: WindowId, marking: Marking?) {
   claim @versions(id) == (old self).versions(id)
   claim keeps_others(old self, self, id)
 
-  edit waiting = @windows.get(id) else return
-  _ = @line.remove(rank(id, waiting.is_event))
-  waiting.is_event = marking == :event
-  _ = @line.put(rank(id, waiting.is_event), id)
+  if @has(id) { @line.mark(place_of(id), marking) }
 }
 
 pub fn Late.first(self) -> read Rough? {
@@ -104,7 +95,7 @@ pub fn Late.first(self) -> read Rough? {
     }
   }
 
-  @windows[(try @line.last()).value].versions.last()
+  @windows[try @line.first()].last()
 }
 
 // The next of one window's rough versions, wherever it is in line.
@@ -112,7 +103,7 @@ pub fn Late.first_of(self, id: WindowId) -> read Rough? {
   claim (result is not none) == @has(id)
   claim if result is some(first) { first.id == id and @versions(id).last() == first }
 
-  (try @windows.get(id)).versions.last()
+  (try @windows.get(id)).last()
 }
 
 // Notes that a window's next rough version has been sent up to this offset.
@@ -122,15 +113,15 @@ pub fn Late.advance(edit self, id: WindowId, to: Offset) {
   claim @has_event(id) == (@has(id) and (old self).has_event(id))
   claim keeps_others(old self, self, id)
 
-  edit waiting = @windows[id]
-  edit rough = waiting.versions[waiting.versions.size - 1]
+  edit versions = @windows[id]
+  edit rough = versions[versions.size - 1]
   if to < rough.bytes.size {
     rough.sent = to
     return
   }
 
-  waiting.versions.pop()
-  if not waiting.versions.is_empty() { @repeats -= 1 }
+  versions.pop()
+  if not versions.is_empty() { @repeats -= 1 }
   drop_if_done(edit @windows, edit @line, id)
 }
 
@@ -141,11 +132,11 @@ pub fn Late.cross_off(edit self, id: WindowId, from: Offset, piece: [u8]) {
   claim keeps_others(old self, self, id)
 
   @retain(id, rough => rough.sent_after(from, piece) < rough.bytes.size)
-  edit waiting = @windows.get(id) else return
-  spec kept = waiting.versions
-  for i, edit rough in waiting.versions {
+  edit versions = @windows.get(id) else return
+  spec kept = versions
+  for i, edit rough in versions {
     invariant every j in 0..kept.size {
-      waiting.versions[j]
+      versions[j]
         == if j < i { Rough { ..kept[j], sent: kept[j].sent_after(from, piece) } } else { kept[j] }
     }
 
@@ -162,22 +153,22 @@ pub fn Late.cancel(edit self, id: WindowId, checksum: u32) {
 }
 
 fn Late.retain(edit self, id: WindowId, is_kept: pure fn(Rough) -> Bool) {
-  edit waiting = @windows.get(id) else return
-  count = waiting.versions.size
-  prove every rough in waiting.versions { rough.id == id }
-  waiting.versions.retain(rough => is_kept(rough))
-  prove every rough in waiting.versions { rough.id == id }
-  @repeats -= count - max(waiting.versions.size, 1)
+  edit versions = @windows.get(id) else return
+  count = versions.size
+  prove every rough in versions { rough.id == id }
+  versions.retain(rough => is_kept(rough))
+  prove every rough in versions { rough.id == id }
+  @repeats -= count - max(versions.size, 1)
   drop_if_done(edit @windows, edit @line, id)
 }
 
 fn drop_if_done(
-  edit windows: Map<WindowId, Waiting>,
-  edit line: SortedMap<Rank, WindowId>,
+  edit windows: Map<WindowId, List<Rough>>,
+  edit places: Line<WindowId>,
   id: WindowId,
 ) {
-  if windows.get(id) is some(waiting) and waiting.versions.is_empty() {
-    _ = line.remove(rank(id, waiting.is_event))
+  if windows.get(id) is some(versions) and versions.is_empty() {
+    _ = places.remove(place_of(id))
     windows.swap_remove(id)
   }
 }

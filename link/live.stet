@@ -1,23 +1,20 @@
 // The rough versions that are live, in the order that a station sends them.
-import sorted { SortedMap }
 import ../marking { Marking }
 import ../window_id { WindowId }
+import ./line { Line }
 import ./packet { Offset }
 import ./rough { Rough }
 
-// Each rough version gets the next serial number as it's recorded.
+// Each rough version gets the next serial number as it's recorded, which is its place in line.
 pub type Live {
-  waiting: SortedMap<Int, Waiting> = SortedMap.new(),
-  newest: Map<WindowId, Int> = Map(),            // Each window's highest serial.
-  events: SortedMap<Int, ()> = SortedMap.new(),  // Those of them that are events'.
+  line: Line<Waiting> = Line.new(),
+  newest: Map<WindowId, Int> = Map(),  // Each window's highest serial.
   pub readonly last_serial: Size = 0,
 }
-  claim @waiting.is_valid() and @events.is_valid()
-
   // Each rough version can be reached from its window's newest.
   claim every id, serial in @newest { @at(serial)?.id == id }
   claim every serial: Int {
-    if @waiting.get(serial) is some(entry) {
+    if @line.items.get(serial) is some(entry) {
       @newest.get(entry.rough.id) is some(newest)
         and serial <= newest <= @last_serial
         and if entry.previous is some(previous) {
@@ -28,24 +25,28 @@ pub type Live {
   claim every serial: Int {
     every earlier: Int {
       if earlier < serial
-          and @waiting.get(serial) is some(entry)
+          and @line.items.get(serial) is some(entry)
           and @at(earlier)?.id == entry.rough.id {
-        entry.previous is some(previous) and earlier <= previous and @waiting.has(previous)
+        entry.previous is some(previous) and earlier <= previous and @line.items.has(previous)
       }
     }
   }
 
+  // Only a window's newest stands with the events, so that a mark moves one entry. The one before
+  // takes over once that has gone.
   claim every serial: Int {
-    if @events.has(serial) {
+    if @line.has_event(serial) {
       @at(serial) is some(rough) and @newest.get(rough.id) == serial
     }
   }
 
 // If its id was reused, `previous` is the serial that was that window's newest before this one.
+// They're a chain, and not a list as late ones are, since each has a place of its own: other
+// windows come between them, and the earliest may become late without the rest.
 data Waiting { rough: Rough, previous: Int? }
 
 // The rough version with this serial, if it's still live.
-pub spec fn Live.at(self, serial: Int) -> Rough? { @waiting.get(serial)?.rough }
+pub spec fn Live.at(self, serial: Int) -> Rough? { @line.items.get(serial)?.rough }
 
 pub spec fn Live.earliest_serial(self) -> Int? {
   claim if result is some(earliest) { @at(earliest) is not none }
@@ -53,17 +54,17 @@ pub spec fn Live.earliest_serial(self) -> Int? {
     @at(serial) is none or (result is some(earliest) and earliest <= serial)
   }
 
-  @waiting.first()?.key
+  @line.items.first()?.key
 }
 
 // Whether a window is in line with the events.
 pub spec fn Live.has_event(self, id: WindowId) -> Bool {
-  @newest.get(id) is some(serial) and @events.has(serial)
+  @newest.get(id) is some(serial) and @line.has_event(serial)
 }
 
 // They differ at most in which windows are events.
 pub spec fn Live.has_same_versions(self, other: Live) -> Bool {
-  identical(@waiting, other.waiting)
+  identical(@line.items, other.line.items)
     and identical(@newest, other.newest)
     and @last_serial == other.last_serial
 }
@@ -93,12 +94,11 @@ pub fn Live.size(self) -> Size {
   claim (result == 0) == (@first_serial() is none)
   claim every id: WindowId { result > 0 or not @has(id) }
 
-  @waiting.size
+  @line.items.size
 }
 
 pub fn Live.has(self, id: WindowId) -> Bool { @newest.has(id) }
 
-// The marking is its window's in the store, which is none if that isn't held.
 pub fn Live.add(edit self, take rough: Rough, marking: Marking?) {
   claim @last_serial == old @last_serial + 1 and @size() == (old self).size() + 1
   claim (old self).size() == 0 or @earliest_serial() == (old self).earliest_serial()
@@ -114,9 +114,8 @@ pub fn Live.add(edit self, take rough: Rough, marking: Marking?) {
 
   @last_serial += 1
   previous = @newest.put(rough.id, @last_serial)
-  _ = @waiting.put(@last_serial, Waiting { rough, previous })
-  if previous is some(serial) { _ = @events.remove(serial) }
-  if marking == :event { _ = @events.put(@last_serial, ()) }
+  @line.add(@last_serial, Waiting { rough, previous }, marking)
+  if previous is some(serial) { @line.mark(serial, none) }
 }
 
 // Moves a window to its place in line, once its marking in the store has changed.
@@ -127,8 +126,7 @@ pub fn Live.mark(edit self, id: WindowId, marking: Marking?) {
     other == id or @has_event(other) == (old self).has_event(other)
   }
 
-  serial = @newest.get(id) else return
-  _ = if marking == :event { @events.put(serial, ()) } else { @events.remove(serial) }
+  if @newest.get(id) is some(serial) { @line.mark(serial, marking) }
 }
 
 // The serial of the rough version whose turn it is.
@@ -144,10 +142,10 @@ pub fn Live.first_serial(self) -> Int? {
     }
   }
 
-  @events.last()?.key else @waiting.last()?.key
+  @line.first_place()
 }
 
-pub fn Live.first(self) -> read Rough? { (@waiting.get(try @first_serial()) else never).rough }
+pub fn Live.first(self) -> read Rough? { (try @line.first()).rough }
 
 // Notes that the first in line has been sent up to this offset.
 pub fn Live.advance(edit self, to: Offset) {
@@ -155,17 +153,16 @@ pub fn Live.advance(edit self, to: Offset) {
   claim advances(old self, self, to) and keeps_events(old self, self)
 
   first = @first_serial() else never
-  edit entry = @waiting.get(first) else never
+  edit entry = @line.get(first) else never
   if to < entry.rough.bytes.size {
     entry.rough.sent = to
     return
   }
 
-  done = @waiting.remove(first) else never
-  is_event = @events.remove(first) is not none
-  if done.previous is some(previous) and @waiting.has(previous) {
+  (done, marking) = @line.remove(first) else never
+  if done.previous is some(previous) and @line.items.has(previous) {
     @newest[done.rough.id] = previous
-    if is_event { _ = @events.put(previous, ()) }
+    @line.mark(previous, marking)
   } else {
     @newest.swap_remove(done.rough.id)
   }
@@ -180,10 +177,9 @@ pub fn Live.pop_earliest(edit self) -> Rough? {
     @at(serial) == if serial == (old self).earliest_serial() { none } else { (old self).at(serial) }
   }
 
-  proof @waiting.size_counts_entries()
-  serial = (try @waiting.first()).key
-  rough = (@waiting.remove(serial) else never).rough
-  _ = @events.remove(serial)
+  proof @line.items.size_counts_entries()
+  serial = (try @line.items.first()).key
+  rough = (@line.remove(serial) else never).0.rough
   if @newest.get(rough.id) == serial { @newest.swap_remove(rough.id) }
   rough
 }
