@@ -1,7 +1,7 @@
 // The requests that a station has yet to answer.
 import ../marking { Marking }
 import ../window_id { WindowId }
-import ./packet { Span }
+import ./packet { Offset, Span }
 import ./turns { Turns }
 
 pub type Requests { pub readonly line: Turns, wanted: Map<WindowId, List<Span>> }
@@ -30,12 +30,14 @@ pub fn Requests.has(self, id: WindowId) -> Bool { @wanted.has(id) }
 pub fn Requests.new() -> Requests { Requests { line: Turns.new(), wanted: Map() } }
 
 // A second request for a window keeps the first one's place and replaces its spans, since it's the
-// post's later word on what's missing. The marking is its window's in the store, which is none if
-// that isn't held.
+// post's later word on what's missing. With no spans, it ends the request. The marking is its
+// window's in the store, which is none if that isn't held.
 pub fn Requests.put(edit self, id: WindowId, take spans: List<Span>, marking: Marking?) {
   proved require packet.are_in_order(spans)
   claim every at: Int { @wants(id, at) == packet.covers(old spans, at) }
   claim keeps_others(old self, self, id)
+  claim @size() == (old self).size() + Int(@has(id)) - Int((old self).has(id))
+  claim @has(id) == not (old spans).is_empty()
   claim if (old self).has(id) {
     keeps_events(old self, self)
   } else if @has(id) {
@@ -45,7 +47,8 @@ pub fn Requests.put(edit self, id: WindowId, take spans: List<Span>, marking: Ma
 
   // A window joins the back of the line when it's first owed something, and leaves once it isn't.
   if spans.is_empty() {
-    @cancel(id)
+    @wanted.swap_remove(id)
+    @line.leave(id)
   } else if @wanted.put(id, spans) is none {
     @line.join(id, marking)
   }
@@ -79,41 +82,29 @@ pub fn Requests.first(self) -> (WindowId, Span)? {
   (id, @wanted[id][0])
 }
 
-pub fn Requests.cancel(edit self, id: WindowId) {
-  claim not @has(id) and @size() == (old self).size() - Int((old self).has(id))
-  claim keeps_others(old self, self, id) and keeps_events(old self, self)
-
-  @wanted.swap_remove(id)
-  @line.leave(id)
-}
-
-// Takes some bytes that have been sent out of what's wanted.
-pub fn Requests.cross_off(edit self, id: WindowId, sent: Span) {
+// What's still wanted of a window once some bytes have been sent, if its stream stops at `end`.
+pub fn Requests.left_after(self, id: WindowId, sent: Span, end: Offset) -> List<Span> {
+  claim packet.are_in_order(result)
   claim every at: Int {
-    @wants(id, at) == ((old self).wants(id, at) and not (sent.from <= at < sent.to))
+    packet.covers(result, at) == (@wants(id, at) and at < end and not (sent.from <= at < sent.to))
   }
 
-  claim keeps_others(old self, self, id) and keeps_events(old self, self)
-
-  spans = @wanted.get(id) else return
+  spans = @wanted.get(id) else return []
   var left = List<Span>()
   for i, span in spans {
     invariant packet.are_in_order(left)
       and every kept in left { i > 0 and kept.to <= spans[i - 1].to }
     invariant every at: Int {
-      packet.covers(left, at) == (packet.covers(spans[..i], at) and not (sent.from <= at < sent.to))
+      packet.covers(left, at)
+        == (packet.covers(spans[..i], at) and at < end and not (sent.from <= at < sent.to))
     }
 
-    if span.from < sent.from {
-      left.push(Span { from: span.from, to: min(span.to, sent.from) })
-    }
-
-    if span.to > sent.to {
-      left.push(Span { from: max(span.from, sent.to), to: span.to })
-    }
+    (from, to) = (span.from, min(span.to, end))
+    if from < min(to, sent.from) { left.push(Span { from, to: min(to, sent.from) }) }
+    if max(from, sent.to) < to { left.push(Span { from: max(from, sent.to), to }) }
   }
 
-  if left.is_empty() { @cancel(id) } else { @wanted[id] = left }
+  left
 }
 
 // Every other window's request is as it was, and none has overtaken another.

@@ -338,6 +338,16 @@ fn mark_in_lines(
   request_line.mark(id, marking)
 }
 
+// Every request is made, changed and ended here, so that the store stays in step. The store has to
+// keep its own note of which windows are requested, or each eviction would search past them all.
+fn Station.put_request(edit self, id: WindowId, take spans: List<Span>) {
+  proved require packet.are_in_order(spans)
+
+  marking = @store.marking(id)
+  @requests.put(id, spans, marking)
+  if marking is not none { @store.set_requested(id, @requests.has(id)) }
+}
+
 pub fn Station.free_bytes(self) -> Size { @store.free_bytes() }
 
 // How many rough versions are waiting, live or late. If this keeps growing, the link has too little
@@ -446,10 +456,7 @@ pub fn Station.receive(edit self, bytes: [u8]) fails Rejected {
   message = packet.decode(bytes)
   id = message.id
   match message.body {
-    :request(spans) => {
-      @requests.put(id, spans, @store.marking(id))
-      @store.set_requested(id, @requests.has(id))
-    }
+    :request(spans) => @put_request(id, spans)
     :mark(marking, time) => {
       @store.obey(id, Order { marking, time })
       mark_in_lines(id, @store.marking(id), edit @live, edit @late, edit @requests)
@@ -461,7 +468,7 @@ pub fn Station.receive(edit self, bytes: [u8]) fails Rejected {
       @late.cancel(id, checksum)
       mark_in_lines(id, none, edit @live, edit @late, edit @requests)
       @answers.remove(id)
-      @requests.cancel(id)
+      @put_request(id, [])
     }
     :catch_up(holes) => @catch_up(id.sensor, holes)
     :piece(_, _) | :not_held | :marking(_, _) => fail :wrong_direction
@@ -890,7 +897,7 @@ fn Station.next_refinement(edit self, room: Size) -> Message? {
       // A late rough version has its own bytes, which are all that's left of the window.
       if @late.has(id) { return @next_late(id, room) }
       if room < packet.frame_size(id) { return none }
-      @requests.cancel(id)
+      @put_request(id, [])
       return Message { id, body: :not_held }
     }
 
@@ -903,8 +910,7 @@ fn Station.next_refinement(edit self, room: Size) -> Message? {
       return Message { id, body: :piece(span.from, piece) }
     }
 
-    @requests.cancel(id)
-    @store.set_requested(id, false)
+    @put_request(id, [])
   }
 
   none
@@ -919,12 +925,8 @@ fn Station.cross_off(edit self, id: WindowId, sent: Span) {
   }
 
   if not @requests.has(id) { return }
-  @requests.cross_off(id, sent)
-  if @store.stream_size(id) is some(size) and size < stream.max_size {
-    @requests.cross_off(id, Span { from: size, to: stream.max_size })
-  }
-
-  @store.set_requested(id, @requests.has(id))
+  end = Offset(@store.stream_size(id) else stream.max_size)
+  @put_request(id, @requests.left_after(id, sent, end))
 }
 
 // Where a piece has to end to fit in `room`, or none if not one byte would.
