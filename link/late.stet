@@ -2,7 +2,7 @@
 import ../marking { Marking }
 import ../window_id { WindowId }
 import ./line { Line }
-import ./packet { Offset }
+import ./packet { Message, Offset }
 import ./rough { Rough, after_detail, after_sending }
 
 // A list has the same limit.
@@ -52,6 +52,16 @@ pub spec fn keeps_others(before: Late, after: Late, id: WindowId) -> Bool {
   }
 }
 
+// The message has the next bytes of its window's last rough version, which stays until its last
+// byte has gone.
+pub spec fn sends_next(before: Late, after: Late, message: Message) -> Bool {
+  before.versions(message.id).last() is some(rough)
+    and rough.goes_on_in(message)
+    and message.body is :piece(from, piece)
+    and after.versions(rough.id) == after_sending(before.versions(rough.id), from + piece.size)
+    and keeps_others(before, after, rough.id)
+}
+
 pub fn Late.new() -> Late { Late {} }
 
 pub fn Late.size(self) -> Size { @windows.size + @repeats }
@@ -83,46 +93,49 @@ pub fn Late.mark(edit self, id: WindowId, marking: Marking?) {
   if @has(id) { @line.mark(place_of(id), marking) }
 }
 
-pub fn Late.first(self) -> read Rough? {
-  claim if result is some(first) { @versions(first.id).last() == first }
+// The window whose turn it is.
+pub fn Late.first(self) -> WindowId? {
+  claim if result is some(first) { @has(first) }
 
   // Events go first, then the highest minute, and then the lowest sensor.
   claim every id: WindowId {
     if @has(id) {
       result is some(first)
-        and (@has_event(first.id), first.id.minute, id.sensor)
-          >= (@has_event(id), id.minute, first.id.sensor)
+        and (@has_event(first), first.minute, id.sensor)
+          >= (@has_event(id), id.minute, first.sensor)
     }
   }
 
-  @windows[try @line.first()].last()
+  @line.first()
 }
 
-// The next of one window's rough versions, wherever it is in line.
-pub fn Late.first_of(self, id: WindowId) -> read Rough? {
-  claim (result is not none) == @has(id)
-  claim if result is some(first) { first.id == id and @versions(id).last() == first }
+// The window whose turn it is, if that's an event.
+pub fn Late.first_event(self) -> WindowId? {
+  claim if result is some(first) { @first() == first and @has_event(first) }
+  claim every id: WindowId { result is not none or not @has_event(id) }
 
-  (try @windows.get(id)).last()
+  if @line.has_events() { @first() } else { none }
 }
 
-// Notes that a window's next rough version has been sent up to this offset.
-pub fn Late.advance(edit self, id: WindowId, to: Offset) {
+// Takes a piece of a window's next rough version, wherever it is in line. Returns none if there's
+// too little room.
+pub fn Late.next_piece(edit self, id: WindowId, room: Size) -> Message? {
   proved require @has(id)
-  claim @versions(id) == after_sending((old self).versions(id), to)
   claim @has_event(id) == (@has(id) and (old self).has_event(id))
-  claim keeps_others(old self, self, id)
+  claim if result is some(message) {
+    message.id == id and sends_next(old self, self, message) and message.fits(room)
+  } else {
+    identical(self, old self) and room < packet.min_room
+  }
 
   edit versions = @windows[id]
   edit rough = versions[versions.size - 1]
-  if to < rough.bytes.size {
-    rough.sent = to
-    return
-  }
+  next = try rough.next_piece(room)
+  if not next.is_last { return next.message }
 
   versions.pop()
-  if not versions.is_empty() { @repeats -= 1 }
-  drop_if_done(edit @windows, edit @line, id)
+  if versions.is_empty() { drop(edit @windows, edit @line, id) } else { @repeats -= 1 }
+  next.message
 }
 
 // Has a window's rough versions skip what a piece of its detail has just carried.
@@ -159,16 +172,10 @@ fn Late.retain(edit self, id: WindowId, is_kept: pure fn(Rough) -> Bool) {
   versions.retain(rough => is_kept(rough))
   prove every rough in versions { rough.id == id }
   @repeats -= count - max(versions.size, 1)
-  drop_if_done(edit @windows, edit @line, id)
+  if versions.is_empty() { drop(edit @windows, edit @line, id) }
 }
 
-fn drop_if_done(
-  edit windows: Map<WindowId, List<Rough>>,
-  edit places: Line<WindowId>,
-  id: WindowId,
-) {
-  if windows.get(id) is some(versions) and versions.is_empty() {
-    _ = places.remove(place_of(id))
-    windows.swap_remove(id)
-  }
+fn drop(edit windows: Map<WindowId, List<Rough>>, edit places: Line<WindowId>, id: WindowId) {
+  _ = places.remove(place_of(id))
+  windows.swap_remove(id)
 }

@@ -20,6 +20,8 @@ pub fn Line.new() -> Line<Item> {
 
 pub fn Line.has_event(self, place: Int) -> Bool { @events.has(place) }
 
+pub fn Line.has_events(self) -> Bool { @events.last() is not none }
+
 pub fn Line.get(self, place: Int) -> edit Item? { @items.get(place) }
 
 pub fn Line.add(edit self, place: Int, take item: Item, marking: Marking?) {

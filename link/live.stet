@@ -2,7 +2,7 @@
 import ../marking { Marking }
 import ../window_id { WindowId }
 import ./line { Line }
-import ./packet { Offset }
+import ./packet { Message }
 import ./rough { Rough }
 
 // Each rough version gets the next serial number as it's recorded, which is its place in line.
@@ -69,13 +69,19 @@ pub spec fn Live.has_same_versions(self, other: Live) -> Bool {
     and @last_serial == other.last_serial
 }
 
-// The first in line has been sent up to this offset. It stays until its last byte has gone, and the
-// others are left alone.
-pub spec fn advances(before: Live, after: Live, to: Int) -> Bool {
+// The message has the next bytes of the first in line. That stays until its last byte has gone, and
+// the others are left alone.
+pub spec fn sends_first(before: Live, after: Live, message: Message) -> Bool {
   before.first_serial() is some(first)
     and before.at(first) is some(rough)
+    and rough.goes_on_in(message)
+    and message.body is :piece(from, piece)
     and after.at(first)
-      == (if 0 <= to < rough.bytes.size { some(Rough { ..rough, sent: to }) } else { none })
+      == (if from + piece.size < rough.bytes.size {
+        some(Rough { ..rough, sent: from + piece.size })
+      } else {
+        none
+      })
     and every serial: Int { serial == first or after.at(serial) == before.at(serial) }
 }
 
@@ -145,19 +151,21 @@ pub fn Live.first_serial(self) -> Int? {
   @line.first_place()
 }
 
-pub fn Live.first(self) -> read Rough? { (try @line.first()).rough }
+pub spec fn Live.first(self) -> Rough? { @at(try @first_serial()) }
 
-// Notes that the first in line has been sent up to this offset.
-pub fn Live.advance(edit self, to: Offset) {
-  proved require @first_serial() is not none
-  claim advances(old self, self, to) and keeps_events(old self, self)
-
-  first = @first_serial() else never
-  edit entry = @line.get(first) else never
-  if to < entry.rough.bytes.size {
-    entry.rough.sent = to
-    return
+// Takes a piece of the first in line. Returns none if there's none, or too little room.
+pub fn Live.next_piece(edit self, room: Size) -> Message? {
+  claim keeps_events(old self, self)
+  claim if result is some(message) {
+    sends_first(old self, self, message) and message.fits(room)
+  } else {
+    identical(self, old self) and (@size() == 0 or room < packet.min_room)
   }
+
+  first = try @first_serial()
+  edit entry = @line.get(first) else never
+  next = try entry.rough.next_piece(room)
+  if not next.is_last { return next.message }
 
   (done, marking) = @line.remove(first) else never
   if done.previous is some(previous) and @line.items.has(previous) {
@@ -166,6 +174,8 @@ pub fn Live.advance(edit self, to: Offset) {
   } else {
     @newest.swap_remove(done.rough.id)
   }
+
+  next.message
 }
 
 // Takes out the rough version that was recorded earliest, whatever its marking.

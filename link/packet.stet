@@ -66,6 +66,15 @@ pub spec fn Message.carries(self, id: WindowId, at: Int) -> Bool {
   @id == id and @body is :piece(from, bytes) and from <= at < from + bytes.size
 }
 
+// Whether this is a well-formed piece or :not_held, whose packet takes at most this many bytes.
+pub spec fn Message.fits(self, room: Int) -> Bool {
+  is_well_formed(self) and match @body {
+    :piece(from, bytes) => piece_overhead(@id, from) + bytes.size <= room
+    :not_held => frame_size(@id) <= room
+    :marking(_, _) | :request(_) | :mark(_, _) | :release(_) | :catch_up(_) => false
+  }
+}
+
 // The station sends the first three, and the post sends the rest. A request's spans are in order.
 // `mark` is an order with its time, and `marking` answers it, with the time of the newest that was
 // obeyed. A release has the checksum of the samples that the post has, since an id may be used
@@ -110,6 +119,14 @@ pub fn frame_size(id: WindowId) -> Size {
 
 // The size of a piece's packet, apart from the stream's own bytes.
 pub fn piece_overhead(id: WindowId, offset: Offset) -> Size { frame_size(id) + varint_size(offset) }
+
+// Where a piece has to end to fit in `room`, or none if not one byte would.
+pub fn piece_end(id: WindowId, from: Offset, to: Offset, room: Size) -> Offset? {
+  claim if result is some(end) { end == to or piece_overhead(id, from) + end - from == room }
+
+  space = room - piece_overhead(id, from)
+  if space > 0 { min(to, from + space) } else { none }
+}
 
 // How many of a request's spans fit in a packet of this size.
 pub fn spans_that_fit(id: WindowId, spans: [Span], room: Size) -> Size {

@@ -8,6 +8,29 @@ import ./packet { Message, Offset }
 pub data Rough { id: WindowId, checksum: u32, bytes: List<u8>, sent: Offset = 0 }
   where sent < bytes.size <= stream.max_size
 
+pub data NextPiece { message: Message, is_last: Bool }
+
+// Returns a piece with its next bytes, or none if not one would fit in `room`. If that's its last
+// piece, it's left as it was, for its line to drop.
+pub fn Rough.next_piece(edit self, room: Size) -> NextPiece? {
+  claim if result is some(next) {
+    (old self).goes_on_in(next.message)
+      and next.message.fits(room)
+      and next.message.body is :piece(from, piece)
+      and next.is_last == (from + piece.size == @bytes.size)
+      and self
+        == if next.is_last { old self } else { Rough { ..old self, sent: from + piece.size } }
+  } else {
+    self == old self and room < packet.min_room
+  }
+
+  from = @sent
+  to = try packet.piece_end(@id, from, @bytes.size, room)
+  is_last = to == @bytes.size
+  if not is_last { @sent = to }
+  NextPiece { message: Message { id: @id, body: :piece(from, @bytes[from..to].list()) }, is_last }
+}
+
 // How much of it has been sent once this piece of detail has. The bytes are compared because the
 // piece may be from a later recording with the same id.
 pub fn Rough.sent_after(self, from: Offset, piece: [u8]) -> Offset {

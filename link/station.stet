@@ -10,7 +10,7 @@ import ./late { Late }
 import ./live { Live }
 import ./packet { Body, Hole, Message, Offset, Rejected, Span }
 import ./requests { Requests }
-import ./rough { Rough, after_detail, after_sending }
+import ./rough { Rough, after_detail }
 import ./turns
 
 // A rough version has to have at least a stream's header, or the post could draw nothing.
@@ -593,7 +593,7 @@ pub fn Station.next_packet(edit self, room: Size) -> List<u8>? {
       and (old @answers).waiting().is_empty()
       and result is some(bytes) {
     message = packet.decode(bytes)
-    is_first_late = (old @late).first()?.id == message.id and sends_late(old @late, @late, message)
+    is_first_late = (old @late).first() == message.id and late.sends_next(old @late, @late, message)
     if any id: WindowId { (old @late).has(id) and @marking(id) == :event } {
       @marking(message.id) == :event and is_first_late
     } else {
@@ -636,9 +636,9 @@ pub fn Station.next_packet(edit self, room: Size) -> List<u8>? {
   }
 
   claim if result is some(bytes) {
-    keeps_owing(old self, self, packet.decode(bytes))
+    still_owes_unsent_bytes(old self, self, packet.decode(bytes))
   } else {
-    keeps_owing(old self, self, none)
+    still_owes_unsent_bytes(old self, self, none)
   }
 
   claim if result is some(bytes) {
@@ -657,30 +657,26 @@ pub fn Station.next_packet(edit self, room: Size) -> List<u8>? {
       and every id: WindowId { not @is_waiting(id) }
   }
 
-  message = if @live.size() > 0 {
-    @next_live(room)
-  } else if @answers.first() is some(id) {
-    @next_answer(id, room)
-  } else if @late.first() is some(rough) and @marking(rough.id) == :event {
-    @next_late(rough.id, room)
-  } else {
-    // A request that's still in line had too little room, and nothing may go in its place.
-    @next_refinement(room)
-      else if @requests.size() == 0 and @late.first() is some(rough) {
-        @next_late(rough.id, room)
-      } else {
-        none
-      }
+  message = try @next_message(room)
+
+  // An observer may have asked for a window before all of its rough version had come, so any piece
+  // counts toward a request.
+  if message.body is :piece(from, piece) {
+    @cross_off(message.id, Span { from, to: from + piece.size })
   }
 
-  prove keeps_turns_and_windows(old self, self)
-  prove keeps_owing(old self, self, message)
-  prove if message is some(sent) { packet.is_well_formed(sent) }
-  prove if message is some(sent) {
-    packet.decode(packet.encode(sent)) == sent and packet.encode(sent).size <= room
-  }
+  prove packet.is_well_formed(message)
+  prove packet.decode(packet.encode(message)) == message and packet.encode(message).size <= room
+  packet.encode(message)
+}
 
-  packet.encode(try message)
+// The order of sending. If the message whose turn it is doesn't fit, nothing goes in its place.
+fn Station.next_message(edit self, room: Size) -> Message? {
+  if @live.size() > 0 { return @live.next_piece(room) }
+  if @answers.first() is some(id) { return @next_answer(id, room) }
+  if @late.first_event() is some(id) { return @late.next_piece(id, room) }
+  if @next_request() is some((id, span)) { return @serve_request(id, span, room) }
+  @late.next_piece(try @late.first(), room)
 }
 
 spec fn Station.is_true_answer(self, message: Message) -> Bool {
@@ -698,9 +694,7 @@ spec fn Station.is_true_answer(self, message: Message) -> Bool {
 spec fn Station.sends_live(self, message: Message, live_after: Live) -> Bool {
   @live.first_serial() is some(first)
     and @live.at(first) is some(rough)
-    and rough.goes_on_in(message)
-    and message.body is :piece(from, piece)
-    and live.advances(@live, live_after, from + piece.size)
+    and live.sends_first(@live, live_after, message)
     and every serial: Int {
       if @live.at(serial) is some(other) {
         (@marking(rough.id) == :event, first) >= (@marking(other.id) == :event, serial)
@@ -713,7 +707,7 @@ spec fn Station.sends_live(self, message: Message, live_after: Live) -> Bool {
 spec fn Station.serves_request(self, message: Message, late_after: Late) -> Bool {
   @has_turn(message.id)
     and if @marking(message.id) is none and @late.has(message.id) {
-      sends_late(@late, late_after, message)
+      late.sends_next(@late, late_after, message)
     } else {
       @is_owed(message) and sends_detail(@late, late_after, message)
     }
@@ -753,16 +747,6 @@ spec fn Station.owes_no_detail(self) -> Bool {
   every id: WindowId { @owes_nothing_for(id) }
 }
 
-// The message has the next bytes of its window's late rough version, which stays until its last
-// byte has gone.
-spec fn sends_late(before: Late, after: Late, message: Message) -> Bool {
-  before.versions(message.id).last() is some(rough)
-    and rough.goes_on_in(message)
-    and message.body is :piece(from, piece)
-    and after.versions(rough.id) == after_sending(before.versions(rough.id), from + piece.size)
-    and late.keeps_others(before, after, rough.id)
-}
-
 // Late rough versions skip what the message carries for them, and nothing else.
 spec fn sends_detail(before: Late, after: Late, message: Message) -> Bool {
   :piece(from, piece) = message.body else return identical(after, before)
@@ -771,7 +755,7 @@ spec fn sends_detail(before: Late, after: Late, message: Message) -> Bool {
 }
 
 // A byte that was asked for stays owed until it's sent, as long as the store has it.
-spec fn keeps_owing(before: Station, after: Station, sent: Message?) -> Bool {
+spec fn still_owes_unsent_bytes(before: Station, after: Station, sent: Message?) -> Bool {
   every id: WindowId {
     every at: Int {
       is_sent = sent is some(message) and message.carries(id, at)
@@ -785,74 +769,30 @@ spec fn keeps_owing(before: Station, after: Station, sent: Message?) -> Bool {
   }
 }
 
-// Sending may end requests, and so change which windows the store spares. The other requests keep
-// their order, and the store is otherwise as it was.
-spec fn keeps_turns_and_windows(before: Station, after: Station) -> Bool {
-  store.keeps_windows(before.store, after.store)
-    and requests.keeps_events(before.requests, after.requests)
-    and turns.keeps_order(before.requests.line, after.requests.line)
+// All that was wanted still is, except for bytes past the end of a stream that's held.
+spec fn only_drops_bytes_past_end(before: Station, after: Station) -> Bool {
+  every id: WindowId {
+    every at: Int {
+      if after.requests.wants(id, at) {
+        before.requests.wants(id, at)
+      } else {
+        not before.requests.wants(id, at)
+          or (before.store.stream_size(id) is some(end) and at >= end)
+      }
+    }
+  }
 }
 
-// They differ at most in what's still wanted, and which windows the store spares.
-spec fn only_ends_requests(before: Station, after: Station) -> Bool {
+// They differ at most in what's still wanted, and so in which windows the store spares. The
+// requests that are left keep their order.
+spec fn differ_only_in_requests(before: Station, after: Station) -> Bool {
   (after.rough_bytes, after.live_limit) == (before.rough_bytes, before.live_limit)
     and identical(after.live, before.live)
     and identical(after.late, before.late)
     and identical(after.answers, before.answers)
-    and keeps_turns_and_windows(before, after)
-}
-
-// What holds whichever line a piece or a :not_held is taken from, or if nothing is.
-spec fn sends_soundly(before: Station, after: Station, sent: Message?, room: Int) -> Bool {
-  (after.rough_bytes, after.live_limit) == (before.rough_bytes, before.live_limit)
-    and identical(after.answers, before.answers)
-    and keeps_turns_and_windows(before, after)
-    and keeps_owing(before, after, sent)
-    and if sent is some(message) { fits(message, room) }
-}
-
-spec fn fits(message: Message, room: Int) -> Bool {
-  if message.body is :piece(from, piece) {
-    packet.is_well_formed(message) and packet.piece_overhead(message.id, from) + piece.size <= room
-  } else {
-    message.body is :not_held and packet.frame_size(message.id) <= room
-  }
-}
-
-fn Station.next_live(edit self, room: Size) -> Message? {
-  claim sends_soundly(old self, self, result, room) and identical(@late, old @late)
-  claim if result is some(message) {
-    (old self).sends_live(message, @live)
-  } else {
-    identical(self, old self) and (@live.size() == 0 or room < packet.min_room)
-  }
-
-  rough = try @live.first()
-  (id, from) = (rough.id, rough.sent)
-  to = try piece_end(id, from, rough.bytes.size, room)
-  message = Message { id, body: :piece(from, rough.bytes[from..to].list()) }
-  @live.advance(to)
-
-  // An observer may have asked for the window before all of its rough version had come.
-  @cross_off(id, Span { from, to })
-  message
-}
-
-fn Station.next_late(edit self, id: WindowId, room: Size) -> Message? {
-  claim sends_soundly(old self, self, result, room)
-  claim if result is some(message) {
-    message.id == id and sends_late(old @late, @late, message)
-  } else {
-    identical(self, old self)
-  }
-
-  rough = try @late.first_of(id)
-  from = rough.sent
-  to = try piece_end(id, from, rough.bytes.size, room)
-  message = Message { id, body: :piece(from, rough.bytes[from..to].list()) }
-  @late.advance(id, to)
-  @cross_off(id, Span { from, to })
-  message
+    and store.keeps_windows(before.store, after.store)
+    and requests.keeps_events(before.requests, after.requests)
+    and turns.keeps_order(before.requests.line, after.requests.line)
 }
 
 fn Station.next_answer(edit self, id: WindowId, room: Size) -> Message? {
@@ -869,72 +809,63 @@ fn Station.next_answer(edit self, id: WindowId, room: Size) -> Message? {
   message
 }
 
-fn Station.next_refinement(edit self, room: Size) -> Message? {
-  claim sends_soundly(old self, self, result, room)
-  claim if result is some(message) {
-    (old self).serves_request(message, @late)
+// The request whose turn it is, with the next bytes that it wants. One that only wants what's past
+// its stream's end is dropped when its turn comes. A post that hasn't heard the size asks for that.
+fn Station.next_request(edit self) -> (WindowId, Span)? {
+  claim differ_only_in_requests(old self, self) and only_drops_bytes_past_end(old self, self)
+  claim result == @requests.first()
+  claim if result is some((id, span)) {
+    (old self).has_turn(id) and span.from < @end_of(id)
   } else {
-    identical(@late, old @late)
-      and if @requests.size() == 0 { (old self).owes_no_detail() } else { room < packet.min_room }
+    (old self).owes_no_detail()
   }
 
   while @requests.first() is some((id, span)) {
     decreases @requests.size()
-    invariant only_ends_requests(old self, self)
-    invariant every other: WindowId {
-      every at: Int {
-        is_owed = (old @requests).wants(other, at)
-        if @requests.wants(other, at) {
-          is_owed
-        } else {
-          not is_owed or (@store.stream_size(other) is some(end) and at >= end)
-        }
-      }
-    }
+    invariant differ_only_in_requests(old self, self) and only_drops_bytes_past_end(old self, self)
 
-    prove (old self).has_turn(id)
-    size = @store.stream_size(id) else {
-      // A late rough version has its own bytes, which are all that's left of the window.
-      if @late.has(id) { return @next_late(id, room) }
-      if room < packet.frame_size(id) { return none }
-      @put_request(id, [])
-      return Message { id, body: :not_held }
-    }
-
-    // A post that hasn't heard a stream's size asks for more than there is.
-    if span.from < size {
-      to = try piece_end(id, span.from, min(span.to, size), room)
-      piece = @store.read(id, span.from, to)
-      @cross_off(id, Span { from: span.from, to })
-      @late.cross_off(id, span.from, piece)
-      return Message { id, body: :piece(span.from, piece) }
-    }
-
+    if span.from < @end_of(id) { return (id, span) }
     @put_request(id, [])
   }
 
   none
 }
 
+// A late rough version has its own bytes, which are all that's left of a window that isn't held.
+fn Station.serve_request(edit self, id: WindowId, span: Span, room: Size) -> Message? {
+  if @marking(id) is not none { return @next_detail(id, span, room) }
+  if @late.has(id) { return @late.next_piece(id, room) }
+  @next_refusal(id, room)
+}
+
+fn Station.next_detail(edit self, id: WindowId, span: Span, room: Size) -> Message? {
+  to = try packet.piece_end(id, span.from, min(span.to, @end_of(id)), room)
+  piece = @store.read(id, span.from, to)
+  @late.cross_off(id, span.from, piece)
+  Message { id, body: :piece(span.from, piece) }
+}
+
+fn Station.next_refusal(edit self, id: WindowId, room: Size) -> Message? {
+  if room < packet.frame_size(id) { return none }
+  @put_request(id, [])
+  Message { id, body: :not_held }
+}
+
+// Where a window's stream ends. If it isn't held, that's the furthest that any could.
+fn Station.end_of(self, id: WindowId) -> Offset {
+  Offset(@store.stream_size(id) else stream.max_size)
+}
+
 // What's wanted past a stream's end goes too, or it would keep an answered request in line.
 fn Station.cross_off(edit self, id: WindowId, sent: Span) {
-  claim only_ends_requests(old self, self) and requests.keeps_others(old @requests, @requests, id)
+  claim differ_only_in_requests(old self, self)
+    and requests.keeps_others(old @requests, @requests, id)
   claim every at: Int {
     is_owed = (old @requests).wants(id, at) and not (sent.from <= at < sent.to)
     @requests.wants(id, at) == (is_owed and at < (@store.stream_size(id) else stream.max_size))
   }
 
-  if not @requests.has(id) { return }
-  end = Offset(@store.stream_size(id) else stream.max_size)
-  @put_request(id, @requests.left_after(id, sent, end))
-}
-
-// Where a piece has to end to fit in `room`, or none if not one byte would.
-fn piece_end(id: WindowId, from: Offset, to: Offset, room: Size) -> Offset? {
-  claim if result is some(end) {
-    end == to or packet.piece_overhead(id, from) + end - from == room
+  if @requests.has(id) {
+    @put_request(id, @requests.left_after(id, sent, @end_of(id)))
   }
-
-  space = room - packet.piece_overhead(id, from)
-  if space > 0 { min(to, from + space) } else { none }
 }
