@@ -38,6 +38,7 @@ pub fn Trace.samples(self) -> [i32] {
 
 pub data Encoded {
   bytes: List<u8>,
+  checksum: u32,  // The bytes end with this.
   band_count: Size,
   peak: Size,  // This is the furthest that a sample is from the mean.
 }
@@ -69,6 +70,7 @@ pub fn encode(samples: [i32]) -> Encoded {
   claim 0 < result.bytes.size <= max_size
   claim has_true_header(result.bytes)
   claim result.bytes.le32(result.bytes.size - 4) == checksum(samples)
+  claim result.checksum == checksum(samples)
   claim result.peak == mean_and_peak(samples).1
 
   (mean, peak) = mean_and_peak(samples)
@@ -84,15 +86,11 @@ pub fn encode(samples: [i32]) -> Encoded {
   leb128.put(edit bytes, u64(samples.size))
   leb128.put_zigzag(edit bytes, mean)
   bytes.extend(body)
-  bytes.put_le32(checksum(samples))
+  sum = checksum(samples)
+  bytes.put_le32(sum)
   if bytes.size > max_size { panic("no sample takes more than 16 bytes") }
-  proof header_reads_back(
-    bytes,
-    samples.size,
-    leb128.zigzag(mean),
-    body + checksum(samples).le_bytes().list(),
-  )
-  Encoded { bytes, band_count, peak }
+  proof header_reads_back(bytes, samples.size, leb128.zigzag(mean), body + sum.le_bytes().list())
+  Encoded { bytes, checksum: sum, band_count, peak }
 }
 
 simd fn mean_and_peak(samples: [i32]) -> (Int, Size) {

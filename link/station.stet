@@ -256,7 +256,6 @@ pub fn Station.record(
   if @marking(id) is not none { fail :already_held(id) }
 
   encoded = stream.encode(samples)
-  checksum = encoded.bytes.load_le32(encoded.bytes.size - stream.checksum_size)
 
   // The rough version is held too, since the detail would be useless if the link lost that.
   admission = @store.hold(id, encoded.bytes, encoded.peak, marking, @requests.has(id))
@@ -289,7 +288,7 @@ pub fn Station.record(
   mark_in_lines(id, @store.marking(id), edit @live, edit @late, edit @requests)
 
   bytes = encoded.bytes.first_items(@rough_bytes).list()
-  @live.add(Rough { id, checksum, bytes }, @store.marking(id))
+  @live.add(Rough { id, checksum: encoded.checksum, bytes }, @store.marking(id))
   if @live_limit is some(limit)
       and @live.size() > limit
       and @live.pop_earliest() is some(earliest) {
@@ -367,7 +366,7 @@ pub fn Station.receive(edit self, bytes: [u8]) fails Rejected {
   claim every id: WindowId {
     if (old self).marking(id) is not none and @marking(id) is none {
       (old @store).contents(id) is some(whole)
-        and whole.le32(whole.size - 4) is some(checksum)
+        and checksum_in(whole) is some(checksum)
         and packet.decode(bytes) == Message { id, body: :release(checksum) }
     }
   }
@@ -387,7 +386,7 @@ pub fn Station.receive(edit self, bytes: [u8]) fails Rejected {
     == (packet.decode(bytes) returns message and match message.body {
       :request(_) | :mark(_, _) | :catch_up(_) => true
       :release(checksum) => if (old @store).contents(message.id) is some(whole) {
-        whole.le32(whole.size - 4) == checksum
+        checksum_in(whole) == checksum
       }
       :piece(_, _) | :not_held | :marking(_, _) => false
     })
@@ -463,7 +462,7 @@ pub fn Station.receive(edit self, bytes: [u8]) fails Rejected {
       @answers.add(id)
     }
     :release(checksum) => {
-      if @holds_another_recording(id, checksum) { fail :conflict(id) }
+      if @stored_checksum(id) is some(stored) and stored != checksum { fail :conflict(id) }
       _ = @store.release(id)
       @late.cancel(id, checksum)
       mark_in_lines(id, none, edit @live, edit @late, edit @requests)
@@ -492,7 +491,7 @@ spec fn Station.is_whole_rough(self, rough: Rough) -> Bool {
   @store.contents(rough.id) is some(whole)
     and rough.sent == 0
     and rough.bytes == whole[..min(whole.size, @rough_bytes)]
-    and whole.le32(whole.size - 4) == rough.checksum
+    and checksum_in(whole) == rough.checksum
 }
 
 // This goes through the windows that are held, since a hole may be billions of minutes long.
@@ -507,17 +506,17 @@ fn Station.catch_up(edit self, sensor: u32, holes: [Hole]) {
     }
   }
 
-  missed = Set.of(@store.ids().filter(id => {
+  missed = @store.ids().filter(id => {
     id.sensor == sensor and is_in_hole(holes, id.minute) and not @live.has(id)
-  }))
+  })
 
   prove every id: WindowId {
     @is_missed(id, sensor, holes) == (missed.has(id) and not @late.has(id))
   }
 
-  for id in missed {
+  for i, id in missed {
     invariant every other: WindowId {
-      if missed.has(other) and not _rest.has(other) and not (old @late).has(other) {
+      if missed[..i].has(other) and not (old @late).has(other) {
         @has_whole_rough(other)
       } else {
         @late.versions(other) == (old @late).versions(other)
@@ -539,19 +538,22 @@ fn Station.stored_rough(self, id: WindowId) -> Rough {
   proved require @marking(id) is not none
   claim result.id == id and @is_whole_rough(result)
 
-  size = @store.stream_size(id) else never
   Rough {
     id,
-    checksum: @store.read(id, size - stream.checksum_size, size).load_le32(0),
-    bytes: @store.read(id, 0, min(size, @rough_bytes)),
+    checksum: @stored_checksum(id) else never,
+    bytes: @store.read(id, 0, min(@end_of(id), @rough_bytes)),
   }
 }
 
-fn Station.holds_another_recording(self, id: WindowId, checksum: u32) -> Bool {
-  size = @store.stream_size(id) else return false
-  size < stream.checksum_size
-    or @store.read(id, size - stream.checksum_size, size).le32(0) != checksum
+// Returns none if the window isn't held.
+fn Station.stored_checksum(self, id: WindowId) -> u32? {
+  claim result == if @store.contents(id) is some(whole) { checksum_in(whole) } else { none }
+
+  size = try @store.stream_size(id)
+  @store.read(id, size - stream.checksum_size, size).load_le32(0)
 }
+
+spec fn checksum_in(whole: [u8]) -> u32? { whole.le32(whole.size - 4) }
 
 // Returns the next packet to send, of at most `room` bytes. Returns none if there's nothing to
 // send, or too little room for it.
