@@ -11,7 +11,6 @@ import ./live { Live }
 import ./packet { Body, Hole, Message, Offset, Rejected, Span }
 import ./requests { Requests }
 import ./rough { Rough, after_detail }
-import ./turns
 
 // A rough version has to have at least a stream's header, or the post could draw nothing.
 pub type RoughSize = Int where it >= stream.max_header_size
@@ -35,7 +34,7 @@ pub type Station {
     @late.has_event(id) == (@late.has(id) and @store.marking(id) == :event)
   }
   claim every id: WindowId {
-    @requests.line.has_event(id) == (@requests.has(id) and @store.marking(id) == :event)
+    @requests.has_event(id) == (@requests.has(id) and @store.marking(id) == :event)
   }
 
   // The store spares a window just while a request for it is waiting.
@@ -62,7 +61,7 @@ pub type Station {
   claim every pub method except [receive, next_packet] {
     @requests.has_same_requests(old @requests)
   }
-  claim every pub method { turns.keeps_order(old @requests.line, @requests.line) }
+  claim every pub method { requests.keeps_order(old @requests, @requests) }
   claim every pub method {
     every id: WindowId {
       (old self).marking(id) is none
@@ -277,8 +276,8 @@ pub fn Station.record(
     }
 
     invariant @requests.has_same_requests(old @requests) and every other: WindowId {
-      @requests.line.has_event(other)
-        == ((old @requests).line.has_event(other) and not admission.evicted[..i].has(other))
+      @requests.has_event(other)
+        == ((old @requests).has_event(other) and not admission.evicted[..i].has(other))
     }
 
     mark_in_lines(gone, none, edit @live, edit @late, edit @requests)
@@ -420,7 +419,7 @@ pub fn Station.receive(edit self, bytes: [u8]) fails Rejected {
   claim every id: WindowId {
     if @requests.has(id) and not (old @requests).has(id) {
       every other: WindowId {
-        not (old @requests).has(other) or @requests.line.came_before(other, id)
+        not (old @requests).has(other) or @requests.came_before(other, id)
       }
     }
   }
@@ -720,7 +719,7 @@ spec fn Station.has_turn(self, id: WindowId) -> Bool {
   @requests.has(id) and every other: WindowId {
     if other != id and not @owes_nothing_for(other) {
       if (@marking(id) == :event) == (@marking(other) == :event) {
-        @requests.line.came_before(id, other)
+        @requests.came_before(id, other)
       } else {
         @marking(id) == :event
       }
@@ -794,7 +793,7 @@ spec fn differ_only_in_requests(before: Station, after: Station) -> Bool {
     and identical(after.answers, before.answers)
     and store.keeps_windows(before.store, after.store)
     and requests.keeps_events(before.requests, after.requests)
-    and turns.keeps_order(before.requests.line, after.requests.line)
+    and requests.keeps_order(before.requests, after.requests)
 }
 
 fn Station.next_answer(edit self, id: WindowId, room: Size) -> Message? {
