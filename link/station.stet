@@ -1,6 +1,8 @@
 // The hillside end of the link, which records windows and decides what the radio sends next.
-// This file has its state, and each of its three jobs has a part.
+// This file has its state. Each of its three jobs has a part for its code, and one that spells out
+// what its claims say.
 part station/record, station/receive, station/send
+part station/send_rules
 
 import sorted
 import ../codec/stream
