@@ -74,14 +74,21 @@ pub fn Late.add(edit self, take rough: Rough, marking: Marking?) {
   claim keeps_others(old self, self, old rough.id) and @size() == (old self).size() + 1
 
   id = rough.id
-  if edit @windows.get(id) is some(versions) {
-    versions.push(rough)
-    @repeats = Count.of(@repeats + 1) else panic("no memory holds 2^48 rough versions")
-    @line.mark(place_of(id), marking)
-  } else {
-    @windows[id] = [rough]
-    @line.add(place_of(id), id, marking)
-  }
+  edit versions = @windows.get(id) else return @add_window(rough, marking)
+  versions.push(rough)
+  @repeats = Count.of(@repeats + 1) else panic("no memory holds 2^48 rough versions")
+  @line.mark(place_of(id), marking)
+}
+
+// This is `add` for a window that has none waiting, so it can't overflow `repeats`.
+pub fn Late.add_window(edit self, take rough: Rough, marking: Marking?) {
+  proved require not @has(rough.id)
+  claim @versions(old rough.id) == [old rough] and @has_event(old rough.id) == (marking == :event)
+  claim keeps_others(old self, self, old rough.id) and @size() == (old self).size() + 1
+
+  id = rough.id
+  @windows[id] = [rough]
+  @line.add(place_of(id), id, marking)
 }
 
 // Moves a window to its place in line, once its marking in the store has changed.

@@ -2,7 +2,7 @@
 // This file has its state. Each of its three jobs has a part for its code, and one that spells out
 // what its claims say.
 part station/record, station/receive, station/send
-part station/send_rules
+part station/record_rules, station/receive_rules, station/send_rules
 
 import sorted
 import ../codec/stream
@@ -78,13 +78,7 @@ pub type Station {
     @rough_bytes == old @rough_bytes and @live_limit == old @live_limit
   }
   claim every pub method { store.keeps_contents(old @store, @store) }
-  claim every pub method except [record] {
-    every id: WindowId {
-      every whole: List<u8> {
-        if (old self).agrees_with(id, whole) { @agrees_with(id, whole) }
-      }
-    }
-  }
+  claim every pub method except [record] { keeps_to_its_streams(old self, self) }
 
 pub spec fn Station.is_waiting(self, id: WindowId) -> Bool { @live.has(id) or @late.has(id) }
 
@@ -99,6 +93,15 @@ pub spec fn Station.agrees_with(self, id: WindowId, whole: [u8]) -> Bool {
       if @live.at(serial) is some(rough) and rough.id == id { rough.bytes.is_prefix_of(whole) }
     }
     and every rough in @late.versions(id) { rough.bytes.is_prefix_of(whole) }
+}
+
+// All that it could send of a window is still from one stream, if it was before.
+pub spec fn keeps_to_its_streams(before: Station, after: Station) -> Bool {
+  every id: WindowId {
+    every whole: List<u8> {
+      if before.agrees_with(id, whole) { after.agrees_with(id, whole) }
+    }
+  }
 }
 
 // The store's memory is all allocated here. Each window's rough version has `rough_bytes`, or less

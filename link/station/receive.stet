@@ -6,95 +6,14 @@ pub fn Station.receive(edit self, bytes: [u8]) fails Rejected {
   // The exception is a SortedMap's limit of 2^48 entries, and a store has fewer than 2^32 pages.
   claim never panics except [sorted.SortedMap.count_one_more]
   claim if fails { identical(self, old self) }
-
-  // No window leaves the store unless the post has said that it has all of it.
-  claim every id: WindowId {
-    if (old self).marking(id) is not none and @marking(id) is none {
-      (old @store).contents(id) is some(whole)
-        and checksum_in(whole) is some(checksum)
-        and packet.decode(bytes) == Message { id, body: :release(checksum) }
-    }
-  }
-
-  // An event stays one, unless the packet unmarks or releases that very window.
-  claim every id: WindowId {
-    if (old self).marking(id) == :event and @marking(id) != :event {
-      packet.decode(bytes) returns message
-        and message.id == id
-        and message.body is :mark(:unmarked, _) | :release(_)
-    }
-  }
-
-  // Every packet from the post is accepted, unless it releases another recording than the one
-  // that's held.
-  claim succeeds
-    == (packet.decode(bytes) returns message and match message.body {
-      :request(_) | :mark(_, _) | :catch_up(_) => true
-      :release(checksum) => if (old @store).contents(message.id) is some(whole) {
-        checksum_in(whole) == checksum
-      }
-      :piece(_, _) | :not_held | :marking(_, _) => false
-    })
-
-  // It changes the one window that it names, and an order only does if it's the newest.
+  claim succeeds == (packet.decode(bytes) returns message and (old self).accepts(message))
   claim if succeeds {
     message = packet.decode(bytes)
-    every id: WindowId {
-      (@marking(id), @store.newest_order(id)) == match message.body {
-        :mark(marking, time) if id == message.id and (old self).would_obey(id, marking, time) =>
-          (some(marking), some(Order { marking, time }))
-        :release(_) if id == message.id => (none, none)
-        else => ((old self).marking(id), (old @store).newest_order(id))
-      }
-    }
-  }
-
-  // Detail is only owed once it's been asked for, and a request replaces the last for its window.
-  claim if succeeds {
-    message = packet.decode(bytes)
-    requests.keeps_others(old @requests, @requests, message.id) and every at: Int {
-      @requests.wants(message.id, at) == match message.body {
-        :request(spans) => packet.covers(spans, at)
-        :release(_) => false
-        else => (old @requests).wants(message.id, at)
-      }
-    }
-  }
-
-  // A request for a window that had none waiting joins the back of the line.
-  claim every id: WindowId {
-    if @requests.has(id) and not (old @requests).has(id) {
-      every other: WindowId {
-        not (old @requests).has(other) or @requests.came_before(other, id)
-      }
-    }
-  }
-
-  // Every order is owed an answer, obeyed or not. One that's waiting keeps its place.
-  claim if succeeds {
-    message = packet.decode(bytes)
-    before = (old @answers).waiting()
-    @answers.waiting() == match message.body {
-      :mark(_, _) if not before.has(message.id) => before + [message.id]
-      :release(_) => before.filter(id => id != message.id)
-      else => before
-    }
-  }
-
-  // A catch-up queues the whole rough version of each window that it names, if that's held and
-  // isn't waiting. Only a release takes any away, and only those of the recording that it names.
-  claim if succeeds {
-    message = packet.decode(bytes)
-    every id: WindowId {
-      before = (old @late).versions(id)
-      match message.body {
-        :catch_up(holes) if (old self).is_missed(id, message.id.sensor, holes) =>
-          @has_whole_rough(id)
-        :release(checksum) if id == message.id =>
-          @late.versions(id) == before.filter(rough => rough.checksum != checksum)
-        else => @late.versions(id) == before
-      }
-    }
+    changes_only_its_window(old self, self, message)
+      and owes_what_was_asked(old self, self, message)
+      and owes_an_answer_to_each_order(old self, self, message)
+      and queues_missed_and_cancels_released(old self, self, message)
+      and loses_no_window_or_mark_unasked(old self, self, message)
   }
 
   message = packet.decode(bytes)
@@ -117,24 +36,6 @@ pub fn Station.receive(edit self, bytes: [u8]) fails Rejected {
     :catch_up(holes) => @catch_up(id.sensor, holes)
     :piece(_, _) | :not_held | :marking(_, _) => fail :wrong_direction
   }
-}
-
-spec fn Station.is_missed(self, id: WindowId, sensor: u32, holes: [Hole]) -> Bool {
-  id.sensor == sensor
-    and packet.has_minute(holes, id.minute)
-    and @marking(id) is not none
-    and not @is_waiting(id)
-}
-
-spec fn Station.has_whole_rough(self, id: WindowId) -> Bool {
-  @late.versions(id) is [rough] and @is_whole_rough(rough)
-}
-
-spec fn Station.is_whole_rough(self, rough: Rough) -> Bool {
-  @store.contents(rough.id) is some(whole)
-    and rough.sent == 0
-    and rough.bytes == whole[..min(whole.size, @rough_bytes)]
-    and checksum_in(whole) == rough.checksum
 }
 
 // This goes through the windows that are held, since a hole may be billions of minutes long.
@@ -166,7 +67,7 @@ fn Station.catch_up(edit self, sensor: u32, holes: [Hole]) {
       }
     }
 
-    if not @late.has(id) { @late.add(@stored_rough(id), @store.marking(id)) }
+    if not @late.has(id) { @late.add_window(@stored_rough(id), @store.marking(id)) }
   }
 }
 
@@ -195,5 +96,3 @@ fn Station.stored_checksum(self, id: WindowId) -> u32? {
   size = try @store.stream_size(id)
   @store.read(id, size - stream.checksum_size, size).load_le32(0)
 }
-
-spec fn checksum_in(whole: [u8]) -> u32? { whole.le32(whole.size - 4) }

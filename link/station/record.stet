@@ -29,112 +29,21 @@ pub fn Station.record(
 ) -> Receipt fails Unrecorded {
   claim fails == (samples.size > stream.max_samples or (old self).marking(id) is not none)
   claim if fails { identical(self, old self) }
-
-  // The start of its stream is the newest live rough version, and the others are left alone,
-  // except that the earliest becomes late if there are too many.
-  claim if succeeds {
-    rough = Rough {
-      id,
-      checksum: stream.checksum(samples),
-      bytes: stream.encode(samples).bytes.first_items(@rough_bytes).list(),
-    }
-
-    is_over = @live_limit is some(limit) and (old @live).size() >= limit
-    made_late = if is_over { (old @live).earliest_serial() } else { none }
-    @live.last_serial == old @live.last_serial + 1
-      and @live.at(@live.last_serial) == rough
-      and (every serial: Int {
-        serial == @live.last_serial
-          or @live.at(serial) == if serial == made_late { none } else { (old @live).at(serial) }
-      })
-      and every other: WindowId {
-        before = (old @late).versions(other)
-        if made_late is some(serial)
-            and (old @live).at(serial) is some(earliest)
-            and earliest.id == other {
-          @late.versions(other) == before + [earliest]
-        } else {
-          @late.versions(other) == before
-        }
-      }
-  }
-
-  claim if succeeds {
-    @marking(id) == if result.is_held { some(marking) } else { none }
-  }
-
-  claim if succeeds { @store.newest_order(id) is none }
-  claim if succeeds and result.is_held { @store.contents(id) == some(stream.encode(samples).bytes) }
-
-  claim every other: WindowId {
-    every whole: List<u8> {
-      if (old self).agrees_with(other, whole)
-          and (other != id or (succeeds and whole == stream.encode(samples).bytes)) {
-        @agrees_with(other, whole)
-      }
-    }
-  }
-
-  // The store is offered the whole stream, and ranks it by its true peak.
   claim if succeeds {
     encoded = stream.encode(samples)
-    result.exact_bytes == encoded.bytes.size
-      and result.is_held == (old @store).has_room_for(encoded.bytes.size, marking)
-      and (not result.is_held or @store.priority(id) == (encoded.peak.bit_width(), id.minute))
+    bytes = encoded.bytes.first_items(@rough_bytes).list()
+    queues_rough_version(old self, self, Rough { id, checksum: stream.checksum(samples), bytes })
+      and offers_to_store(old self, self, id, encoded, marking, result)
+      and mixes_no_streams(old self, self, id, encoded.bytes)
   }
 
-  // None goes unless its room is needed, and then they go in order.
+  // No window goes unless its room is needed.
   claim if succeeds and result.exact_bytes <= (old self).free_bytes() { result.evicted.is_empty() }
   claim if succeeds {
-    every gone in result.evicted {
-      every kept: WindowId {
-        if kept != id and @marking(kept) == (old self).marking(gone) {
-          (old @store).may_go_before(gone, kept)
-        }
-      }
-    }
-  }
-
-  // A window with a waiting request is never evicted while one of its group with none remains.
-  claim if succeeds {
-    every gone in result.evicted {
-      every kept: WindowId {
-        if (old @requests).has(gone)
-            and kept != id
-            and @marking(kept) == (old self).marking(gone)
-            and (old @store).is_recent(kept) == (old @store).is_recent(gone) {
-          (old @requests).has(kept)
-        }
-      }
-    }
-  }
-
-  // A recent window only goes once every old one has, apart from the events that have to outlast
-  // it.
-  claim if succeeds {
-    every gone in result.evicted {
-      every kept: WindowId {
-        if (old @store).is_recent(gone) and kept != id and @marking(kept) is not none {
-          (old @store).is_recent(kept)
-            or ((old self).marking(gone) == :unmarked and @marking(kept) == :event)
-        }
-      }
-    }
-  }
-
-  // The new window starts afresh, and the others age even if it isn't held.
-  claim if succeeds and result.is_held { @store.age(id) == 0 }
-  claim every other: WindowId {
-    if succeeds and other != id and @store.age(other) is some(age) {
-      (old @store).age(other) == age - 1
-    }
-  }
-
-  // Every other window keeps its mark, or is reported as evicted.
-  claim every other: WindowId {
-    if succeeds and other != id {
-      @marking(other) == if result.evicted.has(other) { none } else { (old self).marking(other) }
-    }
+    ages_or_evicts_the_others(old self, self, id, result.evicted)
+      and evicts_in_order(old self, self, id, result.evicted)
+      and spares_requested_windows(old self, self, id, result.evicted)
+      and spares_recent_windows(old self, self, id, result.evicted)
   }
 
   if samples.size > stream.max_samples { fail :too_many_samples }
@@ -149,31 +58,14 @@ pub fn Station.record(
       or every kept: WindowId { @store.marking(kept) != :unmarked }
   }
 
-  for i, gone in admission.evicted {
-    invariant every other: WindowId {
-      @late.versions(other) == (old @late).versions(other)
-        and @late.has_event(other)
-          == ((old @late).has_event(other) and not admission.evicted[..i].has(other))
-    }
-
-    invariant @live.has_same_versions(old @live) and every other: WindowId {
-      @live.has_event(other)
-        == ((old @live).has_event(other) and not admission.evicted[..i].has(other))
-    }
-
-    invariant @requests.has_same_requests(old @requests) and every other: WindowId {
-      @requests.has_event(other)
-        == ((old @requests).has_event(other) and not admission.evicted[..i].has(other))
-    }
-
-    mark_in_lines(gone, none, edit @live, edit @late, edit @requests)
-  }
+  unmark_in_lines(admission.evicted, edit @live, edit @late, edit @requests)
 
   // An earlier recording may have had this id.
-  mark_in_lines(id, @store.marking(id), edit @live, edit @late, edit @requests)
+  held_as = @store.marking(id)
+  mark_in_lines(id, held_as, edit @live, edit @late, edit @requests)
 
   bytes = encoded.bytes.first_items(@rough_bytes).list()
-  @live.add(Rough { id, checksum: encoded.checksum, bytes }, @store.marking(id))
+  @live.add(Rough { id, checksum: encoded.checksum, bytes }, held_as)
   if @live_limit is some(limit)
       and @live.size() > limit
       and @live.pop_earliest() is some(earliest) {
@@ -186,5 +78,35 @@ pub fn Station.record(
     band_count: encoded.band_count,
     is_held: admission.is_held,
     evicted: admission.evicted,
+  }
+}
+
+fn unmark_in_lines(
+  ids: [WindowId],
+  edit live_line: Live,
+  edit late_line: Late,
+  edit request_line: Requests,
+) {
+  claim live_line.has_same_versions(old live_line)
+    and request_line.has_same_requests(old request_line)
+  claim every id: WindowId {
+    late_line.versions(id) == (old late_line).versions(id)
+      and live_line.has_event(id) == ((old live_line).has_event(id) and not ids.has(id))
+      and late_line.has_event(id) == ((old late_line).has_event(id) and not ids.has(id))
+      and request_line.has_event(id) == ((old request_line).has_event(id) and not ids.has(id))
+  }
+
+  for i, gone in ids {
+    invariant live_line.has_same_versions(old live_line)
+      and request_line.has_same_requests(old request_line)
+    invariant every id: WindowId {
+      is_done = ids[..i].has(id)
+      late_line.versions(id) == (old late_line).versions(id)
+        and live_line.has_event(id) == ((old live_line).has_event(id) and not is_done)
+        and late_line.has_event(id) == ((old late_line).has_event(id) and not is_done)
+        and request_line.has_event(id) == ((old request_line).has_event(id) and not is_done)
+    }
+
+    mark_in_lines(gone, none, edit live_line, edit late_line, edit request_line)
   }
 }

@@ -5,6 +5,7 @@ part of station
 fn Station.next_message(edit self, room: Size) -> Message? {
   claim sends_in_order(old self, self, result, room)
   claim differ_only_in_lines(old self, self) and still_owes_unsent_bytes(old self, self, none)
+  claim keeps_to_its_streams(old self, self)
   claim if result is some(message) { message.fits(room) or packet.encode(message).size <= room }
 
   if @live.size() > 0 { return @live.next_piece(room) }
