@@ -81,6 +81,7 @@ pub fn Station.record(
   }
 }
 
+// A window that's been evicted is no longer an event, so what waits for it goes back in line.
 fn unmark_in_lines(
   ids: [WindowId],
   edit live_line: Live,
@@ -97,8 +98,6 @@ fn unmark_in_lines(
   }
 
   for i, gone in ids {
-    invariant live_line.has_same_versions(old live_line)
-      and request_line.has_same_requests(old request_line)
     invariant every id: WindowId {
       is_done = ids[..i].has(id)
       late_line.versions(id) == (old late_line).versions(id)

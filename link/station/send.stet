@@ -60,7 +60,7 @@ fn Station.next_answer(edit self, id: WindowId, room: Size) -> Message? {
 }
 
 // The request whose turn it is, with the next bytes that it wants. One that only wants what's past
-// its stream's end is dropped when its turn comes. A post that hasn't heard the size asks for that.
+// its stream's end is dropped when its turn comes. A post that hasn't heard the size may send one.
 fn Station.next_request(edit self) -> (WindowId, Span)? {
   claim differ_only_in_requests(old self, self) and only_drops_bytes_past_end(old self, self)
   claim result == @requests.first()
