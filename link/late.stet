@@ -12,8 +12,8 @@ type Count = Int where 0 <= it <= 1 << 48
 // live ones are, since they share one place, and a release or a piece of detail may end any of
 // them.
 //
-// `repeats` counts those beyond each window's first. A plain total would have to grow in a
-// catch-up, where nothing could show that no run of packets overflows it.
+// `repeats` counts those beyond each window's first, which only a recording adds. A plain total
+// would grow in a catch-up too, and no packet may lead to a sum that could overflow.
 pub type Late {
   line: Line<WindowId> = Line.new(),
   windows: Map<WindowId, List<Rough>> = Map(),
