@@ -344,27 +344,15 @@ fn Held.pages_as(self, marking: Marking) -> Size {
   if @marking == marking { pages.pages_for(@run.size) } else { 0 }
 }
 
-// The order of eviction, in which the lowest goes first.
-data Rank {
-  is_event: Bool,
-  is_recent: Bool,
-  is_requested: Bool,
-  loudness: Int,
-  minute: u32,
-  sensor: u32,
-}
+// The order of eviction, in which the lowest goes first. Being an event counts for most, then being
+// recent, and then being requested. Those three are one number, since that's quicker to compare.
+data Rank { standing: Int, loudness: Int, minute: u32, sensor: u32 }
 
 Rank is Ordered
 
 fn rank(id: WindowId, held: Held) -> Rank {
-  Rank {
-    is_event: held.marking == :event,
-    is_recent: held.is_recent,
-    is_requested: held.is_requested,
-    loudness: held.loudness,
-    minute: id.minute,
-    sensor: id.sensor,
-  }
+  standing = 4 * Int(held.marking == :event) + 2 * Int(held.is_recent) + Int(held.is_requested)
+  Rank { standing, loudness: held.loudness, minute: id.minute, sensor: id.sensor }
 }
 
 fn Rank.id(self) -> WindowId { WindowId { sensor: @sensor, minute: @minute } }
@@ -519,12 +507,12 @@ fn Index.make_room(edit self, needed: Size, edit memory: Pages) -> List<WindowId
       needs_events or held.marking != :event or @windows.has(id)
     }
 
-    prove if first.key.is_event {
-      every _, held in @windows { held.marking == :event }
-    }
-
-    prove if first.key.is_event { @unmarked_pages() == 0 }
+    // An event only comes first once no unmarked window is left.
     id = first.key.id()
+    spec is_event = @windows.get(id)?.marking == :event
+    prove every _, other in @windows { not is_event or other.marking == :event }
+    prove not is_event or @unmarked_pages() == 0
+
     held = @remove(id) else never
     memory.release(held.run)
     evicted.push(id)
