@@ -50,10 +50,12 @@ fn Station.catch_up(edit self, sensor: u32, holes: [Hole]) {
     }
   }
 
-  missed = @store.ids().filter(id => {
+  var missed = @store.ids().filter(id => {
     id.sensor == sensor and is_in_hole(holes, id.minute) and not @live.has(id)
   })
 
+  // A line is quickest to join from its lowest place up.
+  missed.sort_by_int(id => id.minute)
   prove every id: WindowId {
     @is_missed(id, sensor, holes) == (missed.has(id) and not @late.has(id))
   }
